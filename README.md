@@ -1,0 +1,3 @@
+# alignment
+
+Recovers a railway's straights, arcs and transitions from surveyed points on its centerline.
