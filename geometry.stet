@@ -29,14 +29,7 @@ pub data Pose {
 pub type Kind = straight | arc | clothoid
 
 // A stretch of line whose curvature changes steadily, if at all.
-pub data Piece {
-  kind: Kind,
-  // The distance along the line to its start.
-  chainage: F64,
-  length: F64,
-  start: Pose,
-  end_curvature: F64,
-}
+pub data Piece { kind: Kind, length: F64, start: Pose, end_curvature: F64 }
 
 // A pose on a piece, with the integrals of u and of u^2 / 2 times the direction, where u is the
 // distance from the piece's start. They say how the position responds to a change of curvature.
@@ -57,8 +50,6 @@ const turn_per_panel = 0.125
 // Sixteen full turns, which is far more than any railway's curve. It bounds the work that a wild
 // trial fit can cause.
 const max_turn = 100.0
-
-pub fn Piece.end_chainage(self) -> F64 { @chainage + @length }
 
 // The change of curvature in each meter.
 pub fn Piece.sharpness(self) -> F64 { (@end_curvature - @start.curvature) / @length }

@@ -2,7 +2,7 @@ import math { pi }
 
 fn from_origin(kind: Kind, length: F64, curvature: F64, end_curvature: F64) -> Piece {
   start = Pose { position: Position { north: 0.0, east: 0.0 }, heading: 0.0, curvature }
-  Piece { kind, chainage: 0.0, length, start, end_curvature }
+  Piece { kind, length, start, end_curvature }
 }
 
 fn Position.is_at(self, north: F64, east: F64) -> Bool {

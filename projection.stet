@@ -1,0 +1,74 @@
+// Finds where points lie beside a line, which is a list of traceable pieces in order.
+
+import ./geometry { Piece, Position, Trace, direction }
+
+// The place on a line that's abreast of a point.
+pub data Foot {
+  piece: Size,
+  // From the start of that piece.
+  distance: F64,
+  trace: Trace,
+  // How far the point is to the right of the line.
+  offset: F64,
+  // How far the point is ahead of the foot. It's about zero unless the point is beyond an end of
+  // the line, or in a gap between two pieces.
+  overshoot: F64,
+}
+
+// A point counts as abreast of its foot when it's this close to that, in meters.
+pub const abreast = 1e-6
+
+// Newton's method needs two or three. It would never settle on a point in a gap.
+const max_steps = 12
+
+// Each point's search begins at the foot of the one before it, so a line that loops back near
+// itself can't capture the points of its other branch.
+pub fn find_feet(line: [Piece], points: [Position]) -> List<Foot> {
+  require not line.is_empty()
+  claim result.size == points.size
+
+  var feet = List<Foot>(), piece: Size = 0, distance = 0.0, trace = line[0].trace(0.0)
+  for point in points {
+    var foot = measure(point, piece, distance, trace)
+    for _ in 0..max_steps {
+      if foot.overshoot.abs() <= abreast { break }
+      (piece, distance) = walk(line, piece, distance + foot.newton_step())
+      if piece == foot.piece and distance == foot.distance { break }
+      trace = line[piece].trace(distance)
+      foot = measure(point, piece, distance, trace)
+    }
+
+    feet.push(foot)
+  }
+
+  feet
+}
+
+fn measure(point: Position, piece: Size, distance: F64, trace: Trace) -> Foot {
+  ahead = direction(trace.pose.heading)
+  gap = point - trace.pose.position
+  Foot { piece, distance, trace, offset: gap.dot(ahead.turned_right()), overshoot: gap.dot(ahead) }
+}
+
+// The step along the osculating circle that would bring the foot abreast of its point.
+pub fn Foot.newton_step(self) -> F64 {
+  curvature = @trace.pose.curvature
+  if curvature.abs() < 1e-12 { return @overshoot }
+  (curvature * @overshoot).atan2(1.0 - curvature * @offset) / curvature
+}
+
+// Carries a distance that's outside its piece over to the neighbors, and stops at the line's ends.
+fn walk(line: [Piece], from: Size, wanted: F64) -> (Size, F64) {
+  var piece = from, distance = wanted
+  while distance > line[piece].length and piece + 1 < line.size {
+    distance -= line[piece].length
+    piece += 1
+  }
+
+  while distance < 0.0 and piece > 0 {
+    piece -= 1
+    distance += line[piece].length
+  }
+
+  (piece, distance.max_ignoring_nan(0.0).min_ignoring_nan(line[piece].length))
+}
