@@ -1,0 +1,21 @@
+// The design limits that a fitted line has to keep.
+
+// Each is in meters, and has to be finite and above zero. The first and last elements are cut short
+// by the ends of the survey, so the two lengths don't apply to them.
+pub data Limits {
+  min_radius: F64,
+  min_transition_length: F64,
+  min_arc_or_straight_length: F64,
+  // How far the track may stray sideways from its design. A bend that moves the line by less than
+  // this is a fault to correct, and isn't given elements of its own. 0.02 suits high-speed track.
+  wander: F64,
+}
+
+pub fn Limits.are_valid(self) -> Bool {
+  is_positive(@min_radius)
+    and is_positive(@min_transition_length)
+    and is_positive(@min_arc_or_straight_length)
+    and is_positive(@wander)
+}
+
+fn is_positive(meters: F64) -> Bool { meters.is_finite() and meters > 0.0 }

@@ -1,0 +1,73 @@
+// Thins a survey to points that are far enough apart for the heading between them to be read.
+
+import math { pi, tau }
+import ./geometry { Position }
+import ./problem { Problem }
+
+// The step from one station to the next.
+pub data Chord {
+  from: Position,
+  to: Position,
+  // The length of all the chords before this one.
+  chainage: F64,
+  length: F64,
+  // It runs on from the last chord's without wrapping.
+  heading: F64,
+}
+
+pub fn Chord.middle(self) -> F64 { @chainage + @length / 2.0 }
+
+// In meters. This is the spacing at which track is measured by hand, with a 20 m string.
+const usual_spacing = 10.0
+
+// A short survey gets closer stations, so that it can still show a bend.
+const wanted_chords = 16.0
+
+// The chords run from the first point to the last. Points that are closer than a chord to each
+// other may be repeated or out of order, since the line's direction doesn't depend on them.
+pub fn chords_of(points: [Position]) -> List<Chord> fails Problem {
+  claim if succeeds { not result.is_empty() }
+
+  first = points.first() else fail :too_few_points
+  reach = points.map(point => (point - first).length()).max() else 0.0
+  if reach == 0.0 { fail :too_few_points }
+
+  var chords = List<Chord>()
+  stations = pick_stations(points, min(usual_spacing, reach / wanted_chords))
+  for i in 1..stations.size {
+    (from, to) = (points[stations[i - 1]], points[stations[i]])
+    step = to - from
+    var chord = Chord {
+      from,
+      to,
+      chainage: 0.0,
+      length: step.length(),
+      heading: step.east.atan2(step.north),
+    }
+
+    if chords.last() is some(last) {
+      turn = (chord.heading - last.heading + pi).floor_mod(tau) - pi
+      if turn.abs() > pi / 2.0 { fail :doubles_back(stations[i - 1]) }
+      chord.chainage = last.chainage + last.length
+      chord.heading = last.heading + turn
+    }
+
+    chords.push(chord)
+  }
+
+  if chords.is_empty() { fail :too_few_points }
+  chords
+}
+
+fn pick_stations(points: [Position], spacing: F64) -> List<Size> {
+  require not points.is_empty()
+
+  var stations: List<Size> = [0]
+  for i, point in points {
+    if (point - points[stations[stations.size - 1]]).length() >= spacing { stations.push(i) }
+  }
+
+  // What's left over would be too short to have a heading, so it joins the last chord.
+  if stations.size > 1 { stations[stations.size - 1] = points.size - 1 }
+  stations
+}

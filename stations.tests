@@ -1,0 +1,33 @@
+import ./layouts { line_of, survey_of }
+
+fn northward(distances: [F64]) -> List<Position> {
+  distances.map(north => Position { north, east: 0.0 })
+}
+
+test "close points are thinned, and the chords still reach both ends" {
+  points = survey_of(line_of(0.0, [(1000.0, 0.0)]), 0.65)
+  chords = chords_of(points)
+  expect chords.all(chord => 10.0 <= chord.length < 21.0)
+  expect chords[0].from == points[0] and chords[chords.size - 1].to == points[points.size - 1]
+}
+
+test "the heading runs on through south and round a whole loop" {
+  chords = chords_of(survey_of(line_of(0.002, [(4000.0, 0.002)]), 20.0))
+  expect chords.all(chord => chord.heading.is_near(2.9 + 0.002 * chord.middle(), 1e-3))
+}
+
+test "a repeated shot and a small step back are allowed" {
+  chords = chords_of(northward([0.0, 0.0, 100.0, 100.0, 99.0, 200.0]))
+  expect chords.map(chord => chord.length) == [100.0, 100.0]
+}
+
+test "points that are out of order are refused where the line turns back" {
+  expect chords_of(northward([0.0, 32.0, 96.0, 64.0, 128.0])) fails :doubles_back(2)
+}
+
+test "it takes two different points to make a line" {
+  expect chords_of([]) fails :too_few_points
+  expect chords_of(northward([5.0])) fails :too_few_points
+  expect chords_of(northward([5.0, 5.0, 5.0])) fails :too_few_points
+  expect chords_of(northward([5.0, 5.5])).size == 1
+}
