@@ -2,6 +2,14 @@
 
 import random
 import ./geometry { Kind, Piece, Pose, Position, direction }
+import ./limits { Limits }
+
+pub const high_speed = Limits {
+  min_radius: 2500.0,
+  min_transition_length: 100.0,
+  min_arc_or_straight_length: 100.0,
+  wander: 0.02,
+}
 
 // Coordinates as large as a real grid's, so that tests meet the same rounding.
 pub const origin = Position { north: 3_512_000.0, east: 486_000.0 }
