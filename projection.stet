@@ -32,7 +32,8 @@ pub fn find_feet(line: [Piece], points: [Position]) -> List<Foot> {
     var foot = measure(point, piece, distance, trace)
     for _ in 0..max_steps {
       if foot.overshoot.abs() <= abreast { break }
-      (piece, distance) = walk(line, piece, distance + foot.newton_step())
+      step = along_circle(trace.pose.curvature, foot.overshoot, foot.offset)
+      (piece, distance) = walk(line, piece, distance + step)
       if piece == foot.piece and distance == foot.distance { break }
       trace = line[piece].trace(distance)
       foot = measure(point, piece, distance, trace)
@@ -50,11 +51,10 @@ fn measure(point: Position, piece: Size, distance: F64, trace: Trace) -> Foot {
   Foot { piece, distance, trace, offset: gap.dot(ahead.turned_right()), overshoot: gap.dot(ahead) }
 }
 
-// The step along the osculating circle that would bring the foot abreast of its point.
-pub fn Foot.newton_step(self) -> F64 {
-  curvature = @trace.pose.curvature
-  if curvature.abs() < 1e-12 { return @overshoot }
-  (curvature * @overshoot).atan2(1.0 - curvature * @offset) / curvature
+// How far to go along a circle to be abreast of a point that's ahead and to the right.
+pub fn along_circle(curvature: F64, ahead: F64, right: F64) -> F64 {
+  if curvature.abs() < 1e-12 { return ahead }
+  (curvature * ahead).atan2(1.0 - curvature * right) / curvature
 }
 
 // Carries a distance that's outside its piece over to the neighbors, and stops at the line's ends.
