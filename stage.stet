@@ -64,6 +64,17 @@ pub fn Stage.hand_over(edit self, piece: Piece, next_start: Pose) {
   for i in 0..4 { @handover[i].cells[unknowns] = -gap[north + i] }
 }
 
+// The unknowns that the next piece inherits, given this one's.
+pub fn Stage.next_start(self, x: [F64; 6]) -> [F64; 6] {
+  var next = [0.0; 6]
+  for i, equation in @handover {
+    next[north + i] = -equation.cells[unknowns]
+    for unknown in 0..unknowns { next[north + i] += equation.cells[unknown] * x[unknown] }
+  }
+
+  next
+}
+
 // Rewrites an equation about the next piece's start as one about this piece.
 pub fn Stage.pull_back(self, later: Equation) -> Equation {
   var equation = Equation {}
