@@ -26,6 +26,11 @@ pub data Pose {
   curvature: F64,
 }
 
+// How far a place is ahead of the pose, along its heading.
+pub fn Pose.distance_ahead(self, place: Position) -> F64 {
+  (place - @position).dot(direction(@heading))
+}
+
 pub type Kind = straight | arc | clothoid
 
 // A stretch of line whose curvature changes steadily, if at all.

@@ -30,18 +30,16 @@ pub fn Stage.wish_for(edit self, piece: Piece, foot: Foot, weight: F64) {
 
 // Asks for the piece to start abreast of a place.
 pub fn Stage.wish_start(edit self, piece: Piece, place: Position, weight: F64) {
-  ahead = direction(piece.start.heading)
-  var equation = movement(piece, piece.trace(0.0), ahead)
-  equation.cells[unknowns] = (place - piece.start.position).dot(ahead)
+  var equation = movement(piece, piece.trace(0.0), direction(piece.start.heading))
+  equation.cells[unknowns] = piece.start.distance_ahead(place)
   @wishes.add(equation * weight)
 }
 
 // Asks for the piece to end abreast of a place.
 pub fn Stage.wish_end(edit self, piece: Piece, place: Position, weight: F64) {
   end = piece.trace(piece.length)
-  ahead = direction(end.pose.heading)
-  var equation = end_movement(piece, end, ahead)
-  equation.cells[unknowns] = (place - end.pose.position).dot(ahead)
+  var equation = end_movement(piece, end, direction(end.pose.heading))
+  equation.cells[unknowns] = end.pose.distance_ahead(place)
   @wishes.add(equation * weight)
 }
 

@@ -1,0 +1,182 @@
+// Fits a sketch's lengths and curvatures to surveyed points, as one unbroken line.
+
+import ./geometry { Kind, Piece, Pose, Position }
+import ./least_squares { Equation, Triangle, unknowns }
+import ./limits { Limits }
+import ./plan { Bound, Leg, plan }
+import ./projection { Foot, find_feet }
+import ./stage { Stage, change_of_start, curvature, east, end_curvature, heading, length, north }
+
+// What a line is fitted to.
+pub data Goal {
+  points: [Position],
+  // The line begins and ends abreast of these.
+  from: Position,
+  to: Position,
+  limits: Limits,
+  max_curvature: F64,
+  // Whether the survey stops partway through the first or last piece, which may then be short.
+  cuts_first: Bool = true,
+  cuts_last: Bool = true,
+}
+
+// A line, with a foot for each of its goal's points.
+pub data Fit { line: List<Piece>, feet: List<Foot>, loss: F64 }
+
+// In meters. A piece that's cut can't vanish altogether, since a clothoid needs a length.
+const shortest_cut_piece = 0.001
+
+// Nothing else says where the line ends, so a light pull is enough.
+const end_weight = 0.1
+
+const max_steps = 100
+
+// A step that changes the loss by less than this share of it has made no difference.
+const least_progress = 1e-4
+
+// Returns none if no unbroken line could be found near the sketch. The sketch has clothoids and
+// other pieces in turn, and they needn't meet or keep their bounds.
+pub fn fit(sketch: [Piece], goal: Goal) -> Fit? {
+  if sketch.is_empty() or not sketch.all(piece => piece.is_traceable()) { return none }
+
+  // This is the Levenberg-Marquardt method. The sketch's own loss doesn't count, as it has gaps.
+  var best = Fit { ..measure(sketch, goal), loss: F64.infinity() }
+  var legs = linearize(best, goal), damping = 0.1, idle_steps = 0
+  for _ in 0..max_steps {
+    for i, piece in best.line { legs[i].damping = damping_of(piece, damping) }
+    trial = take_step(best.line, plan(legs), goal).map(line => measure(line, goal))
+    gain = best.loss - (trial?.loss else F64.infinity())
+    is_idle = gain.abs() < least_progress * best.loss + 1e-12
+    idle_steps = if is_idle and gain.is_finite() { idle_steps + 1 } else { 0 }
+    if gain > 0.0 and take trial is some(better) {
+      best = better
+      legs = linearize(best, goal)
+      damping /= 3.0
+    } else {
+      damping *= 4.0
+    }
+
+    if idle_steps == 2 or damping > 1e6 { break }
+  }
+
+  if best.loss.is_finite() { best } else { none }
+}
+
+fn measure(take line: List<Piece>, goal: Goal) -> Fit {
+  feet = find_feet(line, goal.points)
+  first = line[0].start
+  last = line[line.size - 1].end()
+  loss = feet.sum(foot => loss_of(foot.offset, goal.limits.wander))
+    + (end_weight * first.distance_ahead(goal.from)).powi(2)
+    + (end_weight * last.distance_ahead(goal.to)).powi(2)
+  Fit { line, feet, loss }
+}
+
+// Huber's loss. A point that's further off than track wanders pulls no harder for being further, so
+// one bad support doesn't drag the line away from its neighbors.
+fn loss_of(offset: F64, wander: F64) -> F64 {
+  if offset.abs() <= wander { offset * offset } else { wander * (2.0 * offset.abs() - wander) }
+}
+
+// The weight that gives a squared offset the same slope as its loss.
+fn weight_of(offset: F64, wander: F64) -> F64 {
+  if offset.abs() <= wander { 1.0 } else { (wander / offset.abs()).sqrt() }
+}
+
+fn linearize(current: Fit, goal: Goal) -> List<Leg> {
+  line = current.line
+  var stages = List.filled(line.size, Stage {})
+  for foot in current.feet {
+    stages[foot.piece].wish_for(line[foot.piece], foot, weight_of(foot.offset, goal.limits.wander))
+  }
+
+  stages[0].wish_start(line[0], goal.from, end_weight)
+  stages[line.size - 1].wish_end(line[line.size - 1], goal.to, end_weight)
+  for i in 1..line.size { stages[i - 1].hand_over(line[i - 1], line[i].start) }
+
+  List.filled_by(line.size, i => Leg {
+    stage: stages[i],
+    bounds: bounds_of(line, i, goal),
+    damping: [Equation {}; 2],
+  })
+}
+
+// Offsets are nearly linear in the curvatures, so it's mostly the lengths that need holding back.
+fn damping_of(piece: Piece, damping: F64) -> [Equation; 2] {
+  [
+    Equation.fixing(length, 0.0) * (damping / min(piece.length + 10.0, 300.0)),
+    Equation.fixing(end_curvature, 0.0) * (damping * 100.0),
+  ]
+}
+
+fn bounds_of(line: [Piece], at: Size, goal: Goal) -> List<Bound> {
+  piece = line[at]
+  low = goal.min_length(line, at) - piece.length
+  var bounds: List<Bound> = [Bound { unknown: length, low, high: F64.infinity() }]
+  if piece.kind == :clothoid {
+    bounds.push(
+      within_limit(end_curvature, piece.end_curvature, goal.max_curvature_of(line, at + 1))
+    )
+  }
+
+  if at == 0 {
+    bounds.push(within_limit(curvature, piece.start.curvature, goal.max_curvature_of(line, 0)))
+  }
+
+  bounds
+}
+
+fn within_limit(unknown: Int, value: F64, limit: F64) -> Bound {
+  Bound { unknown, low: -limit - value, high: limit - value }
+}
+
+fn Goal.min_length(self, line: [Piece], at: Size) -> F64 {
+  if (at == 0 and @cuts_first) or (at == line.size - 1 and @cuts_last) { return shortest_cut_piece }
+  match line[at].kind {
+    :clothoid => @limits.min_transition_length
+    :straight | :arc => @limits.min_arc_or_straight_length
+  }
+}
+
+// The greatest curvature at the start of a piece, or at the end of the line if that's past the
+// last.
+fn Goal.max_curvature_of(self, line: [Piece], at: Size) -> F64 {
+  if line.get(at)?.kind == :straight { 0.0 } else { @max_curvature }
+}
+
+// Lays each piece from the very end of the one before, so the result has no gaps. Each responds to
+// where it really starts, which keeps small errors from growing along the line. Returns none if the
+// step is too wild to follow.
+fn take_step(line: [Piece], responses: [Triangle], goal: Goal) -> List<Piece>? {
+  var x = [0.0; 6]
+  responses[0].solve(edit x, north, unknowns)
+  first = line[0].start
+  start_limit = goal.max_curvature_of(line, 0)
+  var start = Pose {
+    position: first.position + Position { north: x[north], east: x[east] },
+    heading: first.heading + x[heading],
+    curvature: (first.curvature + x[curvature]).clamp(-start_limit, start_limit),
+  }
+
+  var moved = List<Piece>()
+  for i, piece in line {
+    x = change_of_start(piece.start, start)
+    responses[i].solve(edit x, 0, north)
+    limit = goal.max_curvature_of(line, i + 1)
+    next = Piece {
+      kind: piece.kind,
+      length: max(piece.length + x[length], goal.min_length(line, i)),
+      start,
+      end_curvature: match piece.kind {
+        :clothoid => (piece.end_curvature + x[end_curvature]).clamp(-limit, limit)
+        :straight | :arc => start.curvature
+      },
+    }
+
+    if not next.is_traceable() { return none }
+    moved.push(next)
+    start = next.end()
+  }
+
+  moved
+}
