@@ -1,0 +1,141 @@
+// Takes out of a sketch every piece that the survey doesn't call for, and finds its straights.
+//
+// Each simplification is tried by fitting the pieces around it both with and without it.
+
+import ./fitting { Fit, Goal, fit }
+import ./geometry { Kind, Piece, Position }
+import ./limits { Limits }
+import ./projection { Foot, find_feet }
+
+// A line that's being simplified. Parts of it are fitted by themselves, so it has small gaps.
+type Draft {
+  line: List<Piece>,
+  stations: [Position],
+  // For each piece, the first station that isn't before it. A last entry has the number of
+  // stations.
+  first_stations: List<Int>,
+  limits: Limits,
+}
+
+// Replaces the pieces from `from` up to `to` with one of this kind.
+data Change { from: Size, to: Size, kind: Kind }
+
+// So that one or two bad points can't keep a piece that only serves to hide them.
+const witnesses = 3
+
+pub fn prune(sketch: [Piece], stations: [Position], limits: Limits) -> List<Piece> {
+  require not sketch.is_empty()
+
+  first_stations = first_stations_of(find_feet(sketch, stations), sketch.size) + [stations.size]
+  var draft = Draft { line: copy sketch, stations, first_stations, limits }
+  var at = 0
+  while at < draft.line.size {
+    // The pieces just before a change may be ready to go now, so they get another turn.
+    if draft.absorption(at) is some(change) and draft.attempt(change) {
+      at = max(at - 3, 0)
+    } else {
+      at += 1
+    }
+  }
+
+  for i in 0..draft.line.size {
+    if draft.straightening(i) is some(change) { _ = draft.attempt(change) }
+  }
+
+  draft.line
+}
+
+// Has a piece's neighbors meet in its place. That joins two steps of a staircase into one clothoid,
+// or two arcs into one.
+fn Draft.absorption(self, at: Size) -> Change? {
+  is_clothoid = @line[at].kind == :clothoid
+  if @line.size == 1 and not is_clothoid { return none }
+  Change {
+    from: max(at - 1, 0),
+    to: min(at + 2, @line.size),
+    kind: if is_clothoid { :arc } else { :clothoid },
+  }
+}
+
+// A clothoid between two straights couldn't bend, so an arc that's next to a straight stays an arc.
+fn Draft.straightening(self, at: Size) -> Change? {
+  if @line[at].kind != :arc or @line.get(at - 2)?.kind == :straight { return none }
+  Change { from: at, to: at + 1, kind: :straight }
+}
+
+// Makes the change if the line follows the survey about as well with it.
+fn Draft.attempt(edit self, change: Change) -> Bool {
+  // The pieces that are refitted reach to an arc or a straight on each side.
+  margin = if change.kind == :clothoid { 3 } else { 2 }
+  (from, to) = (max(change.from - margin, 0), min(change.to + margin, @line.size))
+  goal = Goal {
+    points: @stations[@first_stations[from]..@first_stations[to]],
+    from: if from == 0 { @stations[0] } else { @line[from].start.position },
+    to: if to == @line.size { @stations[@stations.size - 1] } else { @line[to].start.position },
+    limits: @limits,
+    // The limit on radius comes later, so that it can't hide what was built.
+    max_curvature: F64.infinity(),
+    cuts_first: from == 0,
+    cuts_last: to == @line.size,
+  }
+
+  with_all = fit(@line[from..to], goal) else return false
+  (first, end) = (change.from - from, change.to - from)
+  var simpler = copy with_all.line[..first]
+  simpler.push(fused(with_all.line[first..end], change.kind))
+  simpler.extend(with_all.line[end..])
+  if fit(simpler, goal) is some(with_fewer) and is_as_good(with_fewer, with_all, @limits.wander) {
+    @splice(from, to, with_fewer)
+    return true
+  }
+
+  @splice(from, to, with_all)
+  false
+}
+
+// One piece that starts where these do, and is as long.
+fn fused(pieces: [Piece], kind: Kind) -> Piece {
+  length = pieces.sum(piece => piece.length)
+  var piece = Piece {
+    kind,
+    length,
+    start: pieces[0].start,
+    end_curvature: pieces[pieces.size - 1].end_curvature,
+  }
+
+  if kind != :clothoid {
+    turn = pieces.sum(part => (part.start.curvature + part.end_curvature) / 2.0 * part.length)
+    piece.end_curvature = if kind == :arc { turn / length } else { 0.0 }
+    piece.start.curvature = piece.end_curvature
+  }
+
+  piece
+}
+
+fn is_as_good(simpler: Fit, original: Fit, tolerance: F64) -> Bool {
+  if simpler.loss <= original.loss { return true }
+
+  var worse = 0
+  for i, foot in simpler.feet {
+    if foot.offset.abs() > original.feet[i].offset.abs() + tolerance { worse += 1 }
+  }
+
+  worse < witnesses
+}
+
+fn Draft.splice(edit self, from: Size, to: Size, part: Fit) {
+  base = @first_stations[from]
+  firsts = first_stations_of(part.feet, part.line.size).map(first => base + first)
+  @first_stations = @first_stations[..from] + firsts + @first_stations[to..]
+  @line = @line[..from] + part.line + @line[to..]
+}
+
+fn first_stations_of(feet: [Foot], pieces: Size) -> List<Int> {
+  var firsts = List<Int>(), station = 0
+  for piece in 0..pieces {
+    while station < feet.size and feet[station].piece < piece { station += 1 }
+    firsts.push(station)
+  }
+
+  firsts
+}

@@ -1,0 +1,51 @@
+import ./layouts { beside, high_speed, line_of, simple_curve, survey_of }
+import ./reading { sketch }
+import ./stations { chords_of }
+
+fn pruned(points: [Position]) -> List<Piece> {
+  prune(sketch(chords_of(points), high_speed), points, high_speed)
+}
+
+fn expect_recovery(built: [Piece]) {
+  line = pruned(survey_of(built, 20.0, 0.001))
+  expect line.map(piece => piece.kind) == built.map(piece => piece.kind)
+  for i, piece in line {
+    expect piece.length.is_near(built[i].length, 10.0)
+    expect piece.end_curvature.is_near(built[i].end_curvature, 2e-6)
+  }
+}
+
+const bend = 1.0 / 7000.0
+
+test "a straight or an arc by itself" {
+  curvature = each(0.0, bend)
+  expect_recovery(line_of(curvature, [(1000.0, curvature)]))
+}
+
+test "a simple curve" { expect_recovery(simple_curve(each(7000.0, -2800.0))) }
+
+test "a reverse curve with a short straight in it" {
+  expect_recovery(line_of(bend, [
+    (500.0, bend),
+    (400.0, 0.0),
+    (160.0, 0.0),
+    (400.0, -bend),
+    (500.0, -bend),
+  ]))
+}
+
+test "a compound curve" {
+  expect_recovery(line_of(bend, [(700.0, bend), (200.0, 1.5 * bend), (700.0, 1.5 * bend)]))
+}
+
+test "a survey that begins and ends in transitions" {
+  expect_recovery(line_of(bend / 3.0, [(400.0, bend), (600.0, bend), (300.0, bend / 2.0)]))
+}
+
+test "a survey that's all in one transition" { expect_recovery(line_of(0.0, [(600.0, bend)])) }
+
+test "track that wanders within the limit is still one straight" {
+  straight = line_of(0.0, [(3000.0, 0.0)])
+  points = List.filled_by(151, i => beside(straight, F64(i) * 20.0, 0.015 * (F64(i) / 4.0).sin()))
+  expect pruned(points).map(piece => piece.kind) == [:straight]
+}
