@@ -18,4 +18,7 @@ pub fn Limits.are_valid(self) -> Bool {
     and is_positive(@wander)
 }
 
+// It's a hair inside the limit, so that rounding can't put one over a curvature below `min_radius`.
+pub fn Limits.max_curvature(self) -> F64 { (1.0 - 1e-15) / @min_radius }
+
 fn is_positive(meters: F64) -> Bool { meters.is_finite() and meters > 0.0 }

@@ -18,7 +18,7 @@ pub data Chord {
 pub fn Chord.middle(self) -> F64 { @chainage + @length / 2.0 }
 
 // In meters. This is the spacing at which track is measured by hand, with a 20 m string.
-const usual_spacing = 10.0
+pub const usual_spacing = 10.0
 
 // A short survey gets closer stations, so that it can still show a bend.
 const wanted_chords = 16.0

@@ -1,0 +1,89 @@
+import ./layouts { beside, high_speed, line_of, simple_curve, survey_of }
+
+// Each support can move 10 mm to the left and 4 mm to the right.
+fn supports(positions: [Position]) -> List<Point> {
+  positions.map(at => Point {
+    north: at.north,
+    east: at.east,
+    adjustment_left: 0.01,
+    adjustment_right: 0.004,
+  })
+}
+
+test "recovers a curve, and lists the supports that can't reach it" {
+  built = simple_curve(7000.0)
+  var positions = survey_of(built, 10.0, 0.0005)
+  faults = [(0, 0.05), (30, 0.007), (80, -0.007), (140, 0.3), (141, 0.3), (280, -0.04)]
+  for (i, offset) in faults { positions[i] = beside(built, F64(i) * 10.0, offset) }
+
+  alignment = fit(supports(positions), high_speed)
+  expect alignment.elements.map(element => element.kind) == built.map(piece => piece.kind)
+  expect (1.0 / alignment.elements[2].start.curvature).is_near(7000.0, 2.0)
+  expect alignment.beyond_adjustment == [0, 80, 140, 141, 280]
+  for (i, offset) in faults {
+    expect alignment.measurements[i].correction.is_near(-offset, 0.002)
+  }
+
+  for i, measured in alignment.measurements {
+    expect measured.chainage.is_near(F64(i) * 10.0, 0.002)
+  }
+}
+
+test "a correction that takes exactly the adjustment isn't listed" {
+  point = supports([Position { north: 0.0, east: 0.0 }])[0]
+  expect point.can_move(0.004) and point.can_move(-0.01)
+  expect not point.can_move(0.0040001) and not point.can_move(-0.0100001)
+}
+
+test "a point that isn't at a support is never listed" {
+  built = line_of(0.0, [(1000.0, 0.0)])
+  var points = supports(survey_of(built, 20.0))
+  far = beside(built, 500.0, 1.0)
+  points[25] = Point {
+    north: far.north,
+    east: far.east,
+    adjustment_left: F64.infinity(),
+    adjustment_right: F64.infinity(),
+  }
+
+  expect fit(points, high_speed).beyond_adjustment.is_empty()
+}
+
+test "two points make a straight" {
+  alignment = fit(supports(survey_of(line_of(0.0, [(32.0, 0.0)]), 32.0)), high_speed)
+  expect alignment.elements.map(element => element.kind) == [:straight]
+  expect alignment.measurements[1].chainage.is_near(32.0, 1e-6)
+}
+
+test "shots that are repeated or a little out of order are measured where they lie" {
+  built = line_of(0.001, [(300.0, 0.001)])
+  chainages = [3.0, 0.0, 50.0, 50.0, 100.0, 98.0, 150.0, 200.0, 250.0, 300.0, 296.0]
+  alignment = fit(supports(chainages.map(at => beside(built, at, 0.0))), Limits {
+    ..high_speed,
+    min_radius: 500.0,
+  })
+
+  for i, measured in alignment.measurements {
+    expect measured.chainage.is_near(chainages[i], 1e-4) and measured.offset.abs() < 1e-6
+  }
+}
+
+test "a bad point is refused by its index" {
+  var points = supports(survey_of(simple_curve(7000.0), 100.0))
+  points[9].adjustment_right = each(-0.001, F64.nan())
+  expect fit(points, high_speed) fails :bad_adjustment(9)
+  points[4].east = each(F64.nan(), F64.infinity())
+  expect fit(points, high_speed) fails :bad_coordinate(4)
+  expect fit(points[..1], high_speed) fails :too_few_points
+}
+
+test "each limit has to be a finite length above zero" {
+  bad = each(0.0, -1.0, F64.nan(), F64.infinity())
+  limits = each(
+    Limits { ..high_speed, min_radius: bad },
+    Limits { ..high_speed, min_transition_length: bad },
+    Limits { ..high_speed, min_arc_or_straight_length: bad },
+    Limits { ..high_speed, wander: bad },
+  )
+  expect fit(supports(survey_of(simple_curve(7000.0), 100.0)), limits) fails :bad_limits
+}
