@@ -1,0 +1,84 @@
+// The library for C++: results are vectors, and failures are exceptions.
+// The generated alignment.h describes each field.
+#pragma once
+
+#include <optional>
+#include <stdexcept>
+#include <string>
+#include <vector>
+
+#include "alignment.h"
+
+// The generated types are hidden from other shared objects, so those that hold them have to be too.
+#pragma GCC visibility push(hidden)
+namespace railway {
+
+using Point = alignment_Point;
+using Limits = alignment_Limits;
+using Element = alignment_Element;
+using Measurement = alignment_Measurement;
+
+struct Alignment {
+  std::vector<Element> elements;
+  std::vector<Measurement> measurements;
+  std::vector<size_t> beyond_adjustment;
+};
+
+// The survey or the limits were refused.
+struct Refused : std::runtime_error {
+  Refused(int kind, const char *why, std::optional<size_t> point = {})
+      : std::runtime_error(point ? "point " + std::to_string(*point) + " " + why : why),
+        kind(kind),
+        point(point) {}
+
+  int kind;                     // One of the alignment_Problem_ constants.
+  std::optional<size_t> point;  // The index of the point at fault, if there's one.
+};
+
+namespace detail {
+
+inline Refused refusal(const alignment_Problem &problem) {
+  switch (problem.kind) {
+    case alignment_Problem_bad_limits:
+      return {problem.kind, "each limit has to be finite and above zero"};
+    case alignment_Problem_too_few_points:
+      return {problem.kind, "it takes two different points to make a line"};
+    case alignment_Problem_bad_coordinate:
+      return {problem.kind, "has a coordinate that isn't finite", problem.bad_coordinate};
+    case alignment_Problem_bad_adjustment:
+      return {problem.kind, "has an adjustment that isn't zero or more", problem.bad_adjustment};
+    case alignment_Problem_doubles_back:
+      return {problem.kind, "is where the line doubles back", problem.doubles_back};
+    case alignment_Problem_no_fit:
+      return {problem.kind, "no line that keeps the limits was found along the points"};
+  }
+  throw std::logic_error("the library gave a problem that this header doesn't know");
+}
+
+// Owns all that one call allocates, including its result.
+struct Heap {
+  alignment_Heap heap = {};
+  ~Heap() { alignment_free_heap(&heap); }
+};
+
+}  // namespace detail
+
+// Throws Refused for bad input, and std::runtime_error if the library stops, as it does when memory
+// runs out. Calls share nothing, so several threads may make them at once.
+inline Alignment fit(const std::vector<Point> &points, const Limits &limits) {
+  detail::Heap memory;
+  alignment_AlignmentOrProblem answer;
+  if (alignment_try_fit(&memory.heap, {points.data(), points.size()}, &limits, &answer) !=
+      alignment_RETURNED) {
+    throw std::runtime_error(alignment_stopped());
+  }
+  if (answer.kind == alignment_AlignmentOrProblem_failed) throw detail::refusal(answer.failed);
+
+  const auto &[elements, measurements, beyond] = answer.ok;
+  return {{elements.data, elements.data + elements.size},
+          {measurements.data, measurements.data + measurements.size},
+          {beyond.data, beyond.data + beyond.size}};
+}
+
+}  // namespace railway
+#pragma GCC visibility pop

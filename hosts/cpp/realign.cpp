@@ -1,0 +1,96 @@
+// A small caller. It reads a survey from standard input, one "north,east,left,right" line for each
+// point, and prints the elements, the points and the supports that can't reach the line.
+
+#include <cmath>
+#include <cstdio>
+#include <iostream>
+
+#include "railway.hpp"
+
+namespace {
+
+double parse_limit(const char *text) {
+  double meters;
+  char extra;
+  if (std::sscanf(text, "%lf %c", &meters, &extra) != 1) {
+    throw std::runtime_error(std::string(text) + " isn't a number");
+  }
+  return meters;
+}
+
+// Blank lines and those that begin with # are skipped.
+std::vector<railway::Point> read_points(std::istream &input) {
+  std::vector<railway::Point> points;
+  std::string line;
+  for (size_t number = 1; std::getline(input, line); number++) {
+    if (line.find_first_not_of(" \t\r") == std::string::npos || line[0] == '#') continue;
+    railway::Point point;
+    char extra;
+    if (std::sscanf(line.c_str(), "%lf ,%lf ,%lf ,%lf %c", &point.north, &point.east,
+                    &point.adjustment_left, &point.adjustment_right, &extra) != 4) {
+      throw std::runtime_error("line " + std::to_string(number) + " isn't north,east,left,right");
+    }
+    points.push_back(point);
+  }
+  if (input.bad()) throw std::runtime_error("the survey couldn't be read");
+  return points;
+}
+
+const char *name_of(alignment_Kind kind) {
+  if (kind == alignment_Kind_straight) return "straight";
+  return kind == alignment_Kind_arc ? "arc" : "clothoid";
+}
+
+void print(const railway::Alignment &alignment, const std::vector<railway::Point> &points) {
+  std::puts("element  kind      from (m)  length (m)  radius (m)");
+  for (size_t i = 0; i < alignment.elements.size(); i++) {
+    const auto &element = alignment.elements[i];
+    std::printf("%7zu  %-8s %9.3f %11.3f", i, name_of(element.kind), element.start_chainage,
+                element.end_chainage - element.start_chainage);
+    if (element.kind == alignment_Kind_arc) {
+      double curvature = element.start.curvature;
+      std::printf(" %11.1f %s", 1 / std::abs(curvature), curvature > 0 ? "right" : "left");
+    }
+    std::puts("");
+  }
+
+  std::puts("\n  point  element  chainage (m)  offset right (mm)");
+  for (size_t i = 0; i < points.size(); i++) {
+    const auto &measured = alignment.measurements[i];
+    std::printf("%7zu %8zu %13.3f %18.1f\n", i, size_t(measured.element), measured.chainage,
+                measured.offset * 1000);
+  }
+
+  std::printf("\nSupports beyond their adjustment: %zu\n", alignment.beyond_adjustment.size());
+  for (size_t i : alignment.beyond_adjustment) {
+    const auto &measured = alignment.measurements[i];
+    bool is_right = measured.correction > 0;
+    std::printf("point %zu at %.3f m needs %.1f mm to the %s, and has %.1f\n", i, measured.chainage,
+                std::abs(measured.correction) * 1000, is_right ? "right" : "left",
+                (is_right ? points[i].adjustment_right : points[i].adjustment_left) * 1000);
+  }
+}
+
+}  // namespace
+
+int main(int count, char **arguments) {
+  if (count != 5) {
+    std::cerr << "usage: realign MIN_RADIUS MIN_TRANSITION MIN_ARC_OR_STRAIGHT WANDER < survey.csv\n";
+    return 2;
+  }
+
+  try {
+    railway::Limits limits{.min_radius = parse_limit(arguments[1]),
+                           .min_transition_length = parse_limit(arguments[2]),
+                           .min_arc_or_straight_length = parse_limit(arguments[3]),
+                           .wander = parse_limit(arguments[4])};
+    auto points = read_points(std::cin);
+    print(railway::fit(points, limits), points);
+    if (std::fflush(stdout) != 0 || std::ferror(stdout)) {
+      throw std::runtime_error("the report couldn't be written");
+    }
+  } catch (const std::exception &error) {
+    std::cerr << "realign: " << error.what() << "\n";
+    return 1;
+  }
+}

@@ -1,0 +1,26 @@
+#!/bin/sh
+# Builds the library and its C++ caller, and runs their tests. It runs in the package's folder.
+set -eu
+
+make --silent dist/realign
+
+dist/realign 5500 300 200 0.02 < hosts/cpp/viaduct.csv > dist/report.txt
+test "$(awk 'NR >= 2 && NR <= 6 { printf "%s ", $2 }' dist/report.txt)" = \
+  "straight clothoid arc clothoid straight "
+test "$(awk '/ needs / { printf "%s %s ", $2, $11 }' dist/report.txt)" = "27 left, 55 right, 56 right, "
+
+# Takes the expected message, the survey and the minimum radius.
+expect_refusal() {
+  status=0
+  printf "$2" | dist/realign "$3" 300 200 0.02 2> dist/error.txt || status=$?
+  test "$status" = 1
+  test "$(cat dist/error.txt)" = "realign: $1"
+}
+
+expect_refusal "line 2 isn't north,east,left,right" '0,0,1,1\n5,5,1\n' 5500
+expect_refusal "point 1 has a coordinate that isn't finite" '0,0,1,1\nnan,5,1,1\n' 5500
+expect_refusal "point 0 has an adjustment that isn't zero or more" '0,0,-1,1\n5,5,1,1\n' 5500
+expect_refusal "point 1 is where the line doubles back" '0,0,1,1\n64,0,1,1\n32,0,1,1\n' 5500
+expect_refusal "it takes two different points to make a line" '' 5500
+expect_refusal "each limit has to be finite and above zero" '0,0,1,1\n5,5,1,1\n' 0
+expect_refusal "7km isn't a number" '' 7km
