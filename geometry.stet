@@ -36,21 +36,23 @@ pub type Kind = straight | arc | clothoid
 // A stretch of line whose curvature changes steadily, if at all.
 pub data Piece { kind: Kind, length: F64, start: Pose, end_curvature: F64 }
 
-// A pose on a piece, with the integrals of u and of u^2 / 2 times the direction, where u is the
-// distance from the piece's start. They say how the position responds to a change of curvature.
-pub data Trace { pose: Pose, first_moment: Position, second_moment: Position }
+// A place on a piece, with what it takes to carry on from there.
+pub data Trace {
+  // From the piece's start, along it and as the crow flies.
+  distance: F64,
+  travel: Position,
+  // The step of one meter along the piece.
+  ahead: Position,
+  // The integrals of u and of u^2 / 2 times that step, where u is the distance. They say how the
+  // place responds to a change of curvature.
+  first_moment: Position,
+  second_moment: Position,
+}
 
-// Five-point Gauss-Legendre quadrature, as places from 0 to 1 and their weights.
-const quadrature: [(F64, F64); 5] = [
-  (0.046910077030668004, 0.11846344252809454),
-  (0.23076534494715845, 0.23931433524968324),
-  (0.5, 0.28444444444444444),
-  (0.7692346550528415, 0.23931433524968324),
-  (0.953089922969332, 0.11846344252809454),
-]
+const nowhere = Position { north: 0.0, east: 0.0 }
 
-// Over this much turning, the quadrature is good to about a part in a trillion.
-const turn_per_panel = 0.125
+// Over this much turning, the terms of a power series shrink from the first.
+const turn_per_stride = 0.25
 
 // Sixteen full turns, which is far more than any railway's curve. It bounds the work that a wild
 // trial fit can cause.
@@ -66,36 +68,63 @@ pub fn Piece.is_traceable(self) -> Bool {
   @length > 0.0 and @peak_curvature() * @length <= max_turn
 }
 
-pub fn Piece.end(self) -> Pose { Pose { ..@trace(@length).pose, curvature: @end_curvature } }
+pub fn Piece.end(self) -> Pose {
+  Pose {
+    position: @start.position + @trace(@length).travel,
+    heading: @start.heading + @turn(),
+    curvature: @end_curvature,
+  }
+}
+
+// The change of heading from its start to its end.
+pub fn Piece.turn(self) -> F64 { (@start.curvature + @end_curvature) / 2.0 * @length }
+
+pub fn Piece.curvature_at(self, distance: F64) -> F64 { @start.curvature + @sharpness() * distance }
 
 // Follows the piece for a distance between zero and its length.
 pub fn Piece.trace(self, distance: F64) -> Trace {
-  sharpness = @sharpness()
-  panels = (@peak_curvature() * distance / turn_per_panel).to_int(0, 1000)
-    else panic("the piece isn't traceable")
-  width = distance / F64(panels + 1)
-
-  zero = Position { north: 0.0, east: 0.0 }
-  var travel = zero, first_moment = zero, second_moment = zero
-  for panel in 0..=panels {
-    for (place, weight) in quadrature {
-      u = (F64(panel) + place) * width
-      step = direction(@heading_at(u, sharpness)) * (weight * width)
-      travel += step
-      first_moment += step * u
-      second_moment += step * (u * u / 2.0)
-    }
+  start = Trace {
+    distance: 0.0,
+    travel: nowhere,
+    ahead: direction(@start.heading),
+    first_moment: nowhere,
+    second_moment: nowhere,
   }
 
-  pose = Pose {
-    position: @start.position + travel,
-    heading: @heading_at(distance, sharpness),
-    curvature: @start.curvature + sharpness * distance,
-  }
-
-  Trace { pose, first_moment, second_moment }
+  @trace_on(start, distance)
 }
 
-fn Piece.heading_at(self, distance: F64, sharpness: F64) -> F64 {
-  @start.heading + (@start.curvature + sharpness * distance / 2.0) * distance
+// The same from an earlier trace, forward or back. From one that's near, it takes just a few terms.
+pub fn Piece.trace_on(self, from: Trace, distance: F64) -> Trace {
+  span = distance - from.distance
+  extra_strides = (@peak_curvature() * span.abs() / turn_per_stride).to_int(0, 1000)
+    else panic("the piece isn't traceable")
+  var trace = from
+  for _ in 0..extra_strides { trace = @stride(trace, span / F64(extra_strides + 1)) }
+  Trace { ..@stride(trace, distance - trace.distance), distance }
+}
+
+// Sums the power series of the direction, and of its integrals. The direction's rate of change is
+// the curvature times itself turned right, which gives each term from the two before it.
+fn Piece.stride(self, from: Trace, span: F64) -> Trace {
+  (bend, tightening) = (@curvature_at(from.distance) * span, @sharpness() * span * span)
+  var term = from.ahead, earlier = nowhere, ahead = nowhere, sums = [nowhere; 3]
+  var shares = [1.0, 1.0 / 2.0, 1.0 / 3.0], divisor = 3.0
+  while term.dot(term) + earlier.dot(earlier) * tightening * tightening > 1e-34 {
+    ahead += term
+    for i in 0..3 { sums[i] += term * shares[i] }
+    (term, earlier) = ((term * bend + earlier * tightening).turned_right() * shares[0], term)
+    divisor += 1.0
+    shares = [shares[1], shares[2], 1.0 / divisor]
+  }
+
+  at = from.distance
+  (plain, first, second) = (sums[0] * span, sums[1] * span.powi(2), sums[2] * span.powi(3))
+  Trace {
+    distance: at + span,
+    travel: from.travel + plain,
+    ahead,
+    first_moment: from.first_moment + plain * at + first,
+    second_moment: from.second_moment + plain * (at * at / 2.0) + first * at + second / 2.0,
+  }
 }

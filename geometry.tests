@@ -29,8 +29,18 @@ test "a clothoid ends at the tabulated Fresnel integrals C(1) and S(1)" {
 
 test "a clothoid that's cut in two ends at the same place" {
   whole = from_origin(:clothoid, 600.0, -1.0 / 3000.0, 1.0 / 800.0)
-  rest = Piece { ..whole, start: whole.trace(250.0).pose, length: 350.0 }
+  cut = Piece { ..whole, length: 250.0, end_curvature: whole.curvature_at(250.0) }.end()
+  rest = Piece { ..whole, start: cut, length: 350.0 }
   expect (rest.end().position - whole.end().position).length() < 1e-8
+}
+
+test "a trace in many small steps, forward and back, agrees with one long step" {
+  piece = from_origin(:clothoid, 600.0, each(0.0, -1.0 / 3000.0), 1.0 / 300.0)
+  var trace = piece.trace(600.0)
+  for i in 0..=500 { trace = piece.trace_on(trace, F64(i)) }
+  direct = piece.trace(500.0)
+  expect (trace.travel - direct.travel).length() < 1e-9
+  expect (trace.second_moment - direct.second_moment).length() < 1e-4
 }
 
 test "a piece with no length, a NaN or endless turning isn't traceable" {

@@ -1,7 +1,7 @@
 // Builds known lines and surveys of them, for the other tests.
 
 import random
-import ./geometry { Kind, Piece, Pose, Position, direction }
+import ./geometry { Kind, Piece, Pose, Position }
 import ./limits { Limits }
 
 pub const high_speed = Limits {
@@ -49,8 +49,8 @@ pub fn beside(line: [Piece], chainage: F64, offset: F64) -> Position {
     at += 1
   }
 
-  pose = line[at].trace(left).pose
-  pose.position + direction(pose.heading).turned_right() * offset
+  trace = line[at].trace(left)
+  line[at].start.position + trace.travel + trace.ahead.turned_right() * offset
 }
 
 // Points at even steps along a line, whose sideways errors have `noise` as their deviation.

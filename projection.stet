@@ -1,12 +1,10 @@
 // Finds where points lie beside a line, which is a list of traceable pieces in order.
 
-import ./geometry { Piece, Position, Trace, direction }
+import ./geometry { Piece, Position, Trace }
 
 // The place on a line that's abreast of a point.
 pub data Foot {
   piece: Size,
-  // From the start of that piece.
-  distance: F64,
   trace: Trace,
   // How far the point is to the right of the line.
   offset: F64,
@@ -16,7 +14,7 @@ pub data Foot {
 }
 
 // A point counts as abreast of its foot when it's this close to that, in meters.
-pub const abreast = 1e-6
+const abreast = 1e-6
 
 // Newton's method needs two or three. It would never settle on a point in a gap.
 const max_steps = 12
@@ -27,16 +25,22 @@ pub fn find_feet(line: [Piece], points: [Position]) -> List<Foot> {
   require not line.is_empty()
   claim result.size == points.size
 
-  var feet = List<Foot>(), piece: Size = 0, distance = 0.0, trace = line[0].trace(0.0)
+  var feet = List<Foot>(), piece: Size = 0, trace = line[0].trace(0.0)
   for point in points {
-    var foot = measure(point, piece, distance, trace)
+    var foot = measure(point, line, piece, trace)
     for _ in 0..max_steps {
       if foot.overshoot.abs() <= abreast { break }
-      step = along_circle(trace.pose.curvature, foot.overshoot, foot.offset)
-      (piece, distance) = walk(line, piece, distance + step)
-      if piece == foot.piece and distance == foot.distance { break }
-      trace = line[piece].trace(distance)
-      foot = measure(point, piece, distance, trace)
+      step = along_circle(line[piece].curvature_at(trace.distance), foot.overshoot, foot.offset)
+      (next, distance) = walk(line, piece, trace.distance + step)
+      if next == piece and distance == trace.distance { break }
+      trace = if next == piece {
+        line[piece].trace_on(trace, distance)
+      } else {
+        line[next].trace(distance)
+      }
+
+      piece = next
+      foot = measure(point, line, piece, trace)
     }
 
     feet.push(foot)
@@ -45,16 +49,23 @@ pub fn find_feet(line: [Piece], points: [Position]) -> List<Foot> {
   feet
 }
 
-fn measure(point: Position, piece: Size, distance: F64, trace: Trace) -> Foot {
-  ahead = direction(trace.pose.heading)
-  gap = point - trace.pose.position
-  Foot { piece, distance, trace, offset: gap.dot(ahead.turned_right()), overshoot: gap.dot(ahead) }
+fn measure(point: Position, line: [Piece], piece: Size, trace: Trace) -> Foot {
+  gap = point - line[piece].start.position - trace.travel
+  Foot {
+    piece,
+    trace,
+    offset: gap.dot(trace.ahead.turned_right()),
+    overshoot: gap.dot(trace.ahead),
+  }
 }
 
 // How far to go along a circle to be abreast of a point that's ahead and to the right.
 pub fn along_circle(curvature: F64, ahead: F64, right: F64) -> F64 {
-  if curvature.abs() < 1e-12 { return ahead }
-  (curvature * ahead).atan2(1.0 - curvature * right) / curvature
+  (rise, run) = (curvature * ahead, 1.0 - curvature * right)
+  if rise.abs() >= 0.003 * run { return rise.atan2(run) / curvature }
+
+  // For a small angle the series is as good and faster, and it works for a straight too.
+  ahead / run * (1.0 - (rise / run).powi(2) / 3.0)
 }
 
 // Carries a distance that's outside its piece over to the neighbors, and stops at the line's ends.

@@ -104,7 +104,7 @@ fn fused(pieces: [Piece], kind: Kind) -> Piece {
   }
 
   if kind != :clothoid {
-    turn = pieces.sum(part => (part.start.curvature + part.end_curvature) / 2.0 * part.length)
+    turn = pieces.sum(part => part.turn())
     piece.end_curvature = if kind == :arc { turn / length } else { 0.0 }
     piece.start.curvature = piece.end_curvature
   }

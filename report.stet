@@ -37,7 +37,7 @@ pub fn elements_of(line: [Piece]) -> List<Element> {
 }
 
 pub fn measurement_of(foot: Foot, elements: [Element]) -> Measurement {
-  chainage = elements[foot.piece].start_chainage + foot.distance
+  chainage = elements[foot.piece].start_chainage + foot.trace.distance
   var element = foot.piece
   while element + 1 < elements.size and chainage >= elements[element].end_chainage { element += 1 }
   Measurement { element, chainage, offset: foot.offset, correction: -foot.offset }

@@ -23,7 +23,7 @@ pub data Stage {
 
 // Asks for the line to pass through a foot's point.
 pub fn Stage.wish_for(edit self, piece: Piece, foot: Foot, weight: F64) {
-  var equation = movement(piece, foot.trace, direction(foot.trace.pose.heading).turned_right())
+  var equation = movement(piece, foot.trace, foot.trace.ahead.turned_right())
   equation.cells[unknowns] = foot.offset
   @wishes.add(equation * weight)
 }
@@ -38,8 +38,8 @@ pub fn Stage.wish_start(edit self, piece: Piece, place: Position, weight: F64) {
 // Asks for the piece to end abreast of a place.
 pub fn Stage.wish_end(edit self, piece: Piece, place: Position, weight: F64) {
   end = piece.trace(piece.length)
-  var equation = end_movement(piece, end, direction(end.pose.heading))
-  equation.cells[unknowns] = end.pose.distance_ahead(place)
+  var equation = end_movement(piece, end, end.ahead)
+  equation.cells[unknowns] = piece.end().distance_ahead(place)
   @wishes.add(equation * weight)
 }
 
@@ -58,7 +58,7 @@ pub fn Stage.hand_over(edit self, piece: Piece, next_start: Pose) {
     Equation.fixing(if piece.kind == :clothoid { end_curvature } else { curvature }, 0.0),
   ]
 
-  gap = change_of_start(next_start, end.pose)
+  gap = change_of_start(next_start, piece.end())
   for i in 0..4 { @handover[i].cells[unknowns] = -gap[north + i] }
 }
 
@@ -99,7 +99,7 @@ fn movement(piece: Piece, trace: Trace, toward: Position) -> Equation {
   var equation = sharpening(piece) * trace.second_moment.turned_right().dot(toward)
   equation.cells[north] += toward.north
   equation.cells[east] += toward.east
-  equation.cells[heading] += (trace.pose.position - piece.start.position).turned_right().dot(toward)
+  equation.cells[heading] += trace.travel.turned_right().dot(toward)
   equation.cells[curvature] += trace.first_moment.turned_right().dot(toward)
   equation
 }
@@ -107,7 +107,7 @@ fn movement(piece: Piece, trace: Trace, toward: Position) -> Equation {
 // The end also moves when the length changes.
 fn end_movement(piece: Piece, end: Trace, toward: Position) -> Equation {
   var equation = movement(piece, end, toward)
-  equation.cells[length] += direction(end.pose.heading).dot(toward)
+  equation.cells[length] += end.ahead.dot(toward)
   equation
 }
 

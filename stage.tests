@@ -34,7 +34,7 @@ test "the model predicts how a nudge changes a point's offset" {
   point = beside([piece], 350.0, 0.01)
   foot = find_feet([piece], [point])[0]
 
-  equation = movement(piece, foot.trace, direction(foot.trace.pose.heading).turned_right())
+  equation = movement(piece, foot.trace, foot.trace.ahead.turned_right())
   predicted = foot.offset - equation.cells[unknown] * nudges[unknown]
   expect predicted.is_near(find_feet([nudged(piece, unknown)], [point])[0].offset, 1e-7)
 }
