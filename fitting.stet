@@ -30,19 +30,21 @@ const shortest_cut_piece = 0.001
 const end_weight = 0.1
 
 const max_steps = 100
+const steps_per_review = 6
 
 // A step that changes the loss by less than this share of it has made no difference.
 const least_progress = 1e-4
 
 // Returns none if no unbroken line could be found near the sketch. The sketch has clothoids and
 // other pieces in turn, and they needn't meet or keep their bounds.
-pub fn fit(sketch: [Piece], goal: Goal) -> Fit? {
+// It stops early if the loss is above `ceiling`, and isn't on its way down to that.
+pub fn fit(sketch: [Piece], goal: Goal, ceiling: F64 = F64.infinity()) -> Fit? {
   if sketch.is_empty() or not sketch.all(piece => piece.is_traceable()) { return none }
 
   // This is the Levenberg-Marquardt method. The sketch's own loss doesn't count, as it has gaps.
   var best = Fit { ..measure(sketch, goal), loss: F64.infinity() }
-  var legs = linearize(best, goal), damping = 0.1, idle_steps = 0
-  for _ in 0..max_steps {
+  var legs = linearize(best, goal), damping = 0.1, idle_steps = 0, last_review = F64.infinity()
+  for step in 0..max_steps {
     for i, piece in best.line { legs[i].damping = damping_of(piece, damping) }
     trial = take_step(best.line, plan(legs), goal).map(line => measure(line, goal))
     gain = best.loss - (trial?.loss else F64.infinity())
@@ -57,6 +59,10 @@ pub fn fit(sketch: [Piece], goal: Goal) -> Fit? {
     }
 
     if idle_steps == 2 or damping > 1e6 { break }
+    if step % steps_per_review == 1 {
+      if best.loss > ceiling and best.loss > last_review / 2.0 { break }
+      last_review = best.loss
+    }
   }
 
   if best.loss.is_finite() { best } else { none }

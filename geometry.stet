@@ -68,20 +68,20 @@ pub fn Piece.is_traceable(self) -> Bool {
   @length > 0.0 and @peak_curvature() * @length <= max_turn
 }
 
-pub fn Piece.end(self) -> Pose {
+pub fn Piece.end(self) -> Pose { Pose { ..@pose_at(@length), curvature: @end_curvature } }
+
+pub fn Piece.pose_at(self, distance: F64) -> Pose {
+  curvature = @curvature_at(distance)
   Pose {
-    position: @start.position + @trace(@length).travel,
-    heading: @start.heading + @turn(),
-    curvature: @end_curvature,
+    position: @start.position + @trace(distance).travel,
+    heading: @start.heading + (@start.curvature + curvature) / 2.0 * distance,
+    curvature,
   }
 }
 
-// The change of heading from its start to its end.
-pub fn Piece.turn(self) -> F64 { (@start.curvature + @end_curvature) / 2.0 * @length }
-
 pub fn Piece.curvature_at(self, distance: F64) -> F64 { @start.curvature + @sharpness() * distance }
 
-// Follows the piece for a distance between zero and its length.
+// Follows the piece for no more than its length. An arc or a straight can be followed back too.
 pub fn Piece.trace(self, distance: F64) -> Trace {
   start = Trace {
     distance: 0.0,

@@ -15,6 +15,7 @@ type Draft {
   // stations.
   first_stations: List<Int>,
   limits: Limits,
+  max_curvature: F64,
 }
 
 // Replaces the pieces from `from` up to `to` with one of this kind.
@@ -27,17 +28,17 @@ pub fn prune(sketch: [Piece], stations: [Position], limits: Limits) -> List<Piec
   require not sketch.is_empty()
 
   first_stations = first_stations_of(find_feet(sketch, stations), sketch.size) + [stations.size]
-  var draft = Draft { line: copy sketch, stations, first_stations, limits }
-  var at = 0
-  while at < draft.line.size {
-    // The pieces just before a change may be ready to go now, so they get another turn.
-    if draft.absorption(at) is some(change) and draft.attempt(change) {
-      at = max(at - 3, 0)
-    } else {
-      at += 1
-    }
-  }
 
+  // The limit on radius comes later, so that it can't hide what was built. This one only keeps a
+  // piece that shrinks to nothing from becoming a kink.
+  peak = sketch.map(piece => piece.peak_curvature()).max() else 0.0
+  max_curvature = max(4.0 * peak, limits.max_curvature())
+  var draft = Draft { line: copy sketch, stations, first_stations, limits, max_curvature }
+
+  // The ends come second. While a transition is still a staircase, a clothoid that ran on to the
+  // end of the survey could fit better than the straight that's really there.
+  draft.absorb_all(keeps_ends: true)
+  draft.absorb_all(keeps_ends: false)
   for i in 0..draft.line.size {
     if draft.straightening(i) is some(change) { _ = draft.attempt(change) }
   }
@@ -45,16 +46,27 @@ pub fn prune(sketch: [Piece], stations: [Position], limits: Limits) -> List<Piec
   draft.line
 }
 
+fn Draft.absorb_all(edit self, keeps_ends: Bool) {
+  var at = 0
+  while at < @line.size {
+    is_kept = keeps_ends and (at == 0 or at == @line.size - 1)
+    if not is_kept and @absorption(at) is some(change) and @attempt(change) {
+      at = max(at - 3, 0)  // The pieces just before it may be ready to go now.
+    } else {
+      at += 1
+    }
+  }
+}
+
 // Has a piece's neighbors meet in its place. That joins two steps of a staircase into one clothoid,
 // or two arcs into one.
 fn Draft.absorption(self, at: Size) -> Change? {
-  is_clothoid = @line[at].kind == :clothoid
-  if @line.size == 1 and not is_clothoid { return none }
-  Change {
-    from: max(at - 1, 0),
-    to: min(at + 2, @line.size),
-    kind: if is_clothoid { :arc } else { :clothoid },
-  }
+  (from, to) = (max(at - 1, 0), min(at + 2, @line.size))
+  if @line[at].kind == :clothoid { return Change { from, to, kind: :arc } }
+
+  // One clothoid can't stand in for two where the curvature rises and then falls.
+  is_peak = to - from == 3 and @line[from].sharpness() * @line[to - 1].sharpness() < 0.0
+  if @line.size == 1 or is_peak { none } else { Change { from, to, kind: :clothoid } }
 }
 
 // A clothoid between two straights couldn't bend, so an arc that's next to a straight stays an arc.
@@ -73,8 +85,7 @@ fn Draft.attempt(edit self, change: Change) -> Bool {
     from: if from == 0 { @stations[0] } else { @line[from].start.position },
     to: if to == @line.size { @stations[@stations.size - 1] } else { @line[to].start.position },
     limits: @limits,
-    // The limit on radius comes later, so that it can't hide what was built.
-    max_curvature: F64.infinity(),
+    max_curvature: @max_curvature,
     cuts_first: from == 0,
     cuts_last: to == @line.size,
   }
@@ -84,32 +95,35 @@ fn Draft.attempt(edit self, change: Change) -> Bool {
   var simpler = copy with_all.line[..first]
   simpler.push(fused(with_all.line[first..end], change.kind))
   simpler.extend(with_all.line[end..])
-  if fit(simpler, goal) is some(with_fewer) and is_as_good(with_fewer, with_all, @limits.wander) {
+  ceiling = with_all.loss + F64(goal.points.size) * @limits.wander.powi(2)
+  if fit(simpler, goal, ceiling) is some(with_fewer)
+      and is_as_good(with_fewer, with_all, @limits.wander) {
     @splice(from, to, with_fewer)
     return true
   }
 
-  @splice(from, to, with_all)
   false
 }
 
-// One piece that starts where these do, and is as long.
+// One piece that's as long as these, and lies near them.
 fn fused(pieces: [Piece], kind: Kind) -> Piece {
   length = pieces.sum(piece => piece.length)
-  var piece = Piece {
-    kind,
-    length,
-    start: pieces[0].start,
-    end_curvature: pieces[pieces.size - 1].end_curvature,
+  if kind == :clothoid {
+    return Piece {
+      kind,
+      length,
+      start: pieces[0].start,
+      end_curvature: pieces[pieces.size - 1].end_curvature,
+    }
   }
 
-  if kind != :clothoid {
-    turn = pieces.sum(part => part.turn())
-    piece.end_curvature = if kind == :arc { turn / length } else { 0.0 }
-    piece.start.curvature = piece.end_curvature
-  }
-
-  piece
+  // An arc or a straight is drawn back from the middle of the longest, which is the best known.
+  at = pieces.find_max_by(piece => piece.length) else panic("there are no pieces")
+  var middle = pieces[at].pose_at(pieces[at].length / 2.0)
+  if kind == :straight { middle.curvature = 0.0 }
+  behind = pieces[..at].sum(piece => piece.length) + pieces[at].length / 2.0
+  piece = Piece { kind, length, start: middle, end_curvature: middle.curvature }
+  if piece.is_traceable() { Piece { ..piece, start: piece.pose_at(-behind) } } else { piece }
 }
 
 fn is_as_good(simpler: Fit, original: Fit, tolerance: F64) -> Bool {

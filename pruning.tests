@@ -49,3 +49,11 @@ test "track that wanders within the limit is still one straight" {
   points = List.filled_by(151, i => beside(straight, F64(i) * 20.0, 0.015 * (F64(i) / 4.0).sin()))
   expect pruned(points).map(piece => piece.kind) == [:straight]
 }
+
+test "a short first straight isn't lost to the transition after it" {
+  built = line_of(0.0, [(323.7, 0.0), (439.4, bend), (515.9, bend), (642.7, 0.0), (1271.0, 0.0)])
+  points = survey_of(built, 32.7, 0.002, each(1..6))
+  limits = Limits { ..high_speed, min_transition_length: 200.0, min_arc_or_straight_length: 200.0 }
+  line = prune(sketch(chords_of(points), limits), points, limits)
+  expect line.map(piece => piece.kind) == built.map(piece => piece.kind)
+}
