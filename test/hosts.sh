@@ -2,7 +2,8 @@
 # Builds the library and its C++ caller, and runs their tests. It runs in the package's folder.
 set -eu
 
-make --silent dist/realign
+make --silent dist/realign dist/tests
+dist/tests
 
 dist/realign 5500 300 200 0.02 < hosts/cpp/viaduct.csv > dist/report.txt
 test "$(awk 'NR >= 2 && NR <= 6 { printf "%s ", $2 }' dist/report.txt)" = \

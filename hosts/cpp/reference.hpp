@@ -1,0 +1,132 @@
+// Builds surveys of known lines, and checks the library's answers against the rules in NOTES.md.
+// Its geometry is plain Simpson's rule in long doubles, and shares nothing with the library's.
+#pragma once
+
+#include <cmath>
+#include <complex>
+#include <functional>
+
+#include "railway.hpp"
+
+namespace {
+
+#define CHECK(condition) ((condition) ? void() : throw std::logic_error(#condition))
+
+// North is the real part and east the imaginary one, so multiplying by i turns right.
+using Place = std::complex<long double>;
+
+struct Shape {
+  double length, from_curvature, to_curvature;
+
+  alignment_Kind kind() const {
+    if (from_curvature != to_curvature) return alignment_Kind_clothoid;
+    return from_curvature == 0 ? alignment_Kind_straight : alignment_Kind_arc;
+  }
+};
+
+// Walks along one shape, in either direction.
+struct Walker {
+  Shape shape;
+  Place place;
+  long double start_heading, distance = 0;
+
+  long double heading(long double at) const {
+    long double change = (shape.to_curvature - shape.from_curvature) * at / shape.length;
+    return start_heading + (shape.from_curvature + change / 2) * at;
+  }
+
+  Place ahead(long double at) const { return std::polar(1.0, double(heading(at))); }
+  Place beside(long double offset) const { return place + ahead(distance) * Place(0, offset); }
+
+  void go_to(long double target) {
+    int steps = 1 + int(std::abs(target - distance) / 2);
+    long double step = (target - distance) / steps;
+    for (int i = 0; i < steps; i++, distance += step) {
+      place += (ahead(distance) + 4.0L * ahead(distance + step / 2) + ahead(distance + step)) * (step / 6);
+    }
+  }
+};
+
+// Points at even steps along the shapes, each moved right by its chainage's error. Each support can
+// move 10 mm to the left and 6 mm to the right.
+inline std::vector<railway::Point> survey(const std::vector<Shape> &shapes, double spacing,
+                                          const std::function<double(double)> &error) {
+  std::vector<railway::Point> points;
+  Walker walker{shapes[0], {3512000, 39486000}, -2.5};
+  double start = 0;
+  for (const Shape &shape : shapes) {
+    walker = {shape, walker.place, walker.heading(walker.distance)};
+    for (double at; (at = points.size() * spacing) <= start + shape.length;) {
+      walker.go_to(at - start);
+      Place place = walker.beside(error(at));
+      points.push_back({double(place.real()), double(place.imag()), 0.010, 0.006});
+    }
+    walker.go_to(shape.length);
+    start += shape.length;
+  }
+  return points;
+}
+
+inline Place place_of(const alignment_Pose &pose) { return {pose.position.north, pose.position.east}; }
+
+// It goes by the element's start, length and curvatures alone.
+inline Walker walker_of(const railway::Element &element) {
+  Shape shape{element.end_chainage - element.start_chainage, element.start.curvature, element.end.curvature};
+  return {shape, place_of(element.start), element.start.heading};
+}
+
+inline void check_elements(const std::vector<railway::Element> &elements, const railway::Limits &limits) {
+  CHECK(!elements.empty() && elements[0].start_chainage == 0);
+  for (size_t i = 0; i < elements.size(); i++) {
+    const auto &element = elements[i];
+    Walker walker = walker_of(element);
+    bool is_clothoid = element.kind == alignment_Kind_clothoid;
+    CHECK(element.kind == walker.shape.kind());
+    CHECK(1 / std::abs(element.start.curvature) >= limits.min_radius);
+    CHECK(1 / std::abs(element.end.curvature) >= limits.min_radius);
+
+    walker.go_to(walker.shape.length);
+    CHECK(std::abs(walker.place - place_of(element.end)) < 1e-6);
+    CHECK(std::abs(walker.heading(walker.distance) - element.end.heading) < 1e-9);
+    if (i + 1 == elements.size()) break;
+
+    const auto &next = elements[i + 1];
+    CHECK(place_of(next.start) == place_of(element.end) && next.start.heading == element.end.heading);
+    CHECK(next.start.curvature == element.end.curvature && next.start_chainage == element.end_chainage);
+    double shortest = is_clothoid ? limits.min_transition_length : limits.min_arc_or_straight_length;
+    CHECK(i == 0 || walker.shape.length > shortest - 1e-6);
+  }
+}
+
+// Fits the points, and checks all that has to hold of any answer.
+inline railway::Alignment checked_fit(const std::vector<railway::Point> &points, const railway::Limits &limits) {
+  auto alignment = railway::fit(points, limits);
+  const auto &elements = alignment.elements;
+  check_elements(elements, limits);
+
+  std::vector<Walker> walkers;
+  for (const auto &element : elements) walkers.push_back(walker_of(element));
+  std::vector<size_t> beyond;
+  CHECK(alignment.measurements.size() == points.size());
+  for (size_t i = 0; i < points.size(); i++) {
+    const auto &[owner, chainage, offset, correction] = alignment.measurements[i];
+    for (size_t k = 0; k < elements.size(); k++) {
+      bool is_at_end = k + 1 == elements.size() && chainage == elements[k].end_chainage;
+      bool is_inside = elements[k].start_chainage <= chainage && chainage < elements[k].end_chainage;
+      CHECK((is_inside || is_at_end) == (k == size_t(owner)));
+    }
+
+    // The point, as seen from its place on the line: ahead is real and right is imaginary.
+    Walker &walker = walkers.at(owner);
+    walker.go_to(chainage - elements[owner].start_chainage);
+    Place seen = (Place(points[i].north, points[i].east) - walker.place) / walker.ahead(walker.distance);
+    CHECK(std::abs(seen.real()) < 0.00101);
+    CHECK(std::abs(seen.imag() - offset) < 1e-6 && correction == -offset);
+    if (offset > points[i].adjustment_left || -offset > points[i].adjustment_right) beyond.push_back(i);
+  }
+
+  CHECK(alignment.beyond_adjustment == beyond);
+  return alignment;
+}
+
+}  // namespace

@@ -1,0 +1,168 @@
+// Tests the library from C++, on random railways and at full size.
+
+#include <cstdio>
+#include <random>
+#include <thread>
+
+#include "reference.hpp"
+
+namespace {
+
+// It uses no std distribution, since those differ from one standard library to another.
+struct Dice {
+  std::mt19937_64 bits;
+
+  explicit Dice(int seed) : bits(seed) {}
+  double between(double low, double high) { return low + (high - low) * (bits() >> 11) * 0x1p-53; }
+  bool chance(double probability) { return between(0, 1) < probability; }
+  double normal() {
+    double size = std::sqrt(-2 * std::log(1 - between(0, 1)));
+    return size * std::cos(between(0, 2 * M_PI));
+  }
+};
+
+const railway::Limits high_speed{
+    .min_radius = 3000, .min_transition_length = 100, .min_arc_or_straight_length = 100, .wander = 0.02};
+
+// Straights and curves of high-speed proportions, some of them compound.
+std::vector<Shape> random_line(Dice &dice, int curves) {
+  std::vector<Shape> shapes;
+  double curvature = 0;
+  auto hold = [&](double shortest, double longest) {
+    shapes.push_back({dice.between(shortest, longest), curvature, curvature});
+  };
+  auto ease_to = [&](double next) {
+    shapes.push_back({dice.between(200, 650), curvature, next});
+    curvature = next;
+  };
+
+  for (int i = 0; i < curves; i++) {
+    hold(200, dice.chance(0.3) ? 400 : 5000);
+    double side = dice.chance(0.5) ? 1 : -1;
+    ease_to(side / dice.between(3500, 12000));
+    hold(200, dice.chance(0.3) ? 400 : 3000);
+    if (dice.chance(0.15)) {
+      ease_to(curvature * dice.between(0.5, 0.75));
+      hold(400, 1500);
+    }
+    ease_to(0);
+  }
+  hold(400, 2000);
+  return shapes;
+}
+
+// Fasteners, slabs, hand measurements or piers.
+double random_spacing(Dice &dice) { return std::vector{0.65, 5.0, 10.0, 32.7}[dice.bits() % 4]; }
+
+// A survey, and how far each of its points really is from the design.
+struct Sample {
+  std::vector<railway::Point> points;
+  std::vector<double> errors;
+};
+
+// Up to 3 mm of noise. Rough track also has long waves in it, and one point in 100 is far out.
+Sample sample_of(const std::vector<Shape> &shapes, double spacing, bool is_rough, Dice &dice) {
+  double noise = dice.between(0.0005, 0.003);
+  std::vector<std::pair<double, double>> waves;
+  for (int i = 1; is_rough && i <= 4; i++) waves.push_back({dice.between(60, 400 * i), dice.between(0, 7)});
+
+  Sample sample;
+  sample.points = survey(shapes, spacing, [&](double at) {
+    double error = noise * dice.normal();
+    for (auto [length, phase] : waves) error += 0.002 * std::sin(2 * M_PI * at / length + phase);
+    if (is_rough && dice.chance(0.01)) error += dice.between(-0.3, 0.3);
+    sample.errors.push_back(error);
+    return error;
+  });
+  return sample;
+}
+
+void check_offsets(const railway::Alignment &alignment, const Sample &sample, double tolerance) {
+  for (size_t i = 0; i < sample.errors.size(); i++) {
+    CHECK(std::abs(alignment.measurements[i].offset - sample.errors[i]) < tolerance);
+  }
+}
+
+void check_kinds(const railway::Alignment &alignment, const std::vector<Shape> &shapes) {
+  CHECK(alignment.elements.size() == shapes.size());
+  for (size_t i = 0; i < shapes.size(); i++) CHECK(alignment.elements[i].kind == shapes[i].kind());
+}
+
+void check_recovery(Dice &dice, int curves, double spacing, bool is_rough, const railway::Limits &limits) {
+  auto shapes = random_line(dice, curves);
+  auto sample = sample_of(shapes, spacing, is_rough, dice);
+  auto alignment = checked_fit(sample.points, limits);
+  check_kinds(alignment, shapes);
+
+  // The waves add up to 8 mm, and a fit can't help following part of the longer ones.
+  check_offsets(alignment, sample, is_rough ? 0.012 : 0.005);
+}
+
+void smooth_track(Dice &dice) { check_recovery(dice, 2, random_spacing(dice), false, high_speed); }
+
+void rough_track(Dice &dice) { check_recovery(dice, 2, random_spacing(dice), true, high_speed); }
+
+void any_limits_that_the_line_keeps(Dice &dice) {
+  railway::Limits limits = high_speed;
+  limits.min_transition_length = dice.between(1, 200);
+  limits.min_arc_or_straight_length = dice.between(1, 200);
+  check_recovery(dice, 2, random_spacing(dice), false, limits);
+}
+
+// About 160 km, which is as long as the longest viaduct, with a point at every fastener.
+void the_longest_viaduct(Dice &dice) { check_recovery(dice, 40, 0.65, true, high_speed); }
+
+void several_threads_at_once(Dice &dice) {
+  auto points = sample_of(random_line(dice, 2), 10, true, dice).points;
+  auto alone = checked_fit(points, high_speed);
+  std::vector<railway::Alignment> results(4);
+  {
+    std::vector<std::jthread> threads;
+    for (auto &result : results) threads.emplace_back([&] { result = railway::fit(points, high_speed); });
+  }
+  for (const auto &result : results) {
+    for (size_t i = 0; i < points.size(); i++) {
+      CHECK(result.measurements.at(i).offset == alone.measurements[i].offset);
+    }
+  }
+}
+
+void a_refusal_names_its_point(Dice &dice) {
+  auto points = sample_of(random_line(dice, 1), 32.7, false, dice).points;
+  std::swap(points[20], points[21]);
+  try {
+    railway::fit(points, high_speed);
+  } catch (const railway::Refused &refused) {
+    CHECK(refused.kind == alignment_Problem_doubles_back && refused.point == 20u);
+    return;
+  }
+  CHECK(!"it was refused");
+}
+
+int failures = 0;
+
+void run(const char *name, void (*test)(Dice &), int seeds) {
+  for (int seed = 0; seed < seeds; seed++) {
+    try {
+      Dice dice(seed);
+      test(dice);
+    } catch (const std::exception &error) {
+      std::printf("%s failed with seed %d: %s\n", name, seed, error.what());
+      failures++;
+    }
+  }
+}
+
+}  // namespace
+
+#define RUN(test, seeds) run(#test, test, seeds)
+
+int main() {
+  RUN(smooth_track, 30);
+  RUN(rough_track, 30);
+  RUN(any_limits_that_the_line_keeps, 30);
+  RUN(the_longest_viaduct, 1);
+  RUN(several_threads_at_once, 1);
+  RUN(a_refusal_names_its_point, 1);
+  return failures > 0;
+}
