@@ -72,28 +72,35 @@ fn measure(take line: List<Piece>, goal: Goal) -> Fit {
   feet = find_feet(line, goal.points)
   first = line[0].start
   last = line[line.size - 1].end()
-  loss = feet.sum(foot => loss_of(foot.offset, goal.limits.wander))
+  loss = feet.sum(foot => loss_of(foot.offset, goal.outlier_offset()))
     + (end_weight * first.distance_ahead(goal.from)).powi(2)
     + (end_weight * last.distance_ahead(goal.to)).powi(2)
   Fit { line, feet, loss }
 }
 
-// Huber's loss. A point that's further off than track wanders pulls no harder for being further, so
+// Most points on sound track are well inside the limit on wander.
+fn Goal.outlier_offset(self) -> F64 { @limits.wander / 4.0 }
+
+// Huber's loss. A point that's further off than `outlier` pulls no harder for being further, so
 // one bad support doesn't drag the line away from its neighbors.
-fn loss_of(offset: F64, wander: F64) -> F64 {
-  if offset.abs() <= wander { offset * offset } else { wander * (2.0 * offset.abs() - wander) }
+fn loss_of(offset: F64, outlier: F64) -> F64 {
+  if offset.abs() <= outlier { offset * offset } else { outlier * (2.0 * offset.abs() - outlier) }
 }
 
 // The weight that gives a squared offset the same slope as its loss.
-fn weight_of(offset: F64, wander: F64) -> F64 {
-  if offset.abs() <= wander { 1.0 } else { (wander / offset.abs()).sqrt() }
+fn weight_of(offset: F64, outlier: F64) -> F64 {
+  if offset.abs() <= outlier { 1.0 } else { (outlier / offset.abs()).sqrt() }
 }
 
 fn linearize(current: Fit, goal: Goal) -> List<Leg> {
   line = current.line
   var stages = List.filled(line.size, Stage {})
   for foot in current.feet {
-    stages[foot.piece].wish_for(line[foot.piece], foot, weight_of(foot.offset, goal.limits.wander))
+    stages[foot.piece].wish_for(
+      line[foot.piece],
+      foot,
+      weight_of(foot.offset, goal.outlier_offset()),
+    )
   }
 
   stages[0].wish_start(line[0], goal.from, end_weight)

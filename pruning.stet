@@ -21,6 +21,11 @@ type Draft {
 // Replaces the pieces from `from` up to `to` with one of this kind.
 data Change { from: Size, to: Size, kind: Kind }
 
+type End = first | last
+
+// In meters. It's only where the fit starts from.
+const first_stub_length = 100.0
+
 // So that one or two bad points can't keep a piece that only serves to hide them.
 const witnesses = 3
 
@@ -39,6 +44,11 @@ pub fn prune(sketch: [Piece], stations: [Position], limits: Limits) -> List<Piec
   // end of the survey could fit better than the straight that's really there.
   draft.absorb_all(keeps_ends: true)
   draft.absorb_all(keeps_ends: false)
+  for end in End.all {
+    // A survey can reach through a short transition, and just into what follows.
+    if draft.attempt_stub(end) { _ = draft.attempt_stub(end) }
+  }
+
   for i in 0..draft.line.size {
     if draft.straightening(i) is some(change) { _ = draft.attempt(change) }
   }
@@ -80,7 +90,49 @@ fn Draft.attempt(edit self, change: Change) -> Bool {
   // The pieces that are refitted reach to an arc or a straight on each side.
   margin = if change.kind == :clothoid { 3 } else { 2 }
   (from, to) = (max(change.from - margin, 0), min(change.to + margin, @line.size))
-  goal = Goal {
+  goal = @goal_for(from, to)
+  with_all = fit(@line[from..to], goal) else return false
+
+  (first, end) = (change.from - from, change.to - from)
+  simpler =
+    with_all.line[..first] + [fused(with_all.line[first..end], change.kind)] + with_all.line[end..]
+  ceiling = with_all.loss + F64(goal.points.size) * @limits.wander.powi(2)
+  with_fewer = fit(simpler, goal, ceiling) else return false
+  if not is_as_good(with_fewer, with_all, @limits.wander) { return false }
+  @splice(from, to, with_fewer)
+  true
+}
+
+// A survey may reach only a little way into an element, too little for the sketch to have shown it.
+// This splits such a stub off one end, if the line follows the survey clearly better with it.
+fn Draft.attempt_stub(edit self, end: End) -> Bool {
+  reach = min(3, @line.size)
+  (from, to) = if end == :first { (0, reach) } else { (@line.size - reach, @line.size) }
+  goal = @goal_for(from, to)
+  without = fit(@line[from..to], goal) else return false
+  with_stub = fit(with_stub_at(end, without.line), goal) else return false
+  if is_as_good(without, with_stub, @limits.wander) { return false }
+  @splice(from, to, with_stub)
+  true
+}
+
+fn with_stub_at(end: End, line: [Piece]) -> List<Piece> {
+  piece = if end == :first { line[0] } else { line[line.size - 1] }
+  stub = min(piece.length / 3.0, first_stub_length)
+  distance = if end == :first { stub } else { piece.length - stub }
+  cut = piece.pose_at(distance)
+  before = Piece { ..piece, length: distance, end_curvature: cut.curvature }
+  after = Piece { ..piece, length: piece.length - distance, start: cut }
+
+  kind: Kind = if piece.kind == :clothoid { :arc } else { :clothoid }
+  match end {
+    :first => [fused([before], kind), after] + line[1..]
+    :last => line[..line.size - 1] + [before, fused([after], kind)]
+  }
+}
+
+fn Draft.goal_for(self, from: Size, to: Size) -> Goal {
+  Goal {
     points: @stations[@first_stations[from]..@first_stations[to]],
     from: if from == 0 { @stations[0] } else { @line[from].start.position },
     to: if to == @line.size { @stations[@stations.size - 1] } else { @line[to].start.position },
@@ -89,20 +141,6 @@ fn Draft.attempt(edit self, change: Change) -> Bool {
     cuts_first: from == 0,
     cuts_last: to == @line.size,
   }
-
-  with_all = fit(@line[from..to], goal) else return false
-  (first, end) = (change.from - from, change.to - from)
-  var simpler = copy with_all.line[..first]
-  simpler.push(fused(with_all.line[first..end], change.kind))
-  simpler.extend(with_all.line[end..])
-  ceiling = with_all.loss + F64(goal.points.size) * @limits.wander.powi(2)
-  if fit(simpler, goal, ceiling) is some(with_fewer)
-      and is_as_good(with_fewer, with_all, @limits.wander) {
-    @splice(from, to, with_fewer)
-    return true
-  }
-
-  false
 }
 
 // One piece that's as long as these, and lies near them.
@@ -126,15 +164,15 @@ fn fused(pieces: [Piece], kind: Kind) -> Piece {
   if piece.is_traceable() { Piece { ..piece, start: piece.pose_at(-behind) } } else { piece }
 }
 
-fn is_as_good(simpler: Fit, original: Fit, tolerance: F64) -> Bool {
+// The simpler line is worse if it misses some point by an extra `wander`, and enough points agree.
+fn is_as_good(simpler: Fit, original: Fit, wander: F64) -> Bool {
   if simpler.loss <= original.loss { return true }
 
-  var worse = 0
-  for i, foot in simpler.feet {
-    if foot.offset.abs() > original.feet[i].offset.abs() + tolerance { worse += 1 }
-  }
-
-  worse < witnesses
+  harms = List.filled_by(
+    simpler.feet.size,
+    i => simpler.feet[i].offset.abs() - original.feet[i].offset.abs(),
+  )
+  harms.all(harm => harm <= wander) or harms.count(harm => harm > wander / 4.0) < witnesses
 }
 
 fn Draft.splice(edit self, from: Size, to: Size, part: Fit) {

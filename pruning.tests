@@ -57,3 +57,24 @@ test "a short first straight isn't lost to the transition after it" {
   line = prune(sketch(chords_of(points), limits), points, limits)
   expect line.map(piece => piece.kind) == built.map(piece => piece.kind)
 }
+
+test "a survey that reaches a little way into an element" {
+  shapes: List<(F64, F64)> =
+    each([(1200.0, bend), (120.0, 0.7 * bend)], [(700.0, bend), (250.0, 0.0), (130.0, 0.0)])
+  expect_recovery(line_of(bend, shapes))
+  expect_recovery(line_of(-1.0 / 10537.0, [
+    (258.4, -1.0 / 10537.0),
+    (209.9, -1.0 / 14631.0),
+    (700.0, -1.0 / 14631.0),
+  ]))
+}
+
+test "bad points at the ends don't get elements of their own" {
+  straight = line_of(0.0, [(2000.0, 0.0)])
+  var points = survey_of(straight, 20.0, 0.001)
+  for (i, offset) in [(0, 0.08), (1, 0.03), (100, -0.2)] {
+    points[i] = beside(straight, F64(i) * 20.0, offset)
+  }
+
+  expect pruned(points).map(piece => piece.kind) == [:straight]
+}
