@@ -29,6 +29,9 @@ const shortest_cut_piece = 0.001
 // Nothing else says where the line ends, so a light pull is enough.
 const end_weight = 0.1
 
+const least_damping = 1e-4
+const first_damping = 0.1
+const settling_damping = 1.0
 const max_steps = 100
 const steps_per_review = 6
 
@@ -41,32 +44,65 @@ const least_progress = 1e-4
 pub fn fit(sketch: [Piece], goal: Goal, ceiling: F64 = F64.infinity()) -> Fit? {
   if sketch.is_empty() or not sketch.all(piece => piece.is_traceable()) { return none }
 
-  // This is the Levenberg-Marquardt method. The sketch's own loss doesn't count, as it has gaps.
-  var best = Fit { ..measure(sketch, goal), loss: F64.infinity() }
-  var legs = linearize(best, goal), damping = 0.1, idle_steps = 0, last_review = F64.infinity()
-  for step in 0..max_steps {
-    for i, piece in best.line { legs[i].damping = damping_of(piece, damping) }
-    trial = take_step(best.line, plan(legs), goal).map(line => measure(line, goal))
+  // This is the Levenberg-Marquardt method.
+  var best = try close_gaps(measure(sketch, goal), goal)
+  var legs = linearize(best, goal), damping = first_damping, idle_steps = 0, last_review = best.loss
+  for step in 1..=max_steps {
+    var trial = try_step(best.line, edit legs, damping, goal)
+    if trial is some(overshot) and overshot.loss > best.loss * (1.0 + least_progress) {
+      trial = settle(overshot, goal)
+    }
+
     gain = best.loss - (trial?.loss else F64.infinity())
-    is_idle = gain.abs() < least_progress * best.loss + 1e-12
-    idle_steps = if is_idle and gain.is_finite() { idle_steps + 1 } else { 0 }
+    idle_steps = if gain.abs() < least_progress * best.loss + 1e-12 { idle_steps + 1 } else { 0 }
     if gain > 0.0 and take trial is some(better) {
       best = better
       legs = linearize(best, goal)
-      damping /= 3.0
+      damping = max(damping / 3.0, least_damping)
     } else {
       damping *= 4.0
     }
 
     if idle_steps == 2 or damping > 1e6 { break }
-    if step % steps_per_review == 1 {
+    if step % steps_per_review == 0 {
       if best.loss > ceiling and best.loss > last_review / 2.0 { break }
       last_review = best.loss
     }
   }
 
-  if best.loss.is_finite() { best } else { none }
+  best
 }
+
+// The first step has to be taken even if it raises the loss, since the sketch owes its low loss to
+// its gaps. So a poor one is tried again with more damping, and the best is kept.
+fn close_gaps(sketch: Fit, goal: Goal) -> Fit? {
+  good_enough = 2.0 * sketch.loss + goal.loss_of_wander()
+  var legs = linearize(sketch, goal), best: Fit? = none
+  for factor in [1.0, 10.0, 100.0, 1000.0] {
+    trial = try_step(sketch.line, edit legs, first_damping * factor, goal) else continue
+    if trial.loss <= good_enough { return trial }
+    if trial.loss < (best?.loss else F64.infinity()) { best = trial }
+  }
+
+  best
+}
+
+// A long step may find better lengths and still raise the loss, because the curvatures that suit
+// them aren't quite the ones that were predicted. A second step, which holds the lengths back,
+// mends that.
+fn settle(trial: Fit, goal: Goal) -> Fit? {
+  var legs = linearize(trial, goal)
+  try_step(trial.line, edit legs, settling_damping, goal)
+}
+
+fn try_step(line: [Piece], edit legs: [Leg], damping: F64, goal: Goal) -> Fit? {
+  for i, piece in line { legs[i].damping = damping_of(piece, damping) }
+  fitted = measure(try take_step(line, plan(legs), goal), goal)
+  if fitted.loss.is_finite() { fitted } else { none }
+}
+
+// A generous allowance for track that wanders as far as it may at every point.
+pub fn Goal.loss_of_wander(self) -> F64 { F64(@points.size) * @limits.wander.powi(2) }
 
 fn measure(take line: List<Piece>, goal: Goal) -> Fit {
   feet = find_feet(line, goal.points)

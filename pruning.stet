@@ -49,6 +49,9 @@ pub fn prune(sketch: [Piece], stations: [Position], limits: Limits) -> List<Piec
     if draft.attempt_stub(end) { _ = draft.attempt_stub(end) }
   }
 
+  // A change can fail only because the pieces near it were still poorly fitted, so try them all
+  // again.
+  draft.absorb_all(keeps_ends: false)
   for i in 0..draft.line.size {
     if draft.straightening(i) is some(change) { _ = draft.attempt(change) }
   }
@@ -96,8 +99,7 @@ fn Draft.attempt(edit self, change: Change) -> Bool {
   (first, end) = (change.from - from, change.to - from)
   simpler =
     with_all.line[..first] + [fused(with_all.line[first..end], change.kind)] + with_all.line[end..]
-  ceiling = with_all.loss + F64(goal.points.size) * @limits.wander.powi(2)
-  with_fewer = fit(simpler, goal, ceiling) else return false
+  with_fewer = fit(simpler, goal, ceiling: with_all.loss + goal.loss_of_wander()) else return false
   if not is_as_good(with_fewer, with_all, @limits.wander) { return false }
   @splice(from, to, with_fewer)
   true

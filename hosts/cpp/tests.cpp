@@ -109,6 +109,21 @@ void any_limits_that_the_line_keeps(Dice &dice) {
   check_recovery(dice, 2, random_spacing(dice), false, limits);
 }
 
+// Each of these once left the fit stuck on a staircase, or sent it far from the points.
+void lines_that_were_once_hard(Dice &dice) {
+  auto curve = [](double before, double in, double arc, double radius, double out, double after) {
+    double bend = 1 / radius;
+    return std::vector<Shape>{{before, 0, 0}, {in, 0, bend}, {arc, bend, bend}, {out, bend, 0}, {after, 0, 0}};
+  };
+  railway::Limits limits = high_speed;
+  limits.min_transition_length = limits.min_arc_or_straight_length = 200;
+  for (const auto &shapes : {curve(351.8, 566.9, 2959.2, 10764, 589.0, 1598.1),
+                             curve(358.5, 591.9, 262.9, -3934, 489.3, 3039.4),
+                             curve(2165.3, 391.2, 247.4, 3623, 518.0, 3769.7)}) {
+    check_kinds(checked_fit(sample_of(shapes, 10, true, dice).points, limits), shapes);
+  }
+}
+
 // About 160 km, which is as long as the longest viaduct, with a point at every fastener.
 void the_longest_viaduct(Dice &dice) { check_recovery(dice, 40, 0.65, true, high_speed); }
 
@@ -161,6 +176,7 @@ int main() {
   RUN(smooth_track, 30);
   RUN(rough_track, 30);
   RUN(any_limits_that_the_line_keeps, 30);
+  RUN(lines_that_were_once_hard, 5);
   RUN(the_longest_viaduct, 1);
   RUN(several_threads_at_once, 1);
   RUN(a_refusal_names_its_point, 1);
