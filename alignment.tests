@@ -29,6 +29,26 @@ test "recovers a curve, and lists the supports that can't reach it" {
   }
 }
 
+test "a curve that was built too tight is opened out, and its supports are listed" {
+  radius = each(6900.0, 3000.0)
+  bend = 1.0 / radius
+  built = line_of(0.0, [(3000.0, 0.0), (400.0, bend), (800.0, bend), (400.0, 0.0), (3000.0, 0.0)])
+  alignment = fit(supports(survey_of(built, 50.0)), Limits { ..high_speed, min_radius: 7000.0 })
+  expect alignment.elements.map(element => element.kind) == built.map(piece => piece.kind)
+  expect 7000.0 <= 1.0 / alignment.elements[2].start.curvature < 7000.001
+  expect alignment.beyond_adjustment.any(i => 68 <= i <= 84)
+
+  // The far straights stay put, unless the curve moves so much that turning them fits better.
+  if radius == 6900.0 { expect alignment.beyond_adjustment.all(i => 20 <= i <= 132) }
+}
+
+test "a compound curve that's all too tight becomes one arc" {
+  (wide, tight) = (1.0 / 4000.0, 1.0 / 3000.0)
+  built = line_of(wide, [(600.0, wide), (200.0, tight), (600.0, tight)])
+  alignment = fit(supports(survey_of(built, 20.0)), Limits { ..high_speed, min_radius: 7000.0 })
+  expect alignment.elements.map(element => element.kind) == [:arc]
+}
+
 test "a correction that takes exactly the adjustment isn't listed" {
   point = supports([Position { north: 0.0, east: 0.0 }])[0]
   expect point.can_move(0.004) and point.can_move(-0.01)

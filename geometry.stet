@@ -63,6 +63,10 @@ pub fn Piece.sharpness(self) -> F64 { (@end_curvature - @start.curvature) / @len
 
 pub fn Piece.peak_curvature(self) -> F64 { max(@start.curvature.abs(), @end_curvature.abs()) }
 
+pub fn peak_curvature(line: [Piece]) -> F64 {
+  line.map(piece => piece.peak_curvature()).max() else 0.0
+}
+
 // Only a piece that passes this may be traced. A NaN in its shape doesn't pass.
 pub fn Piece.is_traceable(self) -> Bool {
   @length > 0.0 and @peak_curvature() * @length <= max_turn

@@ -3,7 +3,7 @@
 // Each simplification is tried by fitting the pieces around it both with and without it.
 
 import ./fitting { Fit, Goal, fit }
-import ./geometry { Kind, Piece, Position }
+import ./geometry { Kind, Piece, Position, peak_curvature }
 import ./limits { Limits }
 import ./projection { Foot, find_feet }
 
@@ -36,8 +36,7 @@ pub fn prune(sketch: [Piece], stations: [Position], limits: Limits) -> List<Piec
 
   // The limit on radius comes later, so that it can't hide what was built. This one only keeps a
   // piece that shrinks to nothing from becoming a kink.
-  peak = sketch.map(piece => piece.peak_curvature()).max() else 0.0
-  max_curvature = max(4.0 * peak, limits.max_curvature())
+  max_curvature = max(4.0 * peak_curvature(sketch), limits.max_curvature())
   var draft = Draft { line: copy sketch, stations, first_stations, limits, max_curvature }
 
   // The ends come second. While a transition is still a staircase, a clothoid that ran on to the
@@ -143,6 +142,19 @@ fn Draft.goal_for(self, from: Size, to: Size) -> Goal {
     cuts_first: from == 0,
     cuts_last: to == @line.size,
   }
+}
+
+// A clothoid is left flat when both of its ends are held at the limit on radius. It's then part of
+// one arc with its neighbors.
+pub fn without_flat_clothoids(line: [Piece]) -> List<Piece> {
+  var rest = copy line
+  while rest.find_where(piece => piece.kind == :clothoid and piece.sharpness() == 0.0) is some(at) {
+    (from, to) = (max(at - 1, 0), min(at + 2, rest.size))
+    kind: Kind = if rest[at].end_curvature == 0.0 { :straight } else { :arc }
+    rest = rest[..from] + [fused(rest[from..to], kind)] + rest[to..]
+  }
+
+  rest
 }
 
 // One piece that's as long as these, and lies near them.

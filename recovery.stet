@@ -1,23 +1,27 @@
 // The steps from a survey to its line: sketch it, prune it, and fit it within the limit on radius.
 
 import ./fitting { Fit, Goal, fit }
-import ./geometry { Position, direction }
+import ./geometry { Piece, Position, direction, peak_curvature }
 import ./limits { Limits }
 import ./problem { Problem }
-import ./pruning { prune }
+import ./pruning { prune, without_flat_clothoids }
 import ./reading { sketch }
 import ./stations { chords_of, usual_spacing }
 
 // In meters. The fit leaves far less than this between an end of the line and the outermost point.
 const max_overshoot = 0.001
 
+// The share of its curvature that a tight curve keeps at each stage of being opened out.
+const easing = 0.85
+
+// One is nearly always enough.
+const max_final_fits = 8
+
 // The line has a foot for each point.
 pub fn recover(points: [Position], limits: Limits) -> Fit fails Problem {
   chords = chords_of(points)
   (first, last) = (chords[0], chords[chords.size - 1])
   stations = chords.map(chord => chord.from) + [last.to]
-  line = prune(sketch(chords, limits), stations, limits)
-
   goal = Goal {
     points,
     from: outermost(points, direction(first.heading) * -1.0),
@@ -26,9 +30,40 @@ pub fn recover(points: [Position], limits: Limits) -> Fit fails Problem {
     max_curvature: limits.max_curvature(),
   }
 
-  fitted = fit(line, goal) else fail :no_fit
-  if not fitted.feet.all(foot => foot.overshoot.abs() <= max_overshoot) { fail :no_fit }
-  fitted
+  built = prune(sketch(chords, limits), stations, limits)
+  eased = ease(built, Goal { ..goal, points: stations }) else fail :no_fit
+  fit_to_cover(eased, goal) else fail :no_fit
+}
+
+// Opens out curves that were built too tight, a little at a time, since that may move the line too
+// far for one fit to follow. The last of the way is left to the final fit.
+fn ease(built: [Piece], goal: Goal) -> List<Piece>? {
+  var line = copy built, allowed = peak_curvature(built) * easing
+  while allowed > goal.max_curvature {
+    line = (try fit(line, Goal { ..goal, max_curvature: allowed })).line
+    allowed = min(allowed, peak_curvature(line)) * easing
+  }
+
+  line
+}
+
+// The final fit, which has to reach every point, and leave no clothoid that's really an arc.
+fn fit_to_cover(sketch: [Piece], first_goal: Goal) -> Fit? {
+  var line = copy sketch, goal = first_goal
+  for _ in 0..max_final_fits {
+    fitted = try fit(line, goal)
+    line = without_flat_clothoids(fitted.line)
+    is_covered = fitted.feet.all(foot => foot.overshoot.abs() <= max_overshoot)
+    if is_covered and line == fitted.line { return fitted }
+
+    // Where the limits hold the line far from its points, it can settle short of them.
+    behind = min(fitted.feet.map(foot => foot.overshoot).min() else 0.0, 0.0)
+    beyond = max(fitted.feet.map(foot => foot.overshoot).max() else 0.0, 0.0)
+    goal.from += direction(line[0].start.heading) * (2.0 * behind)
+    goal.to += direction(line[line.size - 1].end().heading) * (2.0 * beyond)
+  }
+
+  none
 }
 
 // The first few points may be out of order, so the first isn't always the one at the line's end.

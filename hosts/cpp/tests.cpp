@@ -109,6 +109,16 @@ void any_limits_that_the_line_keeps(Dice &dice) {
   check_recovery(dice, 2, random_spacing(dice), false, limits);
 }
 
+// The fit can't follow the points here, but it has to keep the rules.
+void limits_that_the_line_breaks(Dice &dice) {
+  railway::Limits limits = high_speed;
+  limits.min_radius = dice.between(5000, dice.chance(0.3) ? 50000 : 9000);
+  limits.min_transition_length = dice.between(100, 700);
+  limits.min_arc_or_straight_length = dice.between(100, 500);
+  auto shapes = random_line(dice, 2);
+  checked_fit(sample_of(shapes, dice.between(5, 33), true, dice).points, limits);
+}
+
 // Each of these once left the fit stuck on a staircase, or sent it far from the points.
 void lines_that_were_once_hard(Dice &dice) {
   auto curve = [](double before, double in, double arc, double radius, double out, double after) {
@@ -176,6 +186,7 @@ int main() {
   RUN(smooth_track, 30);
   RUN(rough_track, 30);
   RUN(any_limits_that_the_line_keeps, 30);
+  RUN(limits_that_the_line_breaks, 30);
   RUN(lines_that_were_once_hard, 5);
   RUN(the_longest_viaduct, 1);
   RUN(several_threads_at_once, 1);
