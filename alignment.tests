@@ -107,3 +107,43 @@ test "each limit has to be a finite length above zero" {
   )
   expect fit(supports(survey_of(simple_curve(7000.0), 100.0)), limits) fails :bad_limits
 }
+
+test "limits that are next to nothing still give the curve" {
+  built = simple_curve(7000.0)
+  tiny = Limits {
+    ..high_speed,
+    min_radius: 1e-73,
+    min_transition_length: 1e-242,
+    min_arc_or_straight_length: 1e-242,
+  }
+
+  points = supports(survey_of(built, 20.0, 0.001))
+  expect fit(points, tiny).elements.map(element => element.kind) == built.map(piece => piece.kind)
+  expect fit(points[..2], tiny).elements.map(element => element.kind) == [:straight]
+}
+
+test "coordinates too large to work with are refused" {
+  far = Position { north: 1e300, east: -1e300 }
+  expect fit(supports([far * -1.0, far * 0.5, far]), high_speed) fails :no_fit
+}
+
+// It may be refused, but it mustn't panic or give an answer with a number missing.
+test "any numbers at all" (steps: List<(F64, F64)>, radius: F64, length: F64, wander: F64) {
+  var positions = List<Position>(), at = Position { north: 0.0, east: 0.0 }
+  for (north, east) in steps {
+    at += Position { north: north.abs(), east }
+    positions.push(at)
+  }
+
+  limits = Limits {
+    min_radius: radius.abs(),
+    min_transition_length: length.abs(),
+    min_arc_or_straight_length: length.abs(),
+    wander: wander.abs(),
+  }
+
+  alignment = fit(supports(positions), limits) catch _ { return }
+  expect alignment.measurements.all(
+    point => point.chainage.is_finite() and point.offset.is_finite()
+  )
+}

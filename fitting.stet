@@ -2,7 +2,7 @@
 
 import ./geometry { Kind, Piece, Pose, Position }
 import ./least_squares { Equation, Triangle, unknowns }
-import ./limits { Limits }
+import ./limits { Limits, shortest_piece }
 import ./plan { Bound, Leg, plan }
 import ./projection { Foot, find_feet }
 import ./stage { Stage, change_of_start, curvature, east, end_curvature, heading, length, north }
@@ -23,8 +23,9 @@ pub data Goal {
 // A line, with a foot for each of its goal's points.
 pub data Fit { line: List<Piece>, feet: List<Foot>, loss: F64 }
 
-// In meters. A piece that's cut can't vanish altogether, since a clothoid needs a length.
-const shortest_cut_piece = 0.001
+// In radians. The linear model says nothing about a line that's swung further than this in one
+// step.
+const max_swing = 1.0
 
 // Nothing else says where the line ends, so a light pull is enough.
 const end_weight = 0.1
@@ -146,15 +147,16 @@ fn linearize(current: Fit, goal: Goal) -> List<Leg> {
   List.filled_by(line.size, i => Leg {
     stage: stages[i],
     bounds: bounds_of(line, i, goal),
-    damping: [Equation {}; 2],
+    damping: [Equation {}; 3],
   })
 }
 
 // Offsets are nearly linear in the curvatures, so it's mostly the lengths that need holding back.
-fn damping_of(piece: Piece, damping: F64) -> [Equation; 2] {
+fn damping_of(piece: Piece, damping: F64) -> [Equation; 3] {
   [
     Equation.fixing(length, 0.0) * (damping / min(piece.length + 10.0, 300.0)),
     Equation.fixing(end_curvature, 0.0) * (damping * 100.0),
+    Equation.fixing(curvature, 0.0) * (damping * 100.0),
   ]
 }
 
@@ -180,10 +182,10 @@ fn within_limit(unknown: Int, value: F64, limit: F64) -> Bound {
 }
 
 fn Goal.min_length(self, line: [Piece], at: Size) -> F64 {
-  if (at == 0 and @cuts_first) or (at == line.size - 1 and @cuts_last) { return shortest_cut_piece }
+  if (at == 0 and @cuts_first) or (at == line.size - 1 and @cuts_last) { return shortest_piece }
   match line[at].kind {
-    :clothoid => @limits.min_transition_length
-    :straight | :arc => @limits.min_arc_or_straight_length
+    :clothoid => @limits.shortest_transition()
+    :straight | :arc => @limits.shortest_arc_or_straight()
   }
 }
 
@@ -199,6 +201,8 @@ fn Goal.max_curvature_of(self, line: [Piece], at: Size) -> F64 {
 fn take_step(line: [Piece], responses: [Triangle], goal: Goal) -> List<Piece>? {
   var x = [0.0; 6]
   responses[0].solve(edit x, north, unknowns)
+  if not (x[heading].abs() <= max_swing) { return none }
+
   first = line[0].start
   start_limit = goal.max_curvature_of(line, 0)
   var start = Pose {

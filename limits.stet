@@ -18,6 +18,16 @@ pub fn Limits.are_valid(self) -> Bool {
     and is_positive(@wander)
 }
 
+// In meters. No piece may vanish altogether, since a clothoid with no length is a jump in
+// curvature.
+pub const shortest_piece = 0.001
+
+pub fn Limits.shortest_transition(self) -> F64 { max(@min_transition_length, shortest_piece) }
+
+pub fn Limits.shortest_arc_or_straight(self) -> F64 {
+  max(@min_arc_or_straight_length, shortest_piece)
+}
+
 // It's a hair inside the limit, so that rounding can't put one over a curvature below `min_radius`.
 pub fn Limits.max_curvature(self) -> F64 { (1.0 - 1e-15) / @min_radius }
 

@@ -5,13 +5,13 @@
 // fit of all the lengths and curvatures at once, it's as accurate on a long line as on a short one.
 
 import ./least_squares { Equation, Triangle, unknowns }
-import ./stage { Stage, curvature, end_curvature, length, north }
+import ./stage { Stage, length, north }
 
 // The least and greatest change that an unknown may have.
 pub data Bound { unknown: Int, low: F64, high: F64 }
 
 // A piece's model, with what holds it back.
-pub data Leg { stage: Stage, bounds: List<Bound>, damping: [Equation; 2] }
+pub data Leg { stage: Stage, bounds: List<Bound>, damping: [Equation; 3] }
 
 // These are stiff enough to hold an unknown at its bound, but it still presses past by a hair. So a
 // bound that it has stopped pressing on can be told apart, and let go.

@@ -3,7 +3,7 @@ fn leg(low: F64, high: F64) -> Leg {
   var stage = Stage {}
   for i in 0..4 { stage.handover[i] = Equation.fixing(north + i, 0.0) }
   stage.handover[0].cells[length] = 1.0
-  damping = [Equation.fixing(length, 0.0) * 1e-3, Equation {}]
+  damping = [Equation.fixing(length, 0.0) * 1e-3, Equation {}, Equation {}]
   Leg { stage, bounds: [Bound { unknown: length, low, high }], damping }
 }
 

@@ -30,7 +30,7 @@ const first_stub_length = 100.0
 const witnesses = 3
 
 pub fn prune(sketch: [Piece], stations: [Position], limits: Limits) -> List<Piece> {
-  require not sketch.is_empty()
+  require not sketch.is_empty() and sketch.all(piece => piece.is_traceable())
 
   first_stations = first_stations_of(find_feet(sketch, stations), sketch.size) + [stations.size]
 

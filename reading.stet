@@ -79,12 +79,12 @@ pub fn sketch(chords: [Chord], limits: Limits) -> List<Piece> {
 // The shortest transition, and half of the room that the shorter run has to spare.
 fn transition_length(before: Run, after: Run, limits: Limits) -> F64 {
   spare = min(before.to - before.from, after.to - after.from) - shortest_run(limits)
-  limits.min_transition_length + max(spare, 0.0) / 2.0
+  limits.shortest_transition() + max(spare, 0.0) / 2.0
 }
 
 // A run holds an arc and half of each transition beside it.
 fn shortest_run(limits: Limits) -> F64 {
-  limits.min_arc_or_straight_length + limits.min_transition_length
+  limits.shortest_arc_or_straight() + limits.shortest_transition()
 }
 
 fn Run.pose_at(self, chords: [Chord], chainage: F64) -> Pose {
@@ -145,7 +145,7 @@ fn best_division(
     has_room = match (start == 0, end == chords.size) {
       (true, true) => true
       (false, false) => end - start >= 2 and to - from >= shortest_run(limits)
-      else => end - start >= 2 and to - from > limits.min_transition_length
+      else => end - start >= 2 and to - from > limits.shortest_transition()
     }
 
     if has_room and cost < found.cost {

@@ -30,7 +30,9 @@ pub fn recover(points: [Position], limits: Limits) -> Fit fails Problem {
     max_curvature: limits.max_curvature(),
   }
 
-  built = prune(sketch(chords, limits), stations, limits)
+  rough = sketch(chords, limits)
+  if not rough.all(piece => piece.is_traceable()) { fail :no_fit }
+  built = prune(rough, stations, limits)
   eased = ease(built, Goal { ..goal, points: stations }) else fail :no_fit
   fit_to_cover(eased, goal) else fail :no_fit
 }

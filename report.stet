@@ -23,7 +23,7 @@ pub fn elements_of(line: [Piece]) -> List<Element> {
   for piece in line {
     end_chainage = chainage + piece.length
     elements.push(Element {
-      kind: piece.kind,
+      kind: kind_of(piece),
       start_chainage: chainage,
       end_chainage,
       start: piece.start,
@@ -34,6 +34,12 @@ pub fn elements_of(line: [Piece]) -> List<Element> {
   }
 
   elements
+}
+
+// A piece's own kind says what it was free to be. An arc could still have come out straight.
+fn kind_of(piece: Piece) -> Kind {
+  if piece.start.curvature != piece.end_curvature { return :clothoid }
+  if piece.end_curvature == 0.0 { :straight } else { :arc }
 }
 
 pub fn measurement_of(foot: Foot, elements: [Element]) -> Measurement {

@@ -39,7 +39,8 @@ struct Walker {
   Place beside(long double offset) const { return place + ahead(distance) * Place(0, offset); }
 
   void go_to(long double target) {
-    int steps = 1 + int(std::abs(target - distance) / 2);
+    double peak = std::max(std::abs(shape.from_curvature), std::abs(shape.to_curvature));
+    int steps = 1 + int(std::abs(target - distance) * (0.5 + 1000 * peak));
     long double step = (target - distance) / steps;
     for (int i = 0; i < steps; i++, distance += step) {
       place += (ahead(distance) + 4.0L * ahead(distance + step / 2) + ahead(distance + step)) * (step / 6);
