@@ -4,7 +4,7 @@ import ./geometry { Position }
 import ./limits { Limits }
 import ./problem { Problem }
 import ./recovery { recover }
-import ./report { Element, Measurement, elements_of, measurement_of }
+import ./report { Element, Measurement, elements_of, is_in, measurements_of }
 
 // A surveyed point on the centerline, in meters on a plane grid.
 pub data Point {
@@ -27,6 +27,50 @@ pub data Alignment {
 
 // Fits one unbroken line to points that are in order along it, and measures each point against it.
 export fn fit(points: [Point], limits: Limits) -> Alignment fails Problem {
+  // The line has no break.
+  claim if succeeds {
+    every i in 1..result.elements.size {
+      identical(result.elements[i].start, result.elements[i - 1].end)
+        and result.elements[i].start_chainage == result.elements[i - 1].end_chainage
+    }
+  }
+
+  // No curve is tighter than the minimum radius.
+  claim if succeeds {
+    every element in result.elements {
+      element.start.curvature.abs() <= 1.0 / limits.min_radius
+        and element.end.curvature.abs() <= 1.0 / limits.min_radius
+    }
+  }
+
+  // Every point is in the element that it names, and in no other.
+  claim if succeeds {
+    result.measurements.size == points.size and every measured in result.measurements {
+      every at: Int {
+        is_in(measured.chainage, result.elements, at) == (at == measured.element)
+      }
+    }
+  }
+
+  // A support is listed just when it needs more than its adjustment.
+  claim if succeeds {
+    result.measurements.size == points.size and every i in 0..points.size {
+      result.beyond_adjustment.has(i)
+        == not (-points[i].adjustment_left
+          <= result.measurements[i].correction
+          <= points[i].adjustment_right)
+    }
+  }
+
+  // However the correction's sign is meant, a support that isn't listed can reach the line.
+  claim if succeeds {
+    result.measurements.size == points.size and every i in 0..points.size {
+      result.beyond_adjustment.has(i)
+        or (result.measurements[i].offset <= points[i].adjustment_left
+          and -result.measurements[i].offset <= points[i].adjustment_right)
+    }
+  }
+
   if not limits.are_valid() { fail :bad_limits }
   for i, point in points {
     if not (point.north.is_finite() and point.east.is_finite()) { fail :bad_coordinate(i) }
@@ -37,7 +81,7 @@ export fn fit(points: [Point], limits: Limits) -> Alignment fails Problem {
 
   fitted = recover(points.map(point => Position { north: point.north, east: point.east }), limits)
   elements = elements_of(fitted.line)
-  measurements = fitted.feet.map(foot => measurement_of(foot, elements))
+  measurements = measurements_of(fitted.feet, elements)
   Alignment {
     elements,
     measurements,
@@ -47,6 +91,9 @@ export fn fit(points: [Point], limits: Limits) -> Alignment fails Problem {
 
 fn find_beyond_adjustment(points: [Point], measurements: [Measurement]) -> List<Size> {
   require points.size == measurements.size
+  claim every i in 0..points.size {
+    result.has(i) == not points[i].can_move(measurements[i].correction)
+  }
 
   var found = List<Size>()
   for i, point in points {

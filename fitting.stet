@@ -1,6 +1,6 @@
 // Fits a sketch's lengths and curvatures to surveyed points, as one unbroken line.
 
-import ./geometry { Kind, Piece, Pose, Position }
+import ./geometry { Kind, Piece, Pose, Position, is_sound }
 import ./least_squares { Equation, Triangle, unknowns }
 import ./limits { Limits, shortest_piece }
 import ./plan { Bound, Leg, plan }
@@ -18,10 +18,16 @@ pub data Goal {
   // Whether the survey stops partway through the first or last piece, which may then be short.
   cuts_first: Bool = true,
   cuts_last: Bool = true,
-}
+} where max_curvature >= 0.0
 
 // A line, with a foot for each of its goal's points.
 pub data Fit { line: List<Piece>, feet: List<Foot>, loss: F64 }
+
+pub spec fn Fit.meets(self, goal: Goal) -> Bool {
+  is_sound(@line, goal.max_curvature)
+    and @feet.size == goal.points.size
+    and every foot in @feet { foot.is_on(@line) }
+}
 
 // In radians. The linear model says nothing about a line that's swung further than this in one
 // step.
@@ -43,6 +49,8 @@ const least_progress = 1e-4
 // other pieces in turn, and they needn't meet or keep their bounds.
 // It stops early if the loss is above `ceiling`, and isn't on its way down to that.
 pub fn fit(sketch: [Piece], goal: Goal, ceiling: F64 = F64.infinity()) -> Fit? {
+  claim if result is some(fitted) { fitted.meets(goal) }
+
   if sketch.is_empty() or not sketch.all(piece => piece.is_traceable()) { return none }
 
   // This is the Levenberg-Marquardt method.
@@ -77,6 +85,8 @@ pub fn fit(sketch: [Piece], goal: Goal, ceiling: F64 = F64.infinity()) -> Fit? {
 // The first step has to be taken even if it raises the loss, since the sketch owes its low loss to
 // its gaps. So a poor one is tried again with more damping, and the best is kept.
 fn close_gaps(sketch: Fit, goal: Goal) -> Fit? {
+  claim if result is some(fitted) { fitted.meets(goal) }
+
   good_enough = 2.0 * sketch.loss + goal.loss_of_wander()
   var legs = linearize(sketch, goal), best: Fit? = none
   for factor in [1.0, 10.0, 100.0, 1000.0] {
@@ -92,14 +102,18 @@ fn close_gaps(sketch: Fit, goal: Goal) -> Fit? {
 // them aren't quite the ones that were predicted. A second step, which holds the lengths back,
 // mends that.
 fn settle(trial: Fit, goal: Goal) -> Fit? {
+  claim if result is some(fitted) { fitted.meets(goal) }
+
   var legs = linearize(trial, goal)
   try_step(trial.line, edit legs, settling_damping, goal)
 }
 
 fn try_step(line: [Piece], edit legs: [Leg], damping: F64, goal: Goal) -> Fit? {
+  claim if result is some(fitted) { fitted.meets(goal) }
+
   for i, piece in line { legs[i].damping = damping_of(piece, damping) }
-  fitted = measure(try take_step(line, plan(legs), goal), goal)
-  if fitted.loss.is_finite() { fitted } else { none }
+  measured = measure(try take_step(line, plan(legs), goal), goal)
+  if measured.loss.is_finite() { measured } else { none }
 }
 
 // A generous allowance for track that wanders as far as it may at every point.
@@ -199,6 +213,8 @@ fn Goal.max_curvature_of(self, line: [Piece], at: Size) -> F64 {
 // where it really starts, which keeps small errors from growing along the line. Returns none if the
 // step is too wild to follow.
 fn take_step(line: [Piece], responses: [Triangle], goal: Goal) -> List<Piece>? {
+  claim if result is some(stepped) { is_sound(stepped, goal.max_curvature) }
+
   var x = [0.0; 6]
   responses[0].solve(edit x, north, unknowns)
   if not (x[heading].abs() <= max_swing) { return none }
@@ -212,24 +228,37 @@ fn take_step(line: [Piece], responses: [Triangle], goal: Goal) -> List<Piece>? {
   }
 
   var moved = List<Piece>()
-  for i, piece in line {
-    x = change_of_start(piece.start, start)
-    responses[i].solve(edit x, 0, north)
-    limit = goal.max_curvature_of(line, i + 1)
-    next = Piece {
-      kind: piece.kind,
-      length: max(piece.length + x[length], goal.min_length(line, i)),
-      start,
-      end_curvature: match piece.kind {
-        :clothoid => (piece.end_curvature + x[end_curvature]).clamp(-limit, limit)
-        :straight | :arc => start.curvature
-      },
-    }
+  for i in 0..line.size {
+    invariant moved.size == i and not (start.curvature.abs() > goal.max_curvature)
+    invariant i == 0
+      or (is_sound(moved, goal.max_curvature) and identical(start, moved[i - 1].end()))
 
+    next = respond(line, i, start, responses[i], goal)
     if not next.is_traceable() { return none }
     moved.push(next)
     start = next.end()
   }
 
   moved
+}
+
+// What a piece becomes when it has to begin at `start`.
+fn respond(line: [Piece], at: Size, start: Pose, response: Triangle, goal: Goal) -> Piece {
+  claim identical(result.start, start)
+  claim start.curvature.abs() > goal.max_curvature
+    or not (result.end_curvature.abs() > goal.max_curvature)
+
+  piece = line[at]
+  var x = change_of_start(piece.start, start)
+  response.solve(edit x, 0, north)
+  limit = goal.max_curvature_of(line, at + 1)
+  Piece {
+    kind: piece.kind,
+    length: max(piece.length + x[length], goal.min_length(line, at)),
+    start,
+    end_curvature: match piece.kind {
+      :clothoid => (piece.end_curvature + x[end_curvature]).clamp(-limit, limit)
+      :straight | :arc => start.curvature
+    },
+  }
 }

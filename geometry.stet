@@ -72,6 +72,17 @@ pub fn Piece.is_traceable(self) -> Bool {
   @length > 0.0 and @peak_curvature() * @length <= max_turn
 }
 
+// Whether each piece starts exactly where the one before it ends, and none bends more than this.
+pub spec fn is_sound(line: [Piece], max_curvature: F64) -> Bool {
+  not line.is_empty()
+    and every piece in line {
+      piece.is_traceable()
+        and piece.start.curvature.abs() <= max_curvature
+        and piece.end_curvature.abs() <= max_curvature
+    }
+    and every i in 1..line.size { identical(line[i].start, line[i - 1].end()) }
+}
+
 pub fn Piece.end(self) -> Pose { Pose { ..@pose_at(@length), curvature: @end_curvature } }
 
 pub fn Piece.pose_at(self, distance: F64) -> Pose {
@@ -87,6 +98,8 @@ pub fn Piece.curvature_at(self, distance: F64) -> F64 { @start.curvature + @shar
 
 // Follows the piece for no more than its length. An arc or a straight can be followed back too.
 pub fn Piece.trace(self, distance: F64) -> Trace {
+  claim identical(result.distance, distance)
+
   start = Trace {
     distance: 0.0,
     travel: nowhere,
@@ -100,6 +113,8 @@ pub fn Piece.trace(self, distance: F64) -> Trace {
 
 // The same from an earlier trace, forward or back. From one that's near, it takes just a few terms.
 pub fn Piece.trace_on(self, from: Trace, distance: F64) -> Trace {
+  claim identical(result.distance, distance)
+
   span = distance - from.distance
   extra_strides = (@peak_curvature() * span.abs() / turn_per_stride).to_int(0, 1000)
     else panic("the piece isn't traceable")

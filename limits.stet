@@ -29,6 +29,10 @@ pub fn Limits.shortest_arc_or_straight(self) -> F64 {
 }
 
 // It's a hair inside the limit, so that rounding can't put one over a curvature below `min_radius`.
-pub fn Limits.max_curvature(self) -> F64 { (1.0 - 1e-15) / @min_radius }
+pub fn Limits.max_curvature(self) -> F64 {
+  claim if @are_valid() { 0.0 <= result <= 1.0 / @min_radius }
+
+  (1.0 / @min_radius) * (1.0 - 1e-15)
+}
 
 fn is_positive(meters: F64) -> Bool { meters.is_finite() and meters > 0.0 }

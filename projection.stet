@@ -13,6 +13,10 @@ pub data Foot {
   overshoot: F64,
 }
 
+pub spec fn Foot.is_on(self, line: [Piece]) -> Bool {
+  @piece < line.size and 0.0 <= @trace.distance <= line[@piece].length
+}
+
 // A point counts as abreast of its foot when it's this close to that, in meters.
 const abreast = 1e-6
 
@@ -22,13 +26,19 @@ const max_steps = 12
 // Each point's search begins at the foot of the one before it, so a line that loops back near
 // itself can't capture the points of its other branch.
 pub fn find_feet(line: [Piece], points: [Position]) -> List<Foot> {
-  require not line.is_empty()
+  require not line.is_empty() and line.all(piece => piece.is_traceable())
   claim result.size == points.size
+  claim every foot in result { foot.is_on(line) }
 
   var feet = List<Foot>(), piece: Size = 0, trace = line[0].trace(0.0)
   for point in points {
+    invariant piece < line.size and 0.0 <= trace.distance <= line[piece].length
+    invariant every foot in feet { foot.is_on(line) }
+
     var foot = measure(point, line, piece, trace)
     for _ in 0..max_steps {
+      invariant foot.is_on(line) and foot.piece == piece and identical(foot.trace, trace)
+
       if foot.overshoot.abs() <= abreast { break }
       step = along_circle(line[piece].curvature_at(trace.distance), foot.overshoot, foot.offset)
       (next, distance) = walk(line, piece, trace.distance + step)
@@ -70,6 +80,10 @@ pub fn along_circle(curvature: F64, ahead: F64, right: F64) -> F64 {
 
 // Carries a distance that's outside its piece over to the neighbors, and stops at the line's ends.
 fn walk(line: [Piece], from: Size, wanted: F64) -> (Size, F64) {
+  require from < line.size
+  claim result.0 < line.size
+  claim if line[result.0].length > 0.0 { 0.0 <= result.1 <= line[result.0].length }
+
   var piece = from, distance = wanted
   while distance > line[piece].length and piece + 1 < line.size {
     distance -= line[piece].length

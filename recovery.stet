@@ -1,7 +1,7 @@
 // The steps from a survey to its line: sketch it, prune it, and fit it within the limit on radius.
 
 import ./fitting { Fit, Goal, fit }
-import ./geometry { Piece, Position, direction, peak_curvature }
+import ./geometry { Piece, Position, direction, is_sound, peak_curvature }
 import ./limits { Limits }
 import ./problem { Problem }
 import ./pruning { prune, without_flat_clothoids }
@@ -19,6 +19,15 @@ const max_final_fits = 8
 
 // The line has a foot for each point.
 pub fn recover(points: [Position], limits: Limits) -> Fit fails Problem {
+  require limits.are_valid()
+  claim if succeeds {
+    result.feet.size == points.size and is_sound(result.line, limits.max_curvature())
+  }
+
+  claim if succeeds {
+    every foot in result.feet { foot.is_on(result.line) }
+  }
+
   chords = chords_of(points)
   (first, last) = (chords[0], chords[chords.size - 1])
   stations = chords.map(chord => chord.from) + [last.to]
@@ -51,6 +60,8 @@ fn ease(built: [Piece], goal: Goal) -> List<Piece>? {
 
 // The final fit, which has to reach every point, and leave no clothoid that's really an arc.
 fn fit_to_cover(sketch: [Piece], first_goal: Goal) -> Fit? {
+  claim if result is some(found) { found.meets(first_goal) }
+
   var line = copy sketch, goal = first_goal
   for _ in 0..max_final_fits {
     fitted = try fit(line, goal)

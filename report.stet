@@ -7,6 +7,14 @@ import ./projection { Foot }
 // to its end's. A chainage is a distance along the line from its start, in meters.
 pub data Element { kind: Kind, start_chainage: F64, end_chainage: F64, start: Pose, end: Pose }
 
+// Whether a chainage is in an element. Only the last one includes its end.
+pub spec fn is_in(chainage: F64, elements: [Element], at: Int) -> Bool {
+  0 <= at < elements.size
+    and elements[at].start_chainage <= chainage
+    and (chainage < elements[at].end_chainage
+      or (at == elements.size - 1 and chainage == elements[at].end_chainage))
+}
+
 // Where a point lies, in meters. Left and right are as seen facing the later points.
 pub data Measurement {
   // The index of its element. A point that's exactly at a join belongs to the later one.
@@ -18,9 +26,32 @@ pub data Measurement {
   correction: F64,
 }
 
+// Whether each element's chainages carry on from the one before.
+pub spec fn are_chained(elements: [Element]) -> Bool {
+  every i in 0..elements.size {
+    0.0 <= elements[i].start_chainage <= elements[i].end_chainage
+      and (i == 0 or elements[i].start_chainage == elements[i - 1].end_chainage)
+  }
+}
+
+spec fn Element.describes(self, piece: Piece) -> Bool {
+  identical(@start, piece.start)
+    and identical(@end, piece.end())
+    and identical(@end.curvature, piece.end_curvature)
+    and @end_chainage == @start_chainage + piece.length
+}
+
 pub fn elements_of(line: [Piece]) -> List<Element> {
+  require line.all(piece => piece.is_traceable())
+  claim result.size == line.size and are_chained(result)
+  claim every i in 0..line.size { result[i].describes(line[i]) }
+
   var elements = List<Element>(), chainage = 0.0
-  for piece in line {
+  for at, piece in line {
+    invariant elements.size == at and are_chained(elements)
+    invariant chainage == if at == 0 { 0.0 } else { elements[at - 1].end_chainage }
+    invariant every i in 0..at { elements[i].describes(line[i]) }
+
     end_chainage = chainage + piece.length
     elements.push(Element {
       kind: kind_of(piece),
@@ -42,9 +73,57 @@ fn kind_of(piece: Piece) -> Kind {
   if piece.end_curvature == 0.0 { :straight } else { :arc }
 }
 
-pub fn measurement_of(foot: Foot, elements: [Element]) -> Measurement {
+pub fn measurements_of(feet: [Foot], elements: [Element]) -> List<Measurement> {
+  proved require are_chained(elements) and every foot in feet { is_within(foot, elements) }
+  claim result.size == feet.size
+  claim every measured in result {
+    identical(measured.correction, -measured.offset) and every at: Int {
+      is_in(measured.chainage, elements, at) == (at == measured.element)
+    }
+  }
+
+  proof elements_never_overlap(elements)
+  feet.map(foot => measurement_of(foot, elements))
+}
+
+spec fn is_within(foot: Foot, elements: [Element]) -> Bool {
+  foot.piece < elements.size
+    and foot.trace.distance >= 0.0
+    and elements[foot.piece].start_chainage + foot.trace.distance
+      <= elements[foot.piece].end_chainage
+}
+
+fn measurement_of(foot: Foot, elements: [Element]) -> Measurement {
+  proved require are_chained(elements) and is_within(foot, elements)
+  claim is_in(result.chainage, elements, result.element)
+  claim identical(result.correction, -result.offset)
+
   chainage = elements[foot.piece].start_chainage + foot.trace.distance
   var element = foot.piece
-  while element + 1 < elements.size and chainage >= elements[element].end_chainage { element += 1 }
+  while element + 1 < elements.size and chainage >= elements[element].end_chainage {
+    invariant element < elements.size
+      and elements[element].start_chainage <= chainage <= elements[element].end_chainage
+
+    element += 1
+  }
+
   Measurement { element, chainage, offset: foot.offset, correction: -foot.offset }
+}
+
+proof fn later_starts_later(elements: [Element], earlier: Int, later: Int) {
+  require are_chained(elements) and 0 <= earlier < later < elements.size
+  claim elements[earlier].end_chainage <= elements[later].start_chainage
+
+  if earlier + 1 < later { later_starts_later(elements, earlier, later - 1) }
+}
+
+proof fn elements_never_overlap(elements: [Element]) {
+  require are_chained(elements)
+  claim every earlier in 0..elements.size {
+    every later in earlier + 1..elements.size {
+      elements[earlier].end_chainage <= elements[later].start_chainage
+    }
+  } by {
+    later_starts_later(elements, earlier, later)
+  }
 }
