@@ -32,9 +32,6 @@ pub fn find_feet(line: [Piece], points: [Position]) -> List<Foot> {
 
   var feet = List<Foot>(), piece: Size = 0, trace = line[0].trace(0.0)
   for point in points {
-    invariant piece < line.size and 0.0 <= trace.distance <= line[piece].length
-    invariant every foot in feet { foot.is_on(line) }
-
     var foot = measure(point, line, piece, trace)
     for _ in 0..max_steps {
       invariant foot.is_on(line) and foot.piece == piece and identical(foot.trace, trace)

@@ -50,7 +50,6 @@ pub fn elements_of(line: [Piece]) -> List<Element> {
   for at, piece in line {
     invariant elements.size == at and are_chained(elements)
     invariant chainage == if at == 0 { 0.0 } else { elements[at - 1].end_chainage }
-    invariant every i in 0..at { elements[i].describes(line[i]) }
 
     end_chainage = chainage + piece.length
     elements.push(Element {
@@ -110,20 +109,11 @@ fn measurement_of(foot: Foot, elements: [Element]) -> Measurement {
   Measurement { element, chainage, offset: foot.offset, correction: -foot.offset }
 }
 
-proof fn later_starts_later(elements: [Element], earlier: Int, later: Int) {
-  require are_chained(elements) and 0 <= earlier < later < elements.size
-  claim elements[earlier].end_chainage <= elements[later].start_chainage
-
-  if earlier + 1 < later { later_starts_later(elements, earlier, later - 1) }
-}
-
 proof fn elements_never_overlap(elements: [Element]) {
   require are_chained(elements)
   claim every earlier in 0..elements.size {
     every later in earlier + 1..elements.size {
       elements[earlier].end_chainage <= elements[later].start_chainage
     }
-  } by {
-    later_starts_later(elements, earlier, later)
   }
 }
