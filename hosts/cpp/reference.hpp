@@ -100,7 +100,8 @@ inline void check_elements(const std::vector<railway::Element> &elements, const 
 }
 
 // Fits the points, and checks all that has to hold of any answer.
-inline railway::Alignment checked_fit(const std::vector<railway::Point> &points, const railway::Limits &limits) {
+inline railway::Alignment checked_fit(const std::vector<railway::Point> &points,
+                                      const railway::Limits &limits) {
   auto alignment = railway::fit(points, limits);
   const auto &elements = alignment.elements;
   check_elements(elements, limits);

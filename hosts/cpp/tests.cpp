@@ -109,6 +109,48 @@ void any_limits_that_the_line_keeps(Dice &dice) {
   check_recovery(dice, 2, random_spacing(dice), false, limits);
 }
 
+// A depot's approach, with a tenth of the radius and a quarter of the lengths.
+void tight_curves(Dice &dice) {
+  auto shapes = random_line(dice, 2);
+  for (auto &shape : shapes) shape = {shape.length / 4, shape.from_curvature * 10, shape.to_curvature * 10};
+  auto sample = sample_of(shapes, dice.between(1, 10), false, dice);
+  auto alignment = checked_fit(sample.points, {300, 30, 30, 0.02});
+  check_kinds(alignment, shapes);
+  check_offsets(alignment, sample, 0.005);
+}
+
+// A third of the points are missing, and so is a stretch of 150 m.
+void a_patchy_survey(Dice &dice) {
+  auto shapes = random_line(dice, 2);
+  Sample whole = sample_of(shapes, 5, false, dice), patchy;
+  size_t gap = 100 + dice.bits() % (whole.points.size() - 230);
+  for (size_t i = 0; i < whole.points.size(); i++) {
+    if ((gap <= i && i < gap + 30) || dice.chance(0.33)) continue;
+    patchy.points.push_back(whole.points[i]);
+    patchy.errors.push_back(whole.errors[i]);
+  }
+  auto alignment = checked_fit(patchy.points, high_speed);
+  check_kinds(alignment, shapes);
+  check_offsets(alignment, patchy, 0.005);
+}
+
+// A pier has moved 60 mm sideways, and taken the two spans on it along.
+void a_shifted_pier_is_listed(Dice &dice) {
+  auto shapes = random_line(dice, 2);
+  double length = 0;
+  for (const auto &shape : shapes) length += shape.length;
+  size_t pier = size_t(dice.between(300, length - 300));
+  auto points = survey(shapes, 1, [&](double at) {
+    return 0.001 * dice.normal() + 0.06 * std::max(0.0, 1 - std::abs(at - pier) / 32.7);
+  });
+
+  auto alignment = checked_fit(points, high_speed);
+  check_kinds(alignment, shapes);
+  CHECK(std::abs(alignment.measurements[pier].correction + 0.06) < 0.005);
+  const auto &listed = alignment.beyond_adjustment;
+  CHECK(listed.size() >= 45 && listed.front() >= pier - 33 && listed.back() <= pier + 33);
+}
+
 // The fit can't follow the points here, but it has to keep the rules.
 void limits_that_the_line_breaks(Dice &dice) {
   railway::Limits limits = high_speed;
@@ -132,7 +174,9 @@ void nonsense(Dice &dice) {
     points[i].east = points[i - 1].east + step * std::sin(heading);
   }
 
-  auto limit = [&](double low, double high) { return dice.chance(0.05) ? magnitude(-300, 0) : magnitude(low, high); };
+  auto limit = [&](double low, double high) {
+    return dice.chance(0.05) ? magnitude(-300, 0) : magnitude(low, high);
+  };
   try {
     checked_fit(points, {limit(1, 4), limit(-1, 3), limit(-1, 3), limit(-3, 0)});
   } catch (const railway::Refused &refused) {
@@ -144,7 +188,8 @@ void nonsense(Dice &dice) {
 void lines_that_were_once_hard(Dice &dice) {
   auto curve = [](double before, double in, double arc, double radius, double out, double after) {
     double bend = 1 / radius;
-    return std::vector<Shape>{{before, 0, 0}, {in, 0, bend}, {arc, bend, bend}, {out, bend, 0}, {after, 0, 0}};
+    return std::vector<Shape>{
+        {before, 0, 0}, {in, 0, bend}, {arc, bend, bend}, {out, bend, 0}, {after, 0, 0}};
   };
   railway::Limits limits = high_speed;
   limits.min_transition_length = limits.min_arc_or_straight_length = 200;
@@ -207,6 +252,9 @@ int main() {
   RUN(smooth_track, 30);
   RUN(rough_track, 30);
   RUN(any_limits_that_the_line_keeps, 30);
+  RUN(tight_curves, 20);
+  RUN(a_patchy_survey, 20);
+  RUN(a_shifted_pier_is_listed, 20);
   RUN(limits_that_the_line_breaks, 30);
   RUN(nonsense, 300);
   RUN(lines_that_were_once_hard, 5);
