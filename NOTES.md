@@ -4,6 +4,8 @@
 - **Which design limits are there?** SPEC.md names only the minimum radius. We also take a shortest transition and a shortest arc or straight, as railway design codes do.
 - **Is every point a support?** We take it that any point may be. One that isn't has an infinite adjustment.
 - **Should the fit bend to keep supports within their adjustment?** We take it that it shouldn't. The line follows the points alone, and the adjustments only decide what's listed.
+- **When is a bend a curve, and when is it a fault?** The points alone can't say, so the caller gives a `wander`. A fault that's larger than that, and long enough to hold elements within the limits on length, comes back as a curve. Its supports then aren't listed.
+- **What's the tolerance at a join?** SPEC.md gives none. Joins are made exact, so the caller passes none.
 
 ## Rules that must always hold
 1. The line has no break: position, heading and curvature agree at every join.
@@ -11,4 +13,13 @@
 3. Every point belongs to exactly one element.
 4. Every support that needs more than its available adjustment is listed, and no other is.
 5. Moving a point by its correction puts it on the line, at the distance that's reported for it.
-6. I get the curves that were built. A fault in the track comes back as a correction, and not as an extra curve.
+6. I get the curves that were built. A bad point, a shifted pier or track that wanders comes back as a correction, and not as an extra curve.
+
+## Other rules
+- Chainage is zero abreast of the first point, and the line ends abreast of the last. Where the limits hold the line far from its points, it may run past them.
+- A curve that was built tighter or shorter than the limits is fitted at the limits, and isn't refused. If that moves it by tens of meters, the straights beside it turn too.
+- The fit is least squares for offsets up to a quarter of `wander`. A point that's further off pulls no harder.
+- Repeated points, and points that are out of order by less than about 10 m, are measured where they lie. A turn of more than a right angle between chords is refused as `doubles_back`.
+- `no_fit` means that no line within the limits was found abreast of every point. It's also the answer if one element would turn more than about 16 full circles.
+- No element is shorter than 1 mm, whatever the limits say.
+- Straights and arcs are always joined by a clothoid. Two arcs may share one, even if they turn opposite ways.

@@ -1,3 +1,84 @@
 # alignment
 
-Recovers a railway's straights, arcs and transitions from surveyed points on its centerline.
+A library for C++ that recovers a railway's curves from points surveyed along its centerline. It divides them into straights, arcs and clothoids, and fits those as one unbroken line within your design limits. It gives each point's chainage, offset and correction, and lists the supports that can't be adjusted that far.
+
+## Try it
+You need Stet, make and a C++20 compiler.
+
+    make
+    dist/realign 5500 300 200 0.02 < hosts/cpp/viaduct.csv
+
+The numbers are the four limits below. Here's how the report begins and ends:
+
+    element  kind      from (m)  length (m)  radius (m)
+          0  straight     0.000     639.937
+          1  clothoid   639.937     540.193
+          2  arc       1180.129     899.743      6999.7 right
+          3  clothoid  2079.872     540.188
+          4  straight  2620.060     579.940
+
+      point  element  chainage (m)  offset right (mm)
+          0        0         0.000               -0.3
+          1        0        32.000                0.2
+    ...
+    Supports beyond their adjustment: 3
+    point 27 at 864.000 m needs 16.9 mm to the left, and has 10.0
+    point 55 at 1760.000 m needs 25.5 mm to the right, and has 10.0
+    point 56 at 1792.000 m needs 14.0 mm to the right, and has 10.0
+
+## Call it
+Include hosts/cpp/railway.hpp, and compile and link as the Makefile does. To ship, build the library with `stet release --lib c alignment.stet -o dist/c`. The generated dist/c/alignment.h describes every field, and C can use it directly.
+
+```cpp
+#include <cstdio>
+#include "railway.hpp"
+
+int main() {
+  // North, east, and how far the support can move left and right, in order along the line.
+  std::vector<railway::Point> points;
+  for (int i = 0; i < 50; i++) points.push_back({32.0 * i, i == 20 ? 0.03 : 0.0, 0.01, 0.01});
+
+  // This throws railway::Refused if the input is bad.
+  auto line = railway::fit(points, {.min_radius = 5500,
+                                    .min_transition_length = 300,
+                                    .min_arc_or_straight_length = 200,
+                                    .wander = 0.02});
+  for (size_t i : line.beyond_adjustment) {
+    std::printf("%zu: move %.3f m\n", i, line.measurements[i].correction);  // 20: move -0.030 m
+  }
+}
+```
+
+- Lengths are in meters. Headings are in radians, clockwise from north. Offsets, corrections and curvatures are positive to the right, as seen facing the later points.
+- Give a point that isn't at a support infinite adjustments.
+- `wander` is how far the track may stray from its design. A bend that moves the line by less is a fault to correct. A larger one is given elements of its own if the limits on length leave room for them, so pass the line's real limits, and look over the elements.
+- Survey at least 40 m and four points past the stretch that you'll correct. An element that only the last few points reach can't be told from bad points, so they get large corrections instead.
+
+A 10 km line takes about 0.1 s, and 110 km with 175,000 points takes 3 s. 1.3 million points take 25 s and 360 MB.
+
+## What's proved
+For every fit that's returned:
+- Each element starts with exactly the position, heading, curvature and chainage that the one before it ends with.
+- At both ends of each element, the curvature is at most one over the minimum radius.
+- Each point's chainage lies in the element that it names, and in no other.
+- A support is listed exactly when its correction is more than its adjustment on that side.
+
+## What's only tested
+hosts/cpp/tests.cpp checks these on random railways, with geometry of its own:
+- An element that's drawn from its start, length and curvatures arrives within 0.001 mm and a billionth of a radian of its stated end. The proof about joins relies on that.
+- Offsets are right to 0.001 mm, and chainages to 1 mm. The library also checks on every call that each point is within 1 mm of being abreast of its chainage.
+- The limits on length are kept, and the list of supports is in order with no repeats.
+- A fit is found, and has the elements that were built. With up to 3 mm of noise, offsets are within 5 mm of those from the true design. With long waves and bad points too, they're within 12 mm. The search is local, so it isn't sure to find the best line.
+
+Nothing proves that the library never panics. If it does, railway.hpp throws, and the process carries on.
+
+## How it works
+| File | Its job |
+|-|-|
+| alignment.stet, report.stet | The exported `fit`, its claims and its results |
+| recovery.stet | Runs the next four steps |
+| stations.stet | Thins the points to chords of about 10 m |
+| reading.stet | Divides the chords into runs of steady curvature |
+| pruning.stet | Merges those into real elements, and finds the straights |
+| fitting.stet | Fits lengths and curvatures, by way of plan.stet, stage.stet and least_squares.stet |
+| geometry.stet, projection.stet | Trace an element, and find where a point lies beside it |
