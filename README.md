@@ -66,7 +66,7 @@ For every fit that's returned:
 ## What's only tested
 hosts/cpp/tests.cpp checks these on random railways, with geometry of its own:
 - An element that's drawn from its start, length and curvatures arrives within 0.001 mm and a billionth of a radian of its stated end. The proof about joins relies on that.
-- Offsets are right to 0.001 mm, and chainages to 1 mm. The library also checks on every call that each point is within 1 mm of being abreast of its chainage.
+- Offsets from the fitted line are right to 0.001 mm, and chainages to 1 mm. The library also checks on every call that each point is within 1 mm of being abreast of its chainage.
 - The limits on length are kept, and the list of supports is in order with no repeats.
 - A fit is found, and has the elements that were built. With up to 3 mm of noise, offsets are within 5 mm of those from the true design. With long waves and bad points too, they're within 12 mm. The search is local, so it isn't sure to find the best line.
 
