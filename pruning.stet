@@ -38,6 +38,7 @@ pub fn prune(sketch: [Piece], stations: [Position], limits: Limits) -> List<Piec
   // piece that shrinks to nothing from becoming a kink.
   max_curvature = max(4.0 * peak_curvature(sketch), limits.max_curvature())
   var draft = Draft { line: copy sketch, stations, first_stations, limits, max_curvature }
+  draft.refit()
 
   // The ends come second. While a transition is still a staircase, a clothoid that ran on to the
   // end of the survey could fit better than the straight that's really there.
@@ -50,12 +51,19 @@ pub fn prune(sketch: [Piece], stations: [Position], limits: Limits) -> List<Piec
 
   // A change can fail only because the pieces near it were still poorly fitted, so try them all
   // again.
+  draft.refit()
   draft.absorb_all(keeps_ends: false)
   for i in 0..draft.line.size {
     if draft.straightening(i) is some(change) { _ = draft.attempt(change) }
   }
 
   draft.line
+}
+
+// Fits the whole line at once. A part can't move its own ends, so if its pieces are all as short as
+// they may be, it can't put right a join that's out of place.
+fn Draft.refit(edit self) {
+  if fit(@line, @goal_for(0, @line.size)) is some(whole) { @splice(0, @line.size, whole) }
 }
 
 fn Draft.absorb_all(edit self, keeps_ends: Bool) {

@@ -119,6 +119,40 @@ void tight_curves(Dice &dice) {
   check_offsets(alignment, sample, 0.005);
 }
 
+// Curves in quick succession. Each radius and inner length is exactly at its limit with this
+// probability, and each curve usually turns the other way from the last.
+std::vector<Shape> line_at_limits(Dice &dice, int curves, const railway::Limits &limits, double probability) {
+  auto at_least = [&](double limit) { return dice.chance(probability) ? limit : limit * dice.between(1, 3); };
+  double transition = limits.min_transition_length, steady = limits.min_arc_or_straight_length;
+  double side = dice.chance(0.5) ? 1 : -1;
+  std::vector<Shape> shapes{{steady * dice.between(4, 10), 0, 0}};
+  for (int i = 1; i <= curves; i++) {
+    double bend = side / at_least(limits.min_radius);
+    shapes.push_back({at_least(transition), 0, bend});
+    shapes.push_back({at_least(steady), bend, bend});
+    shapes.push_back({at_least(transition), bend, 0});
+    shapes.push_back({i < curves ? at_least(steady) : steady * dice.between(4, 10), 0, 0});
+    if (dice.chance(0.8)) side = -side;
+  }
+  return shapes;
+}
+
+void check_line_at_limits(Dice &dice, int curves, double probability) {
+  const railway::Limits codes[] = {
+      {300, 30, 30, 0.02}, high_speed, {5500, 300, 200, 0.02}, {7000, 540, 280, 0.02}};
+  auto limits = codes[dice.bits() % 4];
+  auto shapes = line_at_limits(dice, curves, limits, probability);
+
+  // The shortest element gets at least three points.
+  double spacing = dice.between(2, std::min(32.7, limits.min_arc_or_straight_length / 3));
+  auto sample = sample_of(shapes, spacing, false, dice);
+  auto alignment = checked_fit(sample.points, limits);
+  check_kinds(alignment, shapes);
+  check_offsets(alignment, sample, 0.005);
+}
+
+void two_curves_at_every_limit(Dice &dice) { check_line_at_limits(dice, 2, 1); }
+
 // A third of the points are missing, and so is a stretch of 150 m.
 void a_patchy_survey(Dice &dice) {
   auto shapes = random_line(dice, 2);
@@ -253,6 +287,7 @@ int main() {
   RUN(rough_track, 30);
   RUN(any_limits_that_the_line_keeps, 30);
   RUN(tight_curves, 20);
+  RUN(two_curves_at_every_limit, 100);
   RUN(a_patchy_survey, 20);
   RUN(a_shifted_pier_is_listed, 20);
   RUN(limits_that_the_line_breaks, 30);
