@@ -28,6 +28,18 @@ pub fn Limits.shortest_arc_or_straight(self) -> F64 {
   max(@min_arc_or_straight_length, shortest_piece)
 }
 
+// A sketch's joins fall on whole chords, so it has no room for a series of elements that are all as
+// short as they may be. It's drawn to this share of the limits on length instead.
+const sketch_share = 0.85
+
+pub fn Limits.for_sketch(self) -> Limits {
+  Limits {
+    ..self,
+    min_transition_length: @min_transition_length * sketch_share,
+    min_arc_or_straight_length: @min_arc_or_straight_length * sketch_share,
+  }
+}
+
 // It's a hair inside the limit, so that rounding can't put one over a curvature below `min_radius`.
 pub fn Limits.max_curvature(self) -> F64 {
   claim if @are_valid() { 0.0 <= result <= 1.0 / @min_radius }

@@ -37,7 +37,14 @@ pub fn prune(sketch: [Piece], stations: [Position], limits: Limits) -> List<Piec
   // The limit on radius comes later, so that it can't hide what was built. This one only keeps a
   // piece that shrinks to nothing from becoming a kink.
   max_curvature = max(4.0 * peak_curvature(sketch), limits.max_curvature())
-  var draft = Draft { line: copy sketch, stations, first_stations, limits, max_curvature }
+  var draft = Draft {
+    line: copy sketch,
+    stations,
+    first_stations,
+    limits: limits.for_sketch(),
+    max_curvature,
+  }
+
   draft.refit()
 
   // The ends come second. While a transition is still a staircase, a clothoid that ran on to the
@@ -50,9 +57,15 @@ pub fn prune(sketch: [Piece], stations: [Position], limits: Limits) -> List<Piec
   }
 
   // A change can fail only because the pieces near it were still poorly fitted, so try them all
-  // again.
-  draft.refit()
-  draft.absorb_all(keeps_ends: false)
+  // again, with the real limits on length, until none is left to make.
+  draft.limits = limits
+  loop {
+    count = draft.line.size
+    draft.refit()
+    draft.absorb_all(keeps_ends: false)
+    if draft.line.size == count { break }
+  }
+
   for i in 0..draft.line.size {
     if draft.straightening(i) is some(change) { _ = draft.attempt(change) }
   }

@@ -39,7 +39,7 @@ pub fn recover(points: [Position], limits: Limits) -> Fit fails Problem {
     max_curvature: limits.max_curvature(),
   }
 
-  rough = sketch(chords, limits)
+  rough = sketch(chords, limits.for_sketch())
   if not rough.all(piece => piece.is_traceable()) { fail :no_fit }
   built = prune(rough, stations, limits)
   eased = ease(built, Goal { ..goal, points: stations }) else fail :no_fit

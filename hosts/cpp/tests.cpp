@@ -153,6 +153,8 @@ void check_line_at_limits(Dice &dice, int curves, double probability) {
 
 void two_curves_at_every_limit(Dice &dice) { check_line_at_limits(dice, 2, 1); }
 
+void many_curves_at_most_limits(Dice &dice) { check_line_at_limits(dice, 6, 0.7); }
+
 // A third of the points are missing, and so is a stretch of 150 m.
 void a_patchy_survey(Dice &dice) {
   auto shapes = random_line(dice, 2);
@@ -288,6 +290,7 @@ int main() {
   RUN(any_limits_that_the_line_keeps, 30);
   RUN(tight_curves, 20);
   RUN(two_curves_at_every_limit, 100);
+  RUN(many_curves_at_most_limits, 60);
   RUN(a_patchy_survey, 20);
   RUN(a_shifted_pier_is_listed, 20);
   RUN(limits_that_the_line_breaks, 30);
