@@ -29,6 +29,9 @@ const first_stub_length = 100.0
 // So that one or two bad points can't keep a piece that only serves to hide them.
 const witnesses = 3
 
+// In meters. A part that grows by more has run on past its stations, and looped back to its end.
+const max_growth = 100.0
+
 pub fn prune(sketch: [Piece], stations: [Position], limits: Limits) -> List<Piece> {
   require not sketch.is_empty() and sketch.all(piece => piece.is_traceable())
 
@@ -63,6 +66,7 @@ pub fn prune(sketch: [Piece], stations: [Position], limits: Limits) -> List<Piec
     count = draft.line.size
     draft.refit()
     draft.absorb_all(keeps_ends: false)
+    draft.smooth_staircases()
     if draft.line.size == count { break }
   }
 
@@ -91,6 +95,21 @@ fn Draft.absorb_all(edit self, keeps_ends: Bool) {
   }
 }
 
+// A staircase of steep steps can fit worse with any one of them gone, and better with all of them
+// gone. So this tries one clothoid in place of three or more that bend the same way.
+fn Draft.smooth_staircases(edit self) {
+  var from = 0
+  while from < @line.size {
+    var to = from + 1
+    while to + 1 < @line.size and @line[from].sharpness() * @line[to + 1].sharpness() > 0.0 {
+      to += 2
+      if to - from > 3 and @attempt(Change { from, to, kind: :clothoid }) { to = from + 1 }
+    }
+
+    from += 1
+  }
+}
+
 // Has a piece's neighbors meet in its place. That joins two steps of a staircase into one clothoid,
 // or two arcs into one.
 fn Draft.absorption(self, at: Size) -> Change? {
@@ -110,9 +129,7 @@ fn Draft.straightening(self, at: Size) -> Change? {
 
 // Makes the change if the line follows the survey about as well with it.
 fn Draft.attempt(edit self, change: Change) -> Bool {
-  // The pieces that are refitted reach to an arc or a straight on each side.
-  margin = if change.kind == :clothoid { 3 } else { 2 }
-  (from, to) = (max(change.from - margin, 0), min(change.to + margin, @line.size))
+  (from, to) = @part_around(change)
   goal = @goal_for(from, to)
   with_all = fit(@line[from..to], goal) else return false
 
@@ -121,8 +138,19 @@ fn Draft.attempt(edit self, change: Change) -> Bool {
     with_all.line[..first] + [fused(with_all.line[first..end], change.kind)] + with_all.line[end..]
   with_fewer = fit(simpler, goal, ceiling: with_all.loss + goal.loss_of_wander()) else return false
   if not is_as_good(with_fewer, with_all, @limits.wander) { return false }
+  if length_of(with_fewer.line) > length_of(@line[from..to]) + max_growth { return false }
   @splice(from, to, with_fewer)
   true
+}
+
+// The pieces that are refitted reach to an arc or a straight on each side. If that has too few
+// stations to speak for itself, they reach to the next.
+fn Draft.part_around(self, change: Change) -> (Size, Size) {
+  margin = if change.kind == :clothoid { 3 } else { 2 }
+  var from = max(change.from - margin, 0), to = min(change.to + margin, @line.size)
+  if @first_stations[from + 1] - @first_stations[from] < witnesses { from = max(from - 2, 0) }
+  if @first_stations[to] - @first_stations[to - 1] < witnesses { to = min(to + 2, @line.size) }
+  (from, to)
 }
 
 // A survey may reach only a little way into an element, too little for the sketch to have shown it.
@@ -180,7 +208,7 @@ pub fn without_flat_clothoids(line: [Piece]) -> List<Piece> {
 
 // One piece that's as long as these, and lies near them.
 fn fused(pieces: [Piece], kind: Kind) -> Piece {
-  length = pieces.sum(piece => piece.length)
+  length = length_of(pieces)
   if kind == :clothoid {
     return Piece {
       kind,
@@ -194,10 +222,12 @@ fn fused(pieces: [Piece], kind: Kind) -> Piece {
   at = pieces.find_max_by(piece => piece.length) else panic("there are no pieces")
   var middle = pieces[at].pose_at(pieces[at].length / 2.0)
   if kind == :straight { middle.curvature = 0.0 }
-  behind = pieces[..at].sum(piece => piece.length) + pieces[at].length / 2.0
+  behind = length_of(pieces[..at]) + pieces[at].length / 2.0
   piece = Piece { kind, length, start: middle, end_curvature: middle.curvature }
   if piece.is_traceable() { Piece { ..piece, start: piece.pose_at(-behind) } } else { piece }
 }
+
+fn length_of(pieces: [Piece]) -> F64 { pieces.sum(piece => piece.length) }
 
 // The simpler line is worse if it misses some point by an extra `wander`, and enough points agree.
 fn is_as_good(simpler: Fit, original: Fit, wander: F64) -> Bool {

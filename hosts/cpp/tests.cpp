@@ -109,6 +109,14 @@ void any_limits_that_the_line_keeps(Dice &dice) {
   check_recovery(dice, 2, random_spacing(dice), false, limits);
 }
 
+// Such limits make a sketch's staircases steep.
+void a_limit_far_below_the_transitions(Dice &dice) {
+  railway::Limits limits = high_speed;
+  limits.min_transition_length = dice.between(1, 20);
+  limits.min_arc_or_straight_length = dice.between(120, 200);
+  check_recovery(dice, 2, 10, false, limits);
+}
+
 // A depot's approach, with a tenth of the radius and a quarter of the lengths.
 void tight_curves(Dice &dice) {
   auto shapes = random_line(dice, 2);
@@ -268,8 +276,8 @@ void a_refusal_names_its_point(Dice &dice) {
 
 int failures = 0;
 
-void run(const char *name, void (*test)(Dice &), int seeds) {
-  for (int seed = 0; seed < seeds; seed++) {
+void run(const char *name, void (*test)(Dice &), int first_seed, int seeds) {
+  for (int seed = first_seed; seed < first_seed + seeds; seed++) {
     try {
       Dice dice(seed);
       test(dice);
@@ -282,15 +290,19 @@ void run(const char *name, void (*test)(Dice &), int seeds) {
 
 }  // namespace
 
-#define RUN(test, seeds) run(#test, test, seeds)
+#define RUN(test, seeds) run(#test, test, 0, seeds)
+#define RUN_SEED(test, seed) run(#test, test, seed, 1)
 
 int main() {
   RUN(smooth_track, 30);
   RUN(rough_track, 30);
   RUN(any_limits_that_the_line_keeps, 30);
+  RUN(a_limit_far_below_the_transitions, 20);
   RUN(tight_curves, 20);
+  RUN_SEED(tight_curves, 82);  // A part of this line once ran away in a loop.
   RUN(two_curves_at_every_limit, 100);
   RUN(many_curves_at_most_limits, 60);
+  RUN_SEED(many_curves_at_most_limits, 244);  // This once lost an element at the edge of a part.
   RUN(a_patchy_survey, 20);
   RUN(a_shifted_pier_is_listed, 20);
   RUN(limits_that_the_line_breaks, 30);
