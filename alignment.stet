@@ -62,6 +62,9 @@ export fn fit(points: [Point], limits: Limits) -> Alignment fails Problem {
     }
   }
 
+  // The list holds nothing but the indexes of points, in order and with no repeats.
+  claim if succeeds { are_rising_indexes(result.beyond_adjustment, points.size) }
+
   // However the correction's sign is meant, a support that isn't listed can reach the line.
   claim if succeeds {
     result.measurements.size == points.size and every i in 0..points.size {
@@ -89,14 +92,23 @@ export fn fit(points: [Point], limits: Limits) -> Alignment fails Problem {
   }
 }
 
+spec fn are_rising_indexes(indexes: [Size], count: Int) -> Bool {
+  every i in 0..indexes.size {
+    indexes[i] < count and (i == 0 or indexes[i - 1] < indexes[i])
+  }
+}
+
 fn find_beyond_adjustment(points: [Point], measurements: [Measurement]) -> List<Size> {
   require points.size == measurements.size
+  claim are_rising_indexes(result, points.size)
   claim every i in 0..points.size {
     result.has(i) == not points[i].can_move(measurements[i].correction)
   }
 
   var found = List<Size>()
   for i, point in points {
+    invariant are_rising_indexes(found, i)
+
     if not point.can_move(measurements[i].correction) { found.push(i) }
   }
 
