@@ -3,6 +3,7 @@
 import ./geometry { Position }
 import ./limits { Limits }
 import ./problem { Problem }
+import ./projection { Foot }
 import ./recovery { recover }
 import ./report { Element, Measurement, elements_of, is_in, measurements_of }
 
@@ -52,6 +53,16 @@ export fn fit(points: [Point], limits: Limits) -> Alignment fails Problem {
     }
   }
 
+  // Each measurement is of its own point, from a foot that's within 1 mm of being abreast of it.
+  claim if succeeds {
+    feet = recover(positions_of(points), limits).feet
+    feet.size == points.size
+      and result.measurements.size == points.size
+      and every i in 0..points.size {
+        is_measured(points[i], feet[i], result.measurements[i], result.elements)
+      }
+  }
+
   // A support is listed just when it needs more than its adjustment.
   claim if succeeds {
     result.measurements.size == points.size and every i in 0..points.size {
@@ -82,7 +93,7 @@ export fn fit(points: [Point], limits: Limits) -> Alignment fails Problem {
     }
   }
 
-  fitted = recover(points.map(point => Position { north: point.north, east: point.east }), limits)
+  fitted = recover(positions_of(points), limits)
   elements = elements_of(fitted.line)
   measurements = measurements_of(fitted.feet, elements)
   Alignment {
@@ -90,6 +101,19 @@ export fn fit(points: [Point], limits: Limits) -> Alignment fails Problem {
     measurements,
     beyond_adjustment: find_beyond_adjustment(points, measurements),
   }
+}
+
+fn positions_of(points: [Point]) -> List<Position> {
+  points.map(point => Position { north: point.north, east: point.east })
+}
+
+spec fn is_measured(point: Point, foot: Foot, measured: Measurement, elements: [Element]) -> Bool {
+  measured.is_at(foot, elements)
+    and foot.measures(
+      Position { north: point.north, east: point.east },
+      elements[foot.piece].start.position,
+    )
+    and foot.overshoot.abs() <= 0.001
 }
 
 spec fn are_rising_indexes(indexes: [Size], count: Int) -> Bool {

@@ -4,7 +4,7 @@ import ./geometry { Kind, Piece, Pose, Position, is_sound }
 import ./least_squares { Equation, Triangle, unknowns }
 import ./limits { Limits, shortest_piece }
 import ./plan { Bound, Leg, plan }
-import ./projection { Foot, find_feet }
+import ./projection { Foot, are_feet_of, find_feet }
 import ./stage { Stage, change_of_start, curvature, east, end_curvature, heading, length, north }
 
 // What a line is fitted to.
@@ -24,9 +24,7 @@ pub data Goal {
 pub data Fit { line: List<Piece>, feet: List<Foot>, loss: F64 }
 
 pub spec fn Fit.meets(self, goal: Goal) -> Bool {
-  is_sound(@line, goal.max_curvature)
-    and @feet.size == goal.points.size
-    and every foot in @feet { foot.is_on(@line) }
+  is_sound(@line, goal.max_curvature) and are_feet_of(@feet, goal.points, @line)
 }
 
 // In radians. The linear model says nothing about a line that's swung further than this in one

@@ -17,6 +17,20 @@ pub spec fn Foot.is_on(self, line: [Piece]) -> Bool {
   @piece < line.size and 0.0 <= @trace.distance <= line[@piece].length
 }
 
+// Whether the offset and the overshoot are this point's, as seen from the foot.
+pub spec fn Foot.measures(self, point: Position, piece_start: Position) -> Bool {
+  gap = point - piece_start - @trace.travel
+  identical(@offset, gap.dot(@trace.ahead.turned_right()))
+    and identical(@overshoot, gap.dot(@trace.ahead))
+}
+
+// Whether each point has a foot of its own, in the same order.
+pub spec fn are_feet_of(feet: [Foot], points: [Position], line: [Piece]) -> Bool {
+  feet.size == points.size and every i in 0..feet.size {
+    feet[i].is_on(line) and feet[i].measures(points[i], line[feet[i].piece].start.position)
+  }
+}
+
 // A point counts as abreast of its foot when it's this close to that, in meters.
 const abreast = 1e-6
 
@@ -28,13 +42,16 @@ const max_steps = 12
 pub fn find_feet(line: [Piece], points: [Position]) -> List<Foot> {
   require not line.is_empty() and line.all(piece => piece.is_traceable())
   claim result.size == points.size
-  claim every foot in result { foot.is_on(line) }
+  claim are_feet_of(result, points, line)
 
   var feet = List<Foot>(), piece: Size = 0, trace = line[0].trace(0.0)
-  for point in points {
+  for i, point in points {
+    invariant are_feet_of(feet, points[..i], line)
+
     var foot = measure(point, line, piece, trace)
     for _ in 0..max_steps {
       invariant foot.is_on(line) and foot.piece == piece and identical(foot.trace, trace)
+      invariant foot.measures(point, line[piece].start.position)
 
       if foot.overshoot.abs() <= abreast { break }
       step = along_circle(line[piece].curvature_at(trace.distance), foot.overshoot, foot.offset)

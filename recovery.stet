@@ -4,6 +4,7 @@ import ./fitting { Fit, Goal, fit }
 import ./geometry { Piece, Position, direction, is_sound, peak_curvature }
 import ./limits { Limits }
 import ./problem { Problem }
+import ./projection { are_feet_of }
 import ./pruning { prune, without_flat_clothoids }
 import ./reading { sketch }
 import ./stations { chords_of, usual_spacing }
@@ -21,11 +22,11 @@ const max_final_fits = 8
 pub fn recover(points: [Position], limits: Limits) -> Fit fails Problem {
   require limits.are_valid()
   claim if succeeds {
-    result.feet.size == points.size and is_sound(result.line, limits.max_curvature())
+    are_feet_of(result.feet, points, result.line) and is_sound(result.line, limits.max_curvature())
   }
 
   claim if succeeds {
-    every foot in result.feet { foot.is_on(result.line) }
+    every foot in result.feet { foot.overshoot.abs() <= max_overshoot }
   }
 
   chords = chords_of(points)
@@ -61,6 +62,9 @@ fn ease(built: [Piece], goal: Goal) -> List<Piece>? {
 // The final fit, which has to reach every point, and leave no clothoid that's really an arc.
 fn fit_to_cover(sketch: [Piece], first_goal: Goal) -> Fit? {
   claim if result is some(found) { found.meets(first_goal) }
+  claim if result is some(found) {
+    every foot in found.feet { foot.overshoot.abs() <= max_overshoot }
+  }
 
   var line = copy sketch, goal = first_goal
   for _ in 0..max_final_fits {

@@ -26,6 +26,14 @@ pub data Measurement {
   correction: F64,
 }
 
+// Whether a measurement reports this foot.
+pub spec fn Measurement.is_at(self, foot: Foot, elements: [Element]) -> Bool {
+  foot.piece < elements.size
+    and @chainage == elements[foot.piece].start_chainage + foot.trace.distance
+    and identical(@offset, foot.offset)
+    and identical(@correction, -foot.offset)
+}
+
 // Whether each element's chainages carry on from the one before.
 pub spec fn are_chained(elements: [Element]) -> Bool {
   every i in 0..elements.size {
@@ -75,6 +83,7 @@ fn kind_of(piece: Piece) -> Kind {
 pub fn measurements_of(feet: [Foot], elements: [Element]) -> List<Measurement> {
   proved require are_chained(elements) and every foot in feet { is_within(foot, elements) }
   claim result.size == feet.size
+  claim every i in 0..feet.size { result[i].is_at(feet[i], elements) }
   claim every measured in result {
     identical(measured.correction, -measured.offset) and every at: Int {
       is_in(measured.chainage, elements, at) == (at == measured.element)
@@ -95,7 +104,7 @@ spec fn is_within(foot: Foot, elements: [Element]) -> Bool {
 fn measurement_of(foot: Foot, elements: [Element]) -> Measurement {
   proved require are_chained(elements) and is_within(foot, elements)
   claim is_in(result.chainage, elements, result.element)
-  claim identical(result.correction, -result.offset)
+  claim result.is_at(foot, elements)
 
   chainage = elements[foot.piece].start_chainage + foot.trace.distance
   var element = foot.piece
