@@ -1,11 +1,14 @@
 // Recovers a railway's straights, arcs and transitions from surveyed points on its centerline.
 
-import ./geometry { Position }
+import ./fitting { keeps_lengths }
+import ./geometry { Piece, Position }
 import ./limits { Limits }
 import ./problem { Problem }
 import ./projection { Foot }
 import ./recovery { recover }
-import ./report { Element, Measurement, elements_of, is_in, measurements_of }
+import ./report {
+  Element, Measurement, elements_of, feet_stay_within, is_in, measurements_of, stays_within,
+}
 
 // A surveyed point on the centerline, in meters on a plane grid.
 pub data Point {
@@ -41,6 +44,37 @@ export fn fit(points: [Point], limits: Limits) -> Alignment fails Problem {
     every element in result.elements {
       element.start.curvature.abs() <= 1.0 / limits.min_radius
         and element.end.curvature.abs() <= 1.0 / limits.min_radius
+    }
+  }
+
+  // Chainage starts at zero.
+  claim if succeeds {
+    not result.elements.is_empty() and result.elements[0].start_chainage == 0.0
+  }
+
+  // Each element is of the kind that its curvatures make it.
+  claim if succeeds {
+    every element in result.elements {
+      match element.kind {
+        :straight => element.start.curvature == 0.0 and element.end.curvature == 0.0
+        :arc => element.start.curvature == element.end.curvature and element.end.curvature != 0.0
+        :clothoid => element.start.curvature != element.end.curvature
+      }
+    }
+  }
+
+  // Of any two elements that meet, exactly one is a clothoid.
+  claim if succeeds {
+    every i in 1..result.elements.size {
+      (result.elements[i].kind == :clothoid) != (result.elements[i - 1].kind == :clothoid)
+    }
+  }
+
+  // No element is under 1 mm, and only the first and last may be under their limit on length.
+  claim if succeeds {
+    every i, element in result.elements {
+      element.end_chainage >= element.start_chainage + 0.001
+        and (i == 0 or i == result.elements.size - 1 or keeps_length(element, limits))
     }
   }
 
@@ -95,6 +129,8 @@ export fn fit(points: [Point], limits: Limits) -> Alignment fails Problem {
 
   fitted = recover(positions_of(points), limits)
   elements = elements_of(fitted.line)
+  proof lengths_carry_over(fitted.line, elements, limits)
+  proof feet_stay_within(fitted.feet, fitted.line, elements)
   measurements = measurements_of(fitted.feet, elements)
   Alignment {
     elements,
@@ -105,6 +141,14 @@ export fn fit(points: [Point], limits: Limits) -> Alignment fails Problem {
 
 fn positions_of(points: [Point]) -> List<Position> {
   points.map(point => Position { north: point.north, east: point.east })
+}
+
+spec fn keeps_length(element: Element, limits: Limits) -> Bool {
+  if element.kind == :clothoid {
+    element.end_chainage >= element.start_chainage + limits.min_transition_length
+  } else {
+    element.end_chainage >= element.start_chainage + limits.min_arc_or_straight_length
+  }
 }
 
 spec fn is_measured(point: Point, foot: Foot, measured: Measurement, elements: [Element]) -> Bool {
@@ -141,4 +185,23 @@ fn find_beyond_adjustment(points: [Point], measurements: [Measurement]) -> List<
 
 fn Point.can_move(self, rightward: F64) -> Bool {
   -@adjustment_left <= rightward <= @adjustment_right
+}
+
+proof fn lengths_carry_over(line: [Piece], elements: [Element], limits: Limits) {
+  require limits.are_valid() and elements.size == line.size and keeps_lengths(line, limits)
+  require every i in 0..line.size {
+    line[i].length > 0.0
+      and elements[i].start_chainage >= 0.0
+      and elements[i].end_chainage == elements[i].start_chainage + line[i].length
+      and (elements[i].kind == :clothoid) == (line[i].kind == :clothoid)
+  }
+
+  claim every i in 0..line.size {
+    elements[i].end_chainage >= elements[i].start_chainage + 0.001
+      and (i == 0 or i == line.size - 1 or keeps_length(elements[i], limits))
+  } by {
+    stays_within(elements[i], line[i].length, 0.001)
+    stays_within(elements[i], line[i].length, limits.min_transition_length)
+    stays_within(elements[i], line[i].length, limits.min_arc_or_straight_length)
+  }
 }

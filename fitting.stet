@@ -24,7 +24,24 @@ pub data Goal {
 pub data Fit { line: List<Piece>, feet: List<Foot>, loss: F64 }
 
 pub spec fn Fit.meets(self, goal: Goal) -> Bool {
-  is_sound(@line, goal.max_curvature) and are_feet_of(@feet, goal.points, @line)
+  is_sound(@line, goal.max_curvature)
+    and keeps_lengths(@line, goal.limits)
+    and are_feet_of(@feet, goal.points, @line)
+}
+
+// The first and last pieces may be cut short by the ends of the survey.
+pub spec fn keeps_lengths(line: [Piece], limits: Limits) -> Bool {
+  every i in 0..line.size { is_long_enough(line[i], 0 < i < line.size - 1, limits) }
+}
+
+spec fn is_long_enough(piece: Piece, is_inner: Bool, limits: Limits) -> Bool {
+  limit = if piece.kind == :clothoid {
+    limits.min_transition_length
+  } else {
+    limits.min_arc_or_straight_length
+  }
+
+  not (piece.length < shortest_piece or (is_inner and piece.length < limit))
 }
 
 // In radians. The linear model says nothing about a line that's swung further than this in one
@@ -212,6 +229,7 @@ fn Goal.max_curvature_of(self, line: [Piece], at: Size) -> F64 {
 // step is too wild to follow.
 fn take_step(line: [Piece], responses: [Triangle], goal: Goal) -> List<Piece>? {
   claim if result is some(stepped) { is_sound(stepped, goal.max_curvature) }
+  claim if result is some(stepped) { keeps_lengths(stepped, goal.limits) }
 
   var x = [0.0; 6]
   responses[0].solve(edit x, north, unknowns)
@@ -230,6 +248,9 @@ fn take_step(line: [Piece], responses: [Triangle], goal: Goal) -> List<Piece>? {
     invariant moved.size == i and not (start.curvature.abs() > goal.max_curvature)
     invariant i == 0
       or (is_sound(moved, goal.max_curvature) and identical(start, moved[i - 1].end()))
+    invariant every at in 0..i {
+      is_long_enough(moved[at], 0 < at < line.size - 1, goal.limits)
+    }
 
     next = respond(line, i, start, responses[i], goal)
     if not next.is_traceable() { return none }
@@ -243,6 +264,7 @@ fn take_step(line: [Piece], responses: [Triangle], goal: Goal) -> List<Piece>? {
 // What a piece becomes when it has to begin at `start`.
 fn respond(line: [Piece], at: Size, start: Pose, response: Triangle, goal: Goal) -> Piece {
   claim identical(result.start, start)
+  claim is_long_enough(result, 0 < at < line.size - 1, goal.limits)
   claim start.curvature.abs() > goal.max_curvature
     or not (result.end_curvature.abs() > goal.max_curvature)
 

@@ -1,7 +1,7 @@
 // The steps from a survey to its line: sketch it, prune it, and fit it within the limit on radius.
 
-import ./fitting { Fit, Goal, fit }
-import ./geometry { Piece, Position, direction, is_sound, peak_curvature }
+import ./fitting { Fit, Goal, fit, keeps_lengths }
+import ./geometry { Piece, Position, alternates, direction, is_sound, peak_curvature }
 import ./limits { Limits }
 import ./problem { Problem }
 import ./projection { are_feet_of }
@@ -27,6 +27,10 @@ pub fn recover(points: [Position], limits: Limits) -> Fit fails Problem {
 
   claim if succeeds {
     every foot in result.feet { foot.overshoot.abs() <= max_overshoot }
+  }
+
+  claim if succeeds {
+    keeps_lengths(result.line, limits) and alternates(result.line)
   }
 
   chords = chords_of(points)
@@ -61,7 +65,7 @@ fn ease(built: [Piece], goal: Goal) -> List<Piece>? {
 
 // The final fit, which has to reach every point, and leave no clothoid that's really an arc.
 fn fit_to_cover(sketch: [Piece], first_goal: Goal) -> Fit? {
-  claim if result is some(found) { found.meets(first_goal) }
+  claim if result is some(found) { found.meets(first_goal) and alternates(found.line) }
   claim if result is some(found) {
     every foot in found.feet { foot.overshoot.abs() <= max_overshoot }
   }
@@ -71,7 +75,10 @@ fn fit_to_cover(sketch: [Piece], first_goal: Goal) -> Fit? {
     fitted = try fit(line, goal)
     line = without_flat_clothoids(fitted.line)
     is_covered = fitted.feet.all(foot => foot.overshoot.abs() <= max_overshoot)
-    if is_covered and line == fitted.line { return fitted }
+    if is_covered and line == fitted.line {
+      if not alternates(fitted.line) { panic("pruning left the clothoids out of turn") }
+      return fitted
+    }
 
     // Where the limits hold the line far from its points, it can settle short of them.
     behind = min(fitted.feet.map(foot => foot.overshoot).min() else 0.0, 0.0)

@@ -47,16 +47,19 @@ spec fn Element.describes(self, piece: Piece) -> Bool {
     and identical(@end, piece.end())
     and identical(@end.curvature, piece.end_curvature)
     and @end_chainage == @start_chainage + piece.length
+    and @kind == kind_of(piece)
 }
 
 pub fn elements_of(line: [Piece]) -> List<Element> {
   require line.all(piece => piece.is_traceable())
   claim result.size == line.size and are_chained(result)
+  claim result.is_empty() or result[0].start_chainage == 0.0
   claim every i in 0..line.size { result[i].describes(line[i]) }
 
   var elements = List<Element>(), chainage = 0.0
   for at, piece in line {
     invariant elements.size == at and are_chained(elements)
+    invariant at == 0 or elements[0].start_chainage == 0.0
     invariant chainage == if at == 0 { 0.0 } else { elements[at - 1].end_chainage }
 
     end_chainage = chainage + piece.length
@@ -124,5 +127,23 @@ proof fn elements_never_overlap(elements: [Element]) {
     every later in earlier + 1..elements.size {
       elements[earlier].end_chainage <= elements[later].start_chainage
     }
+  }
+}
+
+// Rounding can't carry a chainage past the end of its element.
+pub proof fn stays_within(element: Element, length: F64, distance: F64) {
+  require element.start_chainage >= 0.0 and element.end_chainage == element.start_chainage + length
+  claim if 0.0 <= distance <= length { element.start_chainage + distance <= element.end_chainage }
+}
+
+pub proof fn feet_stay_within(feet: [Foot], line: [Piece], elements: [Element]) {
+  require elements.size == line.size and are_chained(elements)
+  require every i in 0..line.size {
+    elements[i].end_chainage == elements[i].start_chainage + line[i].length
+  }
+
+  require every foot in feet { foot.is_on(line) }
+  claim every foot in feet { is_within(foot, elements) } by {
+    stays_within(elements[foot.piece], line[foot.piece].length, foot.trace.distance)
   }
 }

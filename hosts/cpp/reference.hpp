@@ -94,6 +94,7 @@ inline void check_elements(const std::vector<railway::Element> &elements, const 
     const auto &next = elements[i + 1];
     CHECK(place_of(next.start) == place_of(element.end) && next.start.heading == element.end.heading);
     CHECK(next.start.curvature == element.end.curvature && next.start_chainage == element.end_chainage);
+    CHECK(is_clothoid != (next.kind == alignment_Kind_clothoid));
     double shortest = is_clothoid ? limits.min_transition_length : limits.min_arc_or_straight_length;
     CHECK(i == 0 || walker.shape.length > shortest - 1e-6);
   }
