@@ -10,6 +10,24 @@ test "$(awk 'NR >= 2 && NR <= 6 { printf "%s ", $2 }' dist/report.txt)" = \
   "straight clothoid arc clothoid straight "
 test "$(awk '/ needs / { printf "%s %s ", $2, $11 }' dist/report.txt)" = "27 left, 55 right, 56 right, "
 
+# Takes a line that the report has to have, with single spaces between its columns.
+expect_line() {
+  sed 's/^ *//; s/  */ /g' dist/report.txt | grep -qxF "$1" || { echo "no line: $1"; exit 1; }
+}
+
+expect_line "2 arc 1180.129 899.743 6999.7 right"
+expect_line "27 1 864.000 16.9"
+expect_line "Supports beyond their adjustment: 3"
+expect_line "point 27 at 864.000 m needs 16.9 mm to the left, and has 10.0"
+
+# In a mirror every side swaps. These supports also have less adjustment to the left than the right.
+awk -F, '!/^#/ { print $1 ",-" $2 ",0.008,0.012" }' hosts/cpp/viaduct.csv |
+  dist/realign 5500 300 200 0.02 > dist/report.txt
+expect_line "2 arc 1180.129 899.743 6999.7 left"
+expect_line "27 1 864.000 -16.9"
+expect_line "point 27 at 864.000 m needs 16.9 mm to the right, and has 12.0"
+expect_line "point 55 at 1760.000 m needs 25.5 mm to the left, and has 8.0"
+
 # Takes the expected message, the survey and the minimum radius.
 expect_refusal() {
   status=0
