@@ -61,14 +61,17 @@ For every fit that's returned:
 - Each element starts with exactly the position, heading, curvature and chainage that the one before it ends with.
 - At both ends of each element, the curvature is at most one over the minimum radius.
 - Each point's chainage lies in the element that it names, and in no other.
-- A support is listed exactly when its correction is more than its adjustment on that side.
+- A support is listed exactly when its correction is more than its adjustment on that side. The list holds only points' indexes, in order and with no repeats.
+- Each element's kind agrees with its curvatures. None is under 1 mm, and all but the first and last keep the limits on length.
+- Each measurement is worked out from its own point and that point's foot. That the foot is traced truly is only tested.
+
+Two more rules are checked on every call: each point is within 1 mm of being abreast of its foot, and clothoids take turns with the other elements.
 
 ## What's only tested
 hosts/cpp/tests.cpp checks these on random railways, with geometry of its own:
 - An element that's drawn from its start, length and curvatures arrives within 0.001 mm and a billionth of a radian of its stated end. The proof about joins relies on that.
-- Offsets from the fitted line are right to 0.001 mm, and chainages to 1 mm. The library also checks on every call that each point is within 1 mm of being abreast of its chainage.
-- The limits on length are kept, and the list of supports is in order with no repeats.
-- A fit is found, and has the elements that were built. With up to 3 mm of noise, offsets are within 5 mm of those from the true design. With long waves and bad points too, they're within 12 mm. The search is local, so it isn't sure to find the best line.
+- Offsets from the fitted line are right to 0.001 mm, and chainages to 1 mm.
+- A fit is found, and has the elements that were built. With up to 3 mm of noise, offsets are within 5 mm of those from the true design. With long waves and bad points too, they're within 12 mm. The search is local, so it isn't sure to find the best line: of 2,000 lines with six curves mostly at their limits, it got 3 wrong.
 
 Nothing proves that the library never panics. If it does, railway.hpp throws, and the process carries on.
 
