@@ -69,6 +69,21 @@ test "a survey that reaches a little way into an element" {
   ]))
 }
 
+test "a survey that ends just past a short transition gets both, though the sketch has neither" {
+  tight = 1.0 / 2500.0
+  (built, arc) = each(
+    (line_of(tight, [(900.0, tight), (100.0, 0.0), (100.0, 0.0)]), 0),
+    (line_of(0.0, [(100.0, 0.0), (100.0, tight), (900.0, tight)]), 2),
+  )
+
+  // The sketch is the arc alone, drawn on to both ends of the survey.
+  start = built[arc].pose_at(-length_of(built[..arc]))
+  rough = Piece { ..built[arc], start, length: 1100.0 }
+  line = prune([rough], survey_of(built, 10.0, 0.001), high_speed)
+  expect line.map(piece => piece.kind) == built.map(piece => piece.kind)
+  for i, piece in line { expect piece.length.is_near(built[i].length, 10.0) }
+}
+
 test "bad points at the ends don't get elements of their own" {
   straight = line_of(0.0, [(2000.0, 0.0)])
   var points = survey_of(straight, 20.0, 0.001)
