@@ -1,7 +1,9 @@
 // Fits a sketch's lengths and curvatures to surveyed points, as one unbroken line.
 
+must only panic explicitly
+
 import ./geometry { Kind, Piece, Pose, Position, is_sound }
-import ./least_squares { Equation, Triangle, unknowns }
+import ./least_squares { Equation, Triangle, Unknown, unknowns }
 import ./limits { Limits, shortest_piece }
 import ./plan { Bound, Leg, plan }
 import ./projection { Foot, are_feet_of, find_feet }
@@ -22,6 +24,11 @@ pub data Goal {
 
 // A line, with a foot for each of its goal's points.
 pub data Fit { line: List<Piece>, feet: List<Foot>, loss: F64 }
+
+// Whether there's a line, and each foot is on one of its pieces.
+spec fn Fit.has_line(self) -> Bool {
+  not @line.is_empty() and every foot in @feet { foot.piece < @line.size }
+}
 
 pub spec fn Fit.meets(self, goal: Goal) -> Bool {
   is_sound(@line, goal.max_curvature)
@@ -100,6 +107,7 @@ pub fn fit(sketch: [Piece], goal: Goal, ceiling: F64 = F64.infinity()) -> Fit? {
 // The first step has to be taken even if it raises the loss, since the sketch owes its low loss to
 // its gaps. So a poor one is tried again with more damping, and the best is kept.
 fn close_gaps(sketch: Fit, goal: Goal) -> Fit? {
+  proved require sketch.has_line()
   claim if result is some(fitted) { fitted.meets(goal) }
 
   good_enough = 2.0 * sketch.loss + goal.loss_of_wander()
@@ -117,6 +125,7 @@ fn close_gaps(sketch: Fit, goal: Goal) -> Fit? {
 // them aren't quite the ones that were predicted. A second step, which holds the lengths back,
 // mends that.
 fn settle(trial: Fit, goal: Goal) -> Fit? {
+  proved require trial.has_line()
   claim if result is some(fitted) { fitted.meets(goal) }
 
   var legs = linearize(trial, goal)
@@ -124,6 +133,7 @@ fn settle(trial: Fit, goal: Goal) -> Fit? {
 }
 
 fn try_step(line: [Piece], edit legs: [Leg], damping: F64, goal: Goal) -> Fit? {
+  require not line.is_empty() and legs.size == line.size
   claim if result is some(fitted) { fitted.meets(goal) }
 
   for i, piece in line { legs[i].damping = damping_of(piece, damping) }
@@ -135,6 +145,9 @@ fn try_step(line: [Piece], edit legs: [Leg], damping: F64, goal: Goal) -> Fit? {
 pub fn Goal.loss_of_wander(self) -> F64 { F64(@points.size) * @limits.wander.powi(2) }
 
 fn measure(take line: List<Piece>, goal: Goal) -> Fit {
+  require not line.is_empty()
+  proved require line.all(piece => piece.is_traceable())
+
   feet = find_feet(line, goal.points)
   first = line[0].start
   last = line[line.size - 1].end()
@@ -159,6 +172,9 @@ fn weight_of(offset: F64, outlier: F64) -> F64 {
 }
 
 fn linearize(current: Fit, goal: Goal) -> List<Leg> {
+  proved require current.has_line()
+  claim result.size == current.line.size
+
   line = current.line
   var stages = List.filled(line.size, Stage {})
   for foot in current.feet {
@@ -190,6 +206,8 @@ fn damping_of(piece: Piece, damping: F64) -> [Equation; 3] {
 }
 
 fn bounds_of(line: [Piece], at: Size, goal: Goal) -> List<Bound> {
+  require at < line.size
+
   piece = line[at]
   low = goal.min_length(line, at) - piece.length
   var bounds: List<Bound> = [Bound { unknown: length, low, high: F64.infinity() }]
@@ -206,11 +224,13 @@ fn bounds_of(line: [Piece], at: Size, goal: Goal) -> List<Bound> {
   bounds
 }
 
-fn within_limit(unknown: Int, value: F64, limit: F64) -> Bound {
+fn within_limit(unknown: Unknown, value: F64, limit: F64) -> Bound {
   Bound { unknown, low: -limit - value, high: limit - value }
 }
 
 fn Goal.min_length(self, line: [Piece], at: Size) -> F64 {
+  require at < line.size
+
   if (at == 0 and @cuts_first) or (at == line.size - 1 and @cuts_last) { return shortest_piece }
   match line[at].kind {
     :clothoid => @limits.shortest_transition()
@@ -228,6 +248,7 @@ fn Goal.max_curvature_of(self, line: [Piece], at: Size) -> F64 {
 // where it really starts, which keeps small errors from growing along the line. Returns none if the
 // step is too wild to follow.
 fn take_step(line: [Piece], responses: [Triangle], goal: Goal) -> List<Piece>? {
+  require not line.is_empty() and responses.size == line.size
   claim if result is some(stepped) { is_sound(stepped, goal.max_curvature) }
   claim if result is some(stepped) { keeps_lengths(stepped, goal.limits) }
 
@@ -263,6 +284,7 @@ fn take_step(line: [Piece], responses: [Triangle], goal: Goal) -> List<Piece>? {
 
 // What a piece becomes when it has to begin at `start`.
 fn respond(line: [Piece], at: Size, start: Pose, response: Triangle, goal: Goal) -> Piece {
+  require at < line.size
   claim identical(result.start, start)
   claim is_long_enough(result, 0 < at < line.size - 1, goal.limits)
   claim start.curvature.abs() > goal.max_curvature

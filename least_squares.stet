@@ -1,6 +1,10 @@
 // A small linear least-squares problem, which takes its equations one at a time.
 
+must only panic explicitly
+
 pub const unknowns = 6
+
+pub type Unknown = Int where 0 <= it < unknowns
 
 // The equation `factors . x = target`, with the target in the last cell.
 pub data Equation { cells: [F64; 7] = [0.0; 7] }
@@ -8,7 +12,7 @@ pub data Equation { cells: [F64; 7] = [0.0; 7] }
 pub Equation is vector
 
 // The equation `x[unknown] = target`.
-pub fn Equation.fixing(unknown: Int, target: F64) -> Equation {
+pub fn Equation.fixing(unknown: Unknown, target: F64) -> Equation {
   var equation = Equation {}
   equation.cells[unknown] = 1.0
   equation.cells[unknowns] = target
@@ -38,7 +42,9 @@ pub fn Triangle.add(edit self, equation: Equation) {
 
 // Sets each unknown from `from` up to `to` to its best value, given the later ones. One that no
 // equation mentions is zero.
-pub fn Triangle.solve(self, edit x: [F64; 6], from: Int, to: Int) {
+pub fn Triangle.solve(self, edit x: [F64; 6], from: Size, to: Size) {
+  require to <= unknowns
+
   for i in reverse from..to {
     cells = @rows[i].cells
     var rest = cells[unknowns]

@@ -4,11 +4,13 @@
 // start, as in optimal control. That takes time in proportion to the number of pieces, and unlike a
 // fit of all the lengths and curvatures at once, it's as accurate on a long line as on a short one.
 
-import ./least_squares { Equation, Triangle, unknowns }
+must only panic explicitly
+
+import ./least_squares { Equation, Triangle, Unknown, unknowns }
 import ./stage { Stage, length, north }
 
 // The least and greatest change that an unknown may have.
-pub data Bound { unknown: Int, low: F64, high: F64 }
+pub data Bound { unknown: Unknown, low: F64, high: F64 }
 
 // A piece's model, with what holds it back.
 pub data Leg { stage: Stage, bounds: List<Bound>, damping: [Equation; 3] }
@@ -39,6 +41,9 @@ pub fn plan(legs: [Leg]) -> List<Triangle> {
 }
 
 fn sweep(legs: [Leg], holds: [List<Equation>]) -> List<Triangle> {
+  require holds.size == legs.size
+  claim result.size == legs.size
+
   var responses = List.filled(legs.size, Triangle {})
   for i, leg in reverse legs {
     var triangle = leg.stage.wishes
@@ -56,6 +61,9 @@ fn sweep(legs: [Leg], holds: [List<Equation>]) -> List<Triangle> {
 
 // Runs the step through the linear models, to see which bounds it presses on.
 fn find_holds(legs: [Leg], responses: [Triangle]) -> List<List<Equation>> {
+  require responses.size == legs.size
+  claim result.size == legs.size
+
   var holds = List<List<Equation>>(), x = [0.0; 6]
   for i, leg in legs {
     responses[i].solve(edit x, 0, if i == 0 { unknowns } else { north })

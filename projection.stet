@@ -1,5 +1,7 @@
 // Finds where points lie beside a line, which is a list of traceable pieces in order.
 
+must only panic explicitly
+
 import ./geometry { Piece, Position, Trace }
 
 // The place on a line that's abreast of a point.
@@ -40,7 +42,8 @@ const max_steps = 12
 // Each point's search begins at the foot of the one before it, so a line that loops back near
 // itself can't capture the points of its other branch.
 pub fn find_feet(line: [Piece], points: [Position]) -> List<Foot> {
-  require not line.is_empty() and line.all(piece => piece.is_traceable())
+  require not line.is_empty()
+  proved require line.all(piece => piece.is_traceable())
   claim result.size == points.size
   claim are_feet_of(result, points, line)
 
@@ -74,6 +77,8 @@ pub fn find_feet(line: [Piece], points: [Position]) -> List<Foot> {
 }
 
 fn measure(point: Position, line: [Piece], piece: Size, trace: Trace) -> Foot {
+  require piece < line.size
+
   gap = point - line[piece].start.position - trace.travel
   Foot {
     piece,
