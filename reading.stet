@@ -4,6 +4,8 @@
 // which that slope is steady. Each run becomes an arc, and clothoids join them. A straight is read
 // as a very flat arc, and a long transition as a staircase of arcs, which pruning sorts out later.
 
+must only panic explicitly
+
 import ./geometry { Piece, Pose, Position }
 import ./limits { Limits }
 import ./stations { Chord }
@@ -46,6 +48,7 @@ fn Trend.misfit(self) -> F64 { @heading_spread - @curvature() * @joint_spread }
 // so they don't quite meet until they've been fitted.
 pub fn sketch(chords: [Chord], limits: Limits) -> List<Piece> {
   require not chords.is_empty()
+  claim not result.is_empty()
 
   runs = divide(chords, limits)
   var line = List<Piece>(), from = 0.0
@@ -88,6 +91,8 @@ fn shortest_run(limits: Limits) -> F64 {
 }
 
 fn Run.pose_at(self, chords: [Chord], chainage: F64) -> Pose {
+  require not chords.is_empty()
+
   Pose {
     position: position_at(chords, chainage),
     heading: @trend.heading_at(chainage),
@@ -96,6 +101,8 @@ fn Run.pose_at(self, chords: [Chord], chainage: F64) -> Pose {
 }
 
 fn position_at(chords: [Chord], chainage: F64) -> Position {
+  require not chords.is_empty()
+
   chord = chords[chords[1..].partition_point(later => later.chainage <= chainage)]
   chord.from + (chord.to - chord.from) * ((chainage - chord.chainage) / chord.length)
 }
@@ -105,10 +112,14 @@ data Division { cost: F64, last_start: Size, last_trend: Trend }
 
 // Finds the runs with the least misfit, plus a price for each, by dynamic programming.
 fn divide(chords: [Chord], limits: Limits) -> List<Run> {
+  claim result.is_empty() == chords.is_empty()
+
   headings = without_spikes(chords.map(chord => chord.heading))
   price = price_of_run(chords, limits)
   var best: List<Division> = [Division { cost: 0.0, last_start: 0, last_trend: Trend {} }]
-  for _ in chords {
+  for done in 0..chords.size {
+    invariant best.size == done + 1 and every end in 1..best.size { best[end].last_start < end }
+
     best.push(best_division(chords, headings, best, price, limits))
   }
 
@@ -132,6 +143,9 @@ fn best_division(
   price: F64,
   limits: Limits,
 ) -> Division {
+  require 0 < best.size <= chords.size and headings.size == chords.size
+  claim result.last_start < best.size
+
   end = best.size
   to = chords[end - 1].chainage + chords[end - 1].length
   var found = Division { cost: F64.infinity(), last_start: 0, last_trend: Trend {} }
@@ -178,6 +192,8 @@ fn price_of_run(chords: [Chord], limits: Limits) -> F64 {
 // One bad point spoils the two chords beside it, which a median of five leaves out. It doesn't
 // change headings that only rise or only fall.
 fn without_spikes(headings: [F64]) -> List<F64> {
+  claim result.size == headings.size
+
   List.filled_by(headings.size, i => {
     reach = min(2, min(i, headings.size - 1 - i))
     median(headings[i - reach..i + reach + 1])
