@@ -1,5 +1,7 @@
 // Recovers a railway's straights, arcs and transitions from surveyed points on its centerline.
 
+must only panic explicitly
+
 import ./fitting { keeps_lengths }
 import ./geometry { Piece, Position }
 import ./limits { Limits }

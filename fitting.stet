@@ -1,7 +1,5 @@
 // Fits a sketch's lengths and curvatures to surveyed points, as one unbroken line.
 
-must only panic explicitly
-
 import ./geometry { Kind, Piece, Pose, Position, is_sound }
 import ./least_squares { Equation, Triangle, Unknown, unknowns }
 import ./limits { Limits, shortest_piece }
@@ -34,6 +32,10 @@ pub spec fn Fit.meets(self, goal: Goal) -> Bool {
   is_sound(@line, goal.max_curvature)
     and keeps_lengths(@line, goal.limits)
     and are_feet_of(@feet, goal.points, @line)
+}
+
+pub spec fn have_same_kinds(line: [Piece], other: [Piece]) -> Bool {
+  line.size == other.size and every i in 0..line.size { line[i].kind == other[i].kind }
 }
 
 // The first and last pieces may be cut short by the ends of the survey.
@@ -71,7 +73,7 @@ const least_progress = 1e-4
 // other pieces in turn, and they needn't meet or keep their bounds.
 // It stops early if the loss is above `ceiling`, and isn't on its way down to that.
 pub fn fit(sketch: [Piece], goal: Goal, ceiling: F64 = F64.infinity()) -> Fit? {
-  claim if result is some(fitted) { fitted.meets(goal) }
+  claim if result is some(fitted) { fitted.meets(goal) and have_same_kinds(fitted.line, sketch) }
 
   if sketch.is_empty() or not sketch.all(piece => piece.is_traceable()) { return none }
 
@@ -108,7 +110,9 @@ pub fn fit(sketch: [Piece], goal: Goal, ceiling: F64 = F64.infinity()) -> Fit? {
 // its gaps. So a poor one is tried again with more damping, and the best is kept.
 fn close_gaps(sketch: Fit, goal: Goal) -> Fit? {
   proved require sketch.has_line()
-  claim if result is some(fitted) { fitted.meets(goal) }
+  claim if result is some(fitted) {
+    fitted.meets(goal) and have_same_kinds(fitted.line, sketch.line)
+  }
 
   good_enough = 2.0 * sketch.loss + goal.loss_of_wander()
   var legs = linearize(sketch, goal), best: Fit? = none
@@ -126,7 +130,9 @@ fn close_gaps(sketch: Fit, goal: Goal) -> Fit? {
 // mends that.
 fn settle(trial: Fit, goal: Goal) -> Fit? {
   proved require trial.has_line()
-  claim if result is some(fitted) { fitted.meets(goal) }
+  claim if result is some(fitted) {
+    fitted.meets(goal) and have_same_kinds(fitted.line, trial.line)
+  }
 
   var legs = linearize(trial, goal)
   try_step(trial.line, edit legs, settling_damping, goal)
@@ -134,7 +140,7 @@ fn settle(trial: Fit, goal: Goal) -> Fit? {
 
 fn try_step(line: [Piece], edit legs: [Leg], damping: F64, goal: Goal) -> Fit? {
   require not line.is_empty() and legs.size == line.size
-  claim if result is some(fitted) { fitted.meets(goal) }
+  claim if result is some(fitted) { fitted.meets(goal) and have_same_kinds(fitted.line, line) }
 
   for i, piece in line { legs[i].damping = damping_of(piece, damping) }
   measured = measure(try take_step(line, plan(legs), goal), goal)
@@ -250,7 +256,9 @@ fn Goal.max_curvature_of(self, line: [Piece], at: Size) -> F64 {
 fn take_step(line: [Piece], responses: [Triangle], goal: Goal) -> List<Piece>? {
   require not line.is_empty() and responses.size == line.size
   claim if result is some(stepped) { is_sound(stepped, goal.max_curvature) }
-  claim if result is some(stepped) { keeps_lengths(stepped, goal.limits) }
+  claim if result is some(stepped) {
+    keeps_lengths(stepped, goal.limits) and have_same_kinds(stepped, line)
+  }
 
   var x = [0.0; 6]
   responses[0].solve(edit x, north, unknowns)
@@ -271,6 +279,7 @@ fn take_step(line: [Piece], responses: [Triangle], goal: Goal) -> List<Piece>? {
       or (is_sound(moved, goal.max_curvature) and identical(start, moved[i - 1].end()))
     invariant every at in 0..i {
       is_long_enough(moved[at], 0 < at < line.size - 1, goal.limits)
+        and moved[at].kind == line[at].kind
     }
 
     next = respond(line, i, start, responses[i], goal)
@@ -285,7 +294,7 @@ fn take_step(line: [Piece], responses: [Triangle], goal: Goal) -> List<Piece>? {
 // What a piece becomes when it has to begin at `start`.
 fn respond(line: [Piece], at: Size, start: Pose, response: Triangle, goal: Goal) -> Piece {
   require at < line.size
-  claim identical(result.start, start)
+  claim identical(result.start, start) and result.kind == line[at].kind
   claim is_long_enough(result, 0 < at < line.size - 1, goal.limits)
   claim start.curvature.abs() > goal.max_curvature
     or not (result.end_curvature.abs() > goal.max_curvature)

@@ -1,7 +1,5 @@
 // A small linear least-squares problem, which takes its equations one at a time.
 
-must only panic explicitly
-
 pub const unknowns = 6
 
 pub type Unknown = Int where 0 <= it < unknowns

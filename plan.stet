@@ -4,8 +4,6 @@
 // start, as in optimal control. That takes time in proportion to the number of pieces, and unlike a
 // fit of all the lengths and curvatures at once, it's as accurate on a long line as on a short one.
 
-must only panic explicitly
-
 import ./least_squares { Equation, Triangle, Unknown, unknowns }
 import ./stage { Stage, length, north }
 

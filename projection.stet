@@ -1,7 +1,5 @@
 // Finds where points lie beside a line, which is a list of traceable pieces in order.
 
-must only panic explicitly
-
 import ./geometry { Piece, Position, Trace }
 
 // The place on a line that's abreast of a point.

@@ -13,10 +13,20 @@ type Draft {
   stations: [Position],
   // For each piece, the first station that isn't before it. A last entry has the number of
   // stations.
-  first_stations: List<Int>,
+  first_stations: List<Size>,
   limits: Limits,
   max_curvature: F64,
 }
+  claim not @line.is_empty() and not @stations.is_empty() and @max_curvature >= 0.0
+  claim @first_stations.size == @line.size + 1 and rise_up_to(@first_stations, @stations.size)
+
+spec fn rise_up_to(indexes: [Size], most: Int) -> Bool {
+  every i in 0..indexes.size {
+    indexes[i] <= most and every later in i..indexes.size { indexes[i] <= indexes[later] }
+  }
+}
+
+spec fn Draft.has_part(self, from: Int, to: Int) -> Bool { 0 <= from < to <= @line.size }
 
 // Replaces the pieces from `from` up to `to` with one of this kind.
 data Change { from: Size, to: Size, kind: Kind }
@@ -34,6 +44,7 @@ const max_growth = 100.0
 
 pub fn prune(sketch: [Piece], stations: [Position], limits: Limits) -> List<Piece> {
   require not sketch.is_empty() and sketch.all(piece => piece.is_traceable())
+  require not stations.is_empty() and limits.are_valid()
 
   first_stations = first_stations_of(find_feet(sketch, stations), sketch.size) + [stations.size]
 
@@ -113,6 +124,9 @@ fn Draft.smooth_staircases(edit self) {
 // Has a piece's neighbors meet in its place. That joins two steps of a staircase into one clothoid,
 // or two arcs into one.
 fn Draft.absorption(self, at: Size) -> Change? {
+  require at < @line.size
+  claim if result is some(change) { @has_part(change.from, change.to) }
+
   (from, to) = (max(at - 1, 0), min(at + 2, @line.size))
   if @line[at].kind == :clothoid { return Change { from, to, kind: :arc } }
 
@@ -123,12 +137,17 @@ fn Draft.absorption(self, at: Size) -> Change? {
 
 // A clothoid between two straights couldn't bend, so an arc that's next to a straight stays an arc.
 fn Draft.straightening(self, at: Size) -> Change? {
+  require at < @line.size
+
   if @line[at].kind != :arc or @line.get(at - 2)?.kind == :straight { return none }
   Change { from: at, to: at + 1, kind: :straight }
 }
 
 // Makes the change if the line follows the survey about as well with it.
 fn Draft.attempt(edit self, change: Change) -> Bool {
+  proved require @has_part(change.from, change.to)
+  claim @line.size == (old @line).size - if result { change.to - change.from - 1 } else { 0 }
+
   (from, to) = @part_around(change)
   goal = @goal_for(from, to)
   with_all = fit(@line[from..to], goal) else return false
@@ -146,6 +165,9 @@ fn Draft.attempt(edit self, change: Change) -> Bool {
 // The pieces that are refitted reach to an arc or a straight on each side. If that has too few
 // stations to speak for itself, they reach to the next.
 fn Draft.part_around(self, change: Change) -> (Size, Size) {
+  proved require @has_part(change.from, change.to)
+  claim result.0 <= change.from and change.to <= result.1 <= @line.size
+
   margin = if change.kind == :clothoid { 3 } else { 2 }
   var from = max(change.from - margin, 0), to = min(change.to + margin, @line.size)
   if @first_stations[from + 1] - @first_stations[from] < witnesses { from = max(from - 2, 0) }
@@ -167,6 +189,8 @@ fn Draft.attempt_stub(edit self, end: End) -> Bool {
 }
 
 fn with_stub_at(end: End, line: [Piece]) -> List<Piece> {
+  require not line.is_empty()
+
   piece = if end == :first { line[0] } else { line[line.size - 1] }
   stub = min(piece.length / 3.0, first_stub_length)
   distance = if end == :first { stub } else { piece.length - stub }
@@ -182,6 +206,8 @@ fn with_stub_at(end: End, line: [Piece]) -> List<Piece> {
 }
 
 fn Draft.goal_for(self, from: Size, to: Size) -> Goal {
+  proved require @has_part(from, to)
+
   Goal {
     points: @stations[@first_stations[from]..@first_stations[to]],
     from: if from == 0 { @stations[0] } else { @line[from].start.position },
@@ -208,6 +234,8 @@ pub fn without_flat_clothoids(line: [Piece]) -> List<Piece> {
 
 // One piece that's as long as these, and lies near them.
 fn fused(pieces: [Piece], kind: Kind) -> Piece {
+  require not pieces.is_empty()
+
   length = length_of(pieces)
   if kind == :clothoid {
     return Piece {
@@ -219,7 +247,7 @@ fn fused(pieces: [Piece], kind: Kind) -> Piece {
   }
 
   // An arc or a straight is drawn back from the middle of the longest, which is the best known.
-  at = pieces.find_max_by(piece => piece.length) else panic("there are no pieces")
+  at = pieces.find_max_by(piece => piece.length) else never
   var middle = pieces[at].pose_at(pieces[at].length / 2.0)
   if kind == :straight { middle.curvature = 0.0 }
   behind = length_of(pieces[..at]) + pieces[at].length / 2.0
@@ -231,6 +259,8 @@ fn length_of(pieces: [Piece]) -> F64 { pieces.sum(piece => piece.length) }
 
 // The simpler line is worse if it misses some point by an extra `wander`, and enough points agree.
 fn is_as_good(simpler: Fit, original: Fit, wander: F64) -> Bool {
+  require simpler.feet.size == original.feet.size
+
   if simpler.loss <= original.loss { return true }
 
   harms = List.filled_by(
@@ -241,15 +271,23 @@ fn is_as_good(simpler: Fit, original: Fit, wander: F64) -> Bool {
 }
 
 fn Draft.splice(edit self, from: Size, to: Size, part: Fit) {
+  proved require @has_part(from, to) and not part.line.is_empty()
+  proved require part.feet.size == @first_stations[to] - @first_stations[from]
+  claim identical(@line, (old @line)[..from] + part.line + (old @line)[to..])
+
   base = @first_stations[from]
-  firsts = first_stations_of(part.feet, part.line.size).map(first => base + first)
+  firsts = first_stations_of(part.feet, part.line.size).map(first => Size(base + first))
   @first_stations = @first_stations[..from] + firsts + @first_stations[to..]
   @line = @line[..from] + part.line + @line[to..]
 }
 
-fn first_stations_of(feet: [Foot], pieces: Size) -> List<Int> {
-  var firsts = List<Int>(), station = 0
+fn first_stations_of(feet: [Foot], pieces: Size) -> List<Size> {
+  claim result.size == pieces and rise_up_to(result, feet.size)
+
+  var firsts = List<Size>(), station = 0
   for piece in 0..pieces {
+    invariant station <= feet.size and firsts.size == piece and rise_up_to(firsts, station)
+
     while station < feet.size and feet[station].piece < piece { station += 1 }
     firsts.push(station)
   }

@@ -4,8 +4,6 @@
 // which that slope is steady. Each run becomes an arc, and clothoids join them. A straight is read
 // as a very flat arc, and a long transition as a staircase of arcs, which pruning sorts out later.
 
-must only panic explicitly
-
 import ./geometry { Piece, Pose, Position }
 import ./limits { Limits }
 import ./stations { Chord }

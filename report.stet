@@ -51,7 +51,7 @@ spec fn Element.describes(self, piece: Piece) -> Bool {
 }
 
 pub fn elements_of(line: [Piece]) -> List<Element> {
-  require line.all(piece => piece.is_traceable())
+  proved require line.all(piece => piece.is_traceable())
   claim result.size == line.size and are_chained(result)
   claim result.is_empty() or result[0].start_chainage == 0.0
   claim every i in 0..line.size { result[i].describes(line[i]) }
