@@ -31,7 +31,12 @@ spec fn Fit.has_line(self) -> Bool {
 pub spec fn Fit.meets(self, goal: Goal) -> Bool {
   is_sound(@line, goal.max_curvature)
     and keeps_lengths(@line, goal.limits)
+    and only_clothoids_ease(@line)
     and are_feet_of(@feet, goal.points, @line)
+}
+
+pub spec fn only_clothoids_ease(line: [Piece]) -> Bool {
+  every piece in line { piece.kind == :clothoid or not piece.eases() }
 }
 
 pub spec fn have_same_kinds(line: [Piece], other: [Piece]) -> Bool {
@@ -255,7 +260,10 @@ fn Goal.max_curvature_of(self, line: [Piece], at: Size) -> F64 {
 // step is too wild to follow.
 fn take_step(line: [Piece], responses: [Triangle], goal: Goal) -> List<Piece>? {
   require not line.is_empty() and responses.size == line.size
-  claim if result is some(stepped) { is_sound(stepped, goal.max_curvature) }
+  claim if result is some(stepped) {
+    is_sound(stepped, goal.max_curvature) and only_clothoids_ease(stepped)
+  }
+
   claim if result is some(stepped) {
     keeps_lengths(stepped, goal.limits) and have_same_kinds(stepped, line)
   }
@@ -275,6 +283,7 @@ fn take_step(line: [Piece], responses: [Triangle], goal: Goal) -> List<Piece>? {
   var moved = List<Piece>()
   for i in 0..line.size {
     invariant moved.size == i and not (start.curvature.abs() > goal.max_curvature)
+    invariant only_clothoids_ease(moved)
     invariant i == 0
       or (is_sound(moved, goal.max_curvature) and identical(start, moved[i - 1].end()))
     invariant every at in 0..i {
@@ -295,6 +304,7 @@ fn take_step(line: [Piece], responses: [Triangle], goal: Goal) -> List<Piece>? {
 fn respond(line: [Piece], at: Size, start: Pose, response: Triangle, goal: Goal) -> Piece {
   require at < line.size
   claim identical(result.start, start) and result.kind == line[at].kind
+  claim result.kind == :clothoid or identical(result.end_curvature, start.curvature)
   claim is_long_enough(result, 0 < at < line.size - 1, goal.limits)
   claim start.curvature.abs() > goal.max_curvature
     or not (result.end_curvature.abs() > goal.max_curvature)

@@ -83,13 +83,15 @@ pub spec fn is_sound(line: [Piece], max_curvature: F64) -> Bool {
     and every i in 1..line.size { identical(line[i].start, line[i - 1].end()) }
 }
 
-// Whether just the clothoids change their curvature, and they take turns with the other pieces.
-pub fn alternates(line: [Piece]) -> Bool {
-  every i in 0..line.size {
-    (line[i].kind == :clothoid) == (line[i].start.curvature != line[i].end_curvature)
-      and (i == 0 or (line[i].kind == :clothoid) != (line[i - 1].kind == :clothoid))
+// Whether clothoids take turns with the other pieces.
+pub spec fn alternates(line: [Piece]) -> Bool {
+  every i in 1..line.size {
+    (line[i].kind == :clothoid) != (line[i - 1].kind == :clothoid)
   }
 }
+
+// Whether its curvature changes. A clothoid is free to come out flat.
+pub spec fn Piece.eases(self) -> Bool { @start.curvature != @end_curvature }
 
 pub fn Piece.end(self) -> Pose { Pose { ..@pose_at(@length), curvature: @end_curvature } }
 

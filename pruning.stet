@@ -3,7 +3,7 @@
 // Each simplification is tried by fitting the pieces around it both with and without it.
 
 import ./fitting { Fit, Goal, fit }
-import ./geometry { Kind, Piece, Position, peak_curvature }
+import ./geometry { Kind, Piece, Position, alternates, peak_curvature }
 import ./limits { Limits }
 import ./projection { Foot, find_feet }
 
@@ -17,7 +17,8 @@ type Draft {
   limits: Limits,
   max_curvature: F64,
 }
-  claim not @line.is_empty() and not @stations.is_empty() and @max_curvature >= 0.0
+  claim not @line.is_empty() and alternates(@line)
+  claim not @stations.is_empty() and @max_curvature >= 0.0
   claim @first_stations.size == @line.size + 1 and rise_up_to(@first_stations, @stations.size)
 
 spec fn rise_up_to(indexes: [Size], most: Int) -> Bool {
@@ -31,6 +32,18 @@ spec fn Draft.has_part(self, from: Int, to: Int) -> Bool { 0 <= from < to <= @li
 // Replaces the pieces from `from` up to `to` with one of this kind.
 data Change { from: Size, to: Size, kind: Kind }
 
+// Whether the clothoids would still take turns with the other pieces after a change.
+spec fn Draft.allows(self, change: Change) -> Bool {
+  @has_part(change.from, change.to)
+    and fits_between(@line, change.from, change.to, change.kind, change.kind)
+}
+
+// Whether pieces that begin and end with these kinds can stand in for those from `from` up to `to`.
+spec fn fits_between(line: [Piece], from: Size, to: Size, first: Kind, last: Kind) -> Bool {
+  (from == 0 or from >= line.size or (first == :clothoid) == (line[from].kind == :clothoid))
+    and (to == 0 or to >= line.size or (last == :clothoid) == (line[to - 1].kind == :clothoid))
+}
+
 type End = first | last
 
 // In meters. It's only where the fit starts from.
@@ -43,8 +56,9 @@ const witnesses = 3
 const max_growth = 100.0
 
 pub fn prune(sketch: [Piece], stations: [Position], limits: Limits) -> List<Piece> {
-  require not sketch.is_empty() and sketch.all(piece => piece.is_traceable())
-  require not stations.is_empty() and limits.are_valid()
+  require not sketch.is_empty() and not stations.is_empty() and limits.are_valid()
+  proved require sketch.all(piece => piece.is_traceable()) and alternates(sketch)
+  claim alternates(result)
 
   first_stations = first_stations_of(find_feet(sketch, stations), sketch.size) + [stations.size]
 
@@ -112,7 +126,12 @@ fn Draft.smooth_staircases(edit self) {
   var from = 0
   while from < @line.size {
     var to = from + 1
-    while to + 1 < @line.size and @line[from].sharpness() * @line[to + 1].sharpness() > 0.0 {
+    while to + 1 < @line.size
+        and @line[from].kind == :clothoid
+        and @line[from].sharpness() * @line[to + 1].sharpness() > 0.0 {
+      invariant from < to <= @line.size
+        and (@line[from].kind == :clothoid) == (@line[to - 1].kind == :clothoid)
+
       to += 2
       if to - from > 3 and @attempt(Change { from, to, kind: :clothoid }) { to = from + 1 }
     }
@@ -125,7 +144,7 @@ fn Draft.smooth_staircases(edit self) {
 // or two arcs into one.
 fn Draft.absorption(self, at: Size) -> Change? {
   require at < @line.size
-  claim if result is some(change) { @has_part(change.from, change.to) }
+  claim if result is some(change) { @allows(change) }
 
   (from, to) = (max(at - 1, 0), min(at + 2, @line.size))
   if @line[at].kind == :clothoid { return Change { from, to, kind: :arc } }
@@ -138,6 +157,7 @@ fn Draft.absorption(self, at: Size) -> Change? {
 // A clothoid between two straights couldn't bend, so an arc that's next to a straight stays an arc.
 fn Draft.straightening(self, at: Size) -> Change? {
   require at < @line.size
+  claim if result is some(change) { @allows(change) and change.to == change.from + 1 }
 
   if @line[at].kind != :arc or @line.get(at - 2)?.kind == :straight { return none }
   Change { from: at, to: at + 1, kind: :straight }
@@ -145,7 +165,7 @@ fn Draft.straightening(self, at: Size) -> Change? {
 
 // Makes the change if the line follows the survey about as well with it.
 fn Draft.attempt(edit self, change: Change) -> Bool {
-  proved require @has_part(change.from, change.to)
+  proved require @allows(change)
   claim @line.size == (old @line).size - if result { change.to - change.from - 1 } else { 0 }
 
   (from, to) = @part_around(change)
@@ -190,6 +210,12 @@ fn Draft.attempt_stub(edit self, end: End) -> Bool {
 
 fn with_stub_at(end: End, line: [Piece]) -> List<Piece> {
   require not line.is_empty()
+  claim result.size == line.size + 1 and if alternates(line) { alternates(result) }
+  claim if end == :first {
+    result[line.size].kind == line[line.size - 1].kind
+  } else {
+    result[0].kind == line[0].kind
+  }
 
   piece = if end == :first { line[0] } else { line[line.size - 1] }
   stub = min(piece.length / 3.0, first_stub_length)
@@ -222,8 +248,13 @@ fn Draft.goal_for(self, from: Size, to: Size) -> Goal {
 // A clothoid is left flat when both of its ends are held at the limit on radius. It's then part of
 // one arc with its neighbors.
 pub fn without_flat_clothoids(line: [Piece]) -> List<Piece> {
+  claim if alternates(line) { alternates(result) }
+  claim every piece in result { not (piece.kind == :clothoid and piece.sharpness() == 0.0) }
+
   var rest = copy line
   while rest.find_where(piece => piece.kind == :clothoid and piece.sharpness() == 0.0) is some(at) {
+    invariant if alternates(line) { alternates(rest) }
+
     (from, to) = (max(at - 1, 0), min(at + 2, rest.size))
     kind: Kind = if rest[at].end_curvature == 0.0 { :straight } else { :arc }
     rest = rest[..from] + [fused(rest[from..to], kind)] + rest[to..]
@@ -235,6 +266,7 @@ pub fn without_flat_clothoids(line: [Piece]) -> List<Piece> {
 // One piece that's as long as these, and lies near them.
 fn fused(pieces: [Piece], kind: Kind) -> Piece {
   require not pieces.is_empty()
+  claim result.kind == kind
 
   length = length_of(pieces)
   if kind == :clothoid {
@@ -272,6 +304,8 @@ fn is_as_good(simpler: Fit, original: Fit, wander: F64) -> Bool {
 
 fn Draft.splice(edit self, from: Size, to: Size, part: Fit) {
   proved require @has_part(from, to) and not part.line.is_empty()
+  proved require alternates(part.line)
+    and fits_between(@line, from, to, part.line[0].kind, part.line[part.line.size - 1].kind)
   proved require part.feet.size == @first_stations[to] - @first_stations[from]
   claim identical(@line, (old @line)[..from] + part.line + (old @line)[to..])
 

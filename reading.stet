@@ -4,7 +4,7 @@
 // which that slope is steady. Each run becomes an arc, and clothoids join them. A straight is read
 // as a very flat arc, and a long transition as a staircase of arcs, which pruning sorts out later.
 
-import ./geometry { Piece, Pose, Position }
+import ./geometry { Piece, Pose, Position, alternates }
 import ./limits { Limits }
 import ./stations { Chord }
 
@@ -46,11 +46,14 @@ fn Trend.misfit(self) -> F64 { @heading_spread - @curvature() * @joint_spread }
 // so they don't quite meet until they've been fitted.
 pub fn sketch(chords: [Chord], limits: Limits) -> List<Piece> {
   require not chords.is_empty()
-  claim not result.is_empty()
+  claim not result.is_empty() and alternates(result)
 
   runs = divide(chords, limits)
   var line = List<Piece>(), from = 0.0
   for i, run in runs {
+    invariant alternates(line) and (line.is_empty() == (i == 0))
+    invariant if 0 < i < runs.size { line[line.size - 1].kind == :clothoid }
+
     next = runs.get(i + 1)
     transition = if next is some(other) { transition_length(run, other, limits) } else { 0.0 }
     to = run.to - transition / 2.0

@@ -30,7 +30,9 @@ pub fn recover(points: [Position], limits: Limits) -> Fit fails Problem {
   }
 
   claim if succeeds {
-    keeps_lengths(result.line, limits) and alternates(result.line)
+    keeps_lengths(result.line, limits)
+      and alternates(result.line)
+      and just_clothoids_ease(result.line)
   }
 
   chords = chords_of(points)
@@ -51,11 +53,20 @@ pub fn recover(points: [Position], limits: Limits) -> Fit fails Problem {
   fit_to_cover(eased, goal) else fail :no_fit
 }
 
+spec fn just_clothoids_ease(line: [Piece]) -> Bool {
+  every piece in line { (piece.kind == :clothoid) == piece.eases() }
+}
+
 // Opens out curves that were built too tight, a little at a time, since that may move the line too
 // far for one fit to follow. The last of the way is left to the final fit.
 fn ease(built: [Piece], goal: Goal) -> List<Piece>? {
+  proved require alternates(built)
+  claim if result is some(eased) { alternates(eased) }
+
   var line = copy built, allowed = peak_curvature(built) * easing
   while allowed > goal.max_curvature {
+    invariant alternates(line)
+
     line = (try fit(line, Goal { ..goal, max_curvature: allowed })).line
     allowed = min(allowed, peak_curvature(line)) * easing
   }
@@ -65,20 +76,23 @@ fn ease(built: [Piece], goal: Goal) -> List<Piece>? {
 
 // The final fit, which has to reach every point, and leave no clothoid that's really an arc.
 fn fit_to_cover(sketch: [Piece], first_goal: Goal) -> Fit? {
-  claim if result is some(found) { found.meets(first_goal) and alternates(found.line) }
+  proved require alternates(sketch)
+  claim if result is some(found) {
+    found.meets(first_goal) and alternates(found.line) and just_clothoids_ease(found.line)
+  }
+
   claim if result is some(found) {
     every foot in found.feet { foot.overshoot.abs() <= max_overshoot }
   }
 
   var line = copy sketch, goal = first_goal
   for _ in 0..max_final_fits {
+    invariant alternates(line)
+
     fitted = try fit(line, goal)
     line = without_flat_clothoids(fitted.line)
     is_covered = fitted.feet.all(foot => foot.overshoot.abs() <= max_overshoot)
-    if is_covered and line == fitted.line {
-      if not alternates(fitted.line) { panic("pruning left the clothoids out of turn") }
-      return fitted
-    }
+    if is_covered and line == fitted.line { return fitted }
 
     // Where the limits hold the line far from its points, it can settle short of them.
     behind = min(fitted.feet.map(foot => foot.overshoot).min() else 0.0, 0.0)
