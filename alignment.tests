@@ -122,6 +122,18 @@ test "limits that are next to nothing still give the curve" {
   expect fit(points[..2], tiny).elements.map(element => element.kind) == [:straight]
 }
 
+// Held at the limit, the arcs join up one by one. Tracing what they'd become once caused a panic.
+test "a spiral that would be one arc of a hundred circles is refused" {
+  (wide, tight) = (1.0 / 100.0, 1.0 / 99.9)
+  var shapes: List<(F64, F64)> = [(7000.0, wide)]
+  for _ in 0..4 {
+    shapes += [(100.0, tight), (7000.0, tight), (100.0, wide), (7000.0, wide)]
+  }
+
+  points = supports(survey_of(line_of(wide, shapes), 30.0))
+  expect fit(points, Limits { ..high_speed, min_radius: 100.001 }) fails :no_fit
+}
+
 test "coordinates too large to work with are refused" {
   far = Position { north: 1e300, east: -1e300 }
   expect fit(supports([far * -1.0, far * 0.5, far]), high_speed) fails :no_fit

@@ -263,7 +263,8 @@ pub fn without_flat_clothoids(line: [Piece]) -> List<Piece> {
   rest
 }
 
-// One piece that's as long as these, and lies near them.
+// One piece that's as long as these, and lies near them. It may turn too far to be traced, and then
+// no fit will accept it.
 fn fused(pieces: [Piece], kind: Kind) -> Piece {
   require not pieces.is_empty()
   claim result.kind == kind
@@ -280,6 +281,7 @@ fn fused(pieces: [Piece], kind: Kind) -> Piece {
 
   // An arc or a straight is drawn back from the middle of the longest, which is the best known.
   at = pieces.find_max_by(piece => piece.length) else never
+  if not pieces[at].is_traceable() { return Piece { ..pieces[at], kind, length } }
   var middle = pieces[at].pose_at(pieces[at].length / 2.0)
   if kind == :straight { middle.curvature = 0.0 }
   behind = length_of(pieces[..at]) + pieces[at].length / 2.0

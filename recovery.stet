@@ -97,8 +97,8 @@ fn fit_to_cover(sketch: [Piece], first_goal: Goal) -> Fit? {
     // Where the limits hold the line far from its points, it can settle short of them.
     behind = min(fitted.feet.map(foot => foot.overshoot).min() else 0.0, 0.0)
     beyond = max(fitted.feet.map(foot => foot.overshoot).max() else 0.0, 0.0)
-    goal.from += direction(line[0].start.heading) * (2.0 * behind)
-    goal.to += direction(line[line.size - 1].end().heading) * (2.0 * beyond)
+    goal.from += direction(fitted.line[0].start.heading) * (2.0 * behind)
+    goal.to += direction(fitted.line[fitted.line.size - 1].end().heading) * (2.0 * beyond)
   }
 
   none
