@@ -1,6 +1,6 @@
 // Recovers a railway's straights, arcs and transitions from surveyed points on its centerline.
 
-must only panic explicitly
+must not panic
 
 import ./fitting { keeps_lengths }
 import ./geometry { Piece, Position }

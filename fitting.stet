@@ -23,9 +23,11 @@ pub data Goal {
 // A line, with a foot for each of its goal's points.
 pub data Fit { line: List<Piece>, feet: List<Foot>, loss: F64 }
 
-// Whether there's a line, and each foot is on one of its pieces.
+// Whether there's a line that can be traced, and each foot is on one of its pieces.
 spec fn Fit.has_line(self) -> Bool {
-  not @line.is_empty() and every foot in @feet { foot.piece < @line.size }
+  not @line.is_empty()
+    and @line.all(piece => piece.is_traceable())
+    and every foot in @feet { foot.piece < @line.size }
 }
 
 pub spec fn Fit.meets(self, goal: Goal) -> Bool {

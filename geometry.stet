@@ -68,9 +68,10 @@ pub fn peak_curvature(line: [Piece]) -> F64 {
 }
 
 // Only a piece that passes this may be traced. A NaN in its shape doesn't pass.
-pub fn Piece.is_traceable(self) -> Bool {
-  @length > 0.0 and @peak_curvature() * @length <= max_turn
-}
+pub fn Piece.is_traceable(self) -> Bool { @length > 0.0 and @can_follow(@length) }
+
+// Whether it turns little enough to be traced over this distance, forward or back.
+pub fn Piece.can_follow(self, span: F64) -> Bool { @peak_curvature() * span.abs() <= max_turn }
 
 // Whether each piece starts exactly where the one before it ends, and none bends more than this.
 pub spec fn is_sound(line: [Piece], max_curvature: F64) -> Bool {
@@ -93,9 +94,20 @@ pub spec fn alternates(line: [Piece]) -> Bool {
 // Whether its curvature changes. A clothoid is free to come out flat.
 pub spec fn Piece.eases(self) -> Bool { @start.curvature != @end_curvature }
 
-pub fn Piece.end(self) -> Pose { Pose { ..@pose_at(@length), curvature: @end_curvature } }
+pub proof fn can_follow_within(piece: Piece, from: F64, to: F64) {
+  require piece.is_traceable() and 0.0 <= from <= piece.length and 0.0 <= to <= piece.length
+  claim piece.can_follow(to - from) and piece.can_follow(to)
+}
+
+pub fn Piece.end(self) -> Pose {
+  proved require @is_traceable()
+
+  Pose { ..@pose_at(@length), curvature: @end_curvature }
+}
 
 pub fn Piece.pose_at(self, distance: F64) -> Pose {
+  proved require @can_follow(distance)
+
   curvature = @curvature_at(distance)
   Pose {
     position: @start.position + @trace(distance).travel,
@@ -108,6 +120,7 @@ pub fn Piece.curvature_at(self, distance: F64) -> F64 { @start.curvature + @shar
 
 // Follows the piece for no more than its length. An arc or a straight can be followed back too.
 pub fn Piece.trace(self, distance: F64) -> Trace {
+  proved require @can_follow(distance)
   claim identical(result.distance, distance)
 
   start = Trace {
@@ -123,11 +136,11 @@ pub fn Piece.trace(self, distance: F64) -> Trace {
 
 // The same from an earlier trace, forward or back. From one that's near, it takes just a few terms.
 pub fn Piece.trace_on(self, from: Trace, distance: F64) -> Trace {
+  proved require @can_follow(distance - from.distance)
   claim identical(result.distance, distance)
 
   span = distance - from.distance
-  extra_strides = (@peak_curvature() * span.abs() / turn_per_stride).to_int(0, 1000)
-    else panic("the piece isn't traceable")
+  extra_strides = (@peak_curvature() * span.abs() / turn_per_stride).to_int(0, 1000) else never
   var trace = from
   for _ in 0..extra_strides { trace = @stride(trace, span / F64(extra_strides + 1)) }
   Trace { ..@stride(trace, distance - trace.distance), distance }

@@ -1,6 +1,6 @@
 // Finds where points lie beside a line, which is a list of traceable pieces in order.
 
-import ./geometry { Piece, Position, Trace }
+import ./geometry { Piece, Position, Trace, can_follow_within }
 
 // The place on a line that's abreast of a point.
 pub data Foot {
@@ -48,6 +48,7 @@ pub fn find_feet(line: [Piece], points: [Position]) -> List<Foot> {
   var feet = List<Foot>(), piece: Size = 0, trace = line[0].trace(0.0)
   for i, point in points {
     invariant are_feet_of(feet, points[..i], line)
+    invariant piece < line.size and 0.0 <= trace.distance <= line[piece].length
 
     var foot = measure(point, line, piece, trace)
     for _ in 0..max_steps {
@@ -58,6 +59,11 @@ pub fn find_feet(line: [Piece], points: [Position]) -> List<Foot> {
       step = along_circle(line[piece].curvature_at(trace.distance), foot.overshoot, foot.offset)
       (next, distance) = walk(line, piece, trace.distance + step)
       if next == piece and distance == trace.distance { break }
+      proof can_follow_within(
+        line[next],
+        if next == piece { trace.distance } else { 0.0 },
+        distance,
+      )
       trace = if next == piece {
         line[piece].trace_on(trace, distance)
       } else {

@@ -3,7 +3,7 @@
 // Each simplification is tried by fitting the pieces around it both with and without it.
 
 import ./fitting { Fit, Goal, fit }
-import ./geometry { Kind, Piece, Position, alternates, peak_curvature }
+import ./geometry { Kind, Piece, Position, alternates, can_follow_within, peak_curvature }
 import ./limits { Limits }
 import ./projection { Foot, find_feet }
 
@@ -210,6 +210,7 @@ fn Draft.attempt_stub(edit self, end: End) -> Bool {
 
 fn with_stub_at(end: End, line: [Piece]) -> List<Piece> {
   require not line.is_empty()
+  proved require line.all(piece => piece.is_traceable())
   claim result.size == line.size + 1 and if alternates(line) { alternates(result) }
   claim if end == :first {
     result[line.size].kind == line[line.size - 1].kind
@@ -220,6 +221,7 @@ fn with_stub_at(end: End, line: [Piece]) -> List<Piece> {
   piece = if end == :first { line[0] } else { line[line.size - 1] }
   stub = min(piece.length / 3.0, first_stub_length)
   distance = if end == :first { stub } else { piece.length - stub }
+  proof can_follow_within(piece, 0.0, distance)
   cut = piece.pose_at(distance)
   before = Piece { ..piece, length: distance, end_curvature: cut.curvature }
   after = Piece { ..piece, length: piece.length - distance, start: cut }
@@ -281,12 +283,13 @@ fn fused(pieces: [Piece], kind: Kind) -> Piece {
 
   // An arc or a straight is drawn back from the middle of the longest, which is the best known.
   at = pieces.find_max_by(piece => piece.length) else never
-  if not pieces[at].is_traceable() { return Piece { ..pieces[at], kind, length } }
-  var middle = pieces[at].pose_at(pieces[at].length / 2.0)
+  (longest, half) = (pieces[at], pieces[at].length / 2.0)
+  if not longest.can_follow(half) { return Piece { ..longest, kind, length } }
+  var middle = longest.pose_at(half)
   if kind == :straight { middle.curvature = 0.0 }
-  behind = length_of(pieces[..at]) + pieces[at].length / 2.0
+  behind = length_of(pieces[..at]) + half
   piece = Piece { kind, length, start: middle, end_curvature: middle.curvature }
-  if piece.is_traceable() { Piece { ..piece, start: piece.pose_at(-behind) } } else { piece }
+  if piece.can_follow(-behind) { Piece { ..piece, start: piece.pose_at(-behind) } } else { piece }
 }
 
 fn length_of(pieces: [Piece]) -> F64 { pieces.sum(piece => piece.length) }

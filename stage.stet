@@ -30,6 +30,8 @@ pub fn Stage.wish_for(edit self, piece: Piece, foot: Foot, weight: F64) {
 
 // Asks for the piece to start abreast of a place.
 pub fn Stage.wish_start(edit self, piece: Piece, place: Position, weight: F64) {
+  proved require piece.is_traceable()
+
   var equation = movement(piece, piece.trace(0.0), direction(piece.start.heading))
   equation.cells[unknowns] = piece.start.distance_ahead(place)
   @wishes.add(equation * weight)
@@ -37,6 +39,8 @@ pub fn Stage.wish_start(edit self, piece: Piece, place: Position, weight: F64) {
 
 // Asks for the piece to end abreast of a place.
 pub fn Stage.wish_end(edit self, piece: Piece, place: Position, weight: F64) {
+  proved require piece.is_traceable()
+
   end = piece.trace(piece.length)
   var equation = end_movement(piece, end, end.ahead)
   equation.cells[unknowns] = piece.end().distance_ahead(place)
@@ -45,6 +49,8 @@ pub fn Stage.wish_end(edit self, piece: Piece, place: Position, weight: F64) {
 
 // Ties the next piece's start to this one's end, which closes any gap between them.
 pub fn Stage.hand_over(edit self, piece: Piece, next_start: Pose) {
+  proved require piece.is_traceable()
+
   end = piece.trace(piece.length)
   var turning = sharpening(piece) * (piece.length.powi(2) / 2.0)
   turning.cells[length] += piece.end_curvature
