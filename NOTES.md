@@ -16,7 +16,7 @@
 6. I get the curves that were built. A bad point, a shifted pier or track that wanders comes back as a correction, and not as an extra curve.
 
 ## Other rules
-- Chainage is zero abreast of the first point, and the line ends abreast of the last. Where the limits hold the line far from its points, it may run past them.
+- Chainage is zero abreast of the first point, and the line ends abreast of the last. Where the limits hold the line far from its points, it may run a little past them: the first and last elements still reach a point, and the last ends within 1 km of one.
 - A curve that was built tighter or shorter than the limits is fitted at the limits, and isn't refused. If that moves it by tens of meters, the straights beside it turn too.
 - The fit is least squares for offsets up to a quarter of `wander`. A point that's further off pulls no harder.
 - Repeated points, and points that are out of order by less than about 10 m, are measured where they lie. A turn of more than a right angle between chords is refused as `doubles_back`.

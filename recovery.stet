@@ -2,7 +2,7 @@
 
 import ./fitting { Fit, Goal, fit, keeps_lengths }
 import ./geometry { Piece, Position, alternates, direction, is_sound, peak_curvature }
-import ./limits { Limits }
+import ./limits { Limits, shortest_piece }
 import ./problem { Problem }
 import ./projection { are_feet_of }
 import ./pruning { prune, without_flat_clothoids }
@@ -12,10 +12,13 @@ import ./stations { chords_of, usual_spacing }
 // In meters. The fit leaves far less than this between an end of the line and the outermost point.
 const max_overshoot = 0.001
 
+// In meters. A line that the limits hold far from its points may end this far past the last.
+const max_overrun = 1000.0
+
 // The share of its curvature that a tight curve keeps at each stage of being opened out.
 const easing = 0.85
 
-// One is nearly always enough.
+// One is nearly always enough. A fit after which pieces are dropped isn't counted.
 const max_final_fits = 8
 
 // The line has a foot for each point.
@@ -67,7 +70,7 @@ fn ease(built: [Piece], goal: Goal) -> List<Piece>? {
   while allowed > goal.max_curvature {
     invariant alternates(line)
 
-    line = (try fit(line, Goal { ..goal, max_curvature: allowed })).line
+    line = trimmed(try fit(line, Goal { ..goal, max_curvature: allowed }))
     allowed = min(allowed, peak_curvature(line)) * easing
   }
 
@@ -85,14 +88,15 @@ fn fit_to_cover(sketch: [Piece], first_goal: Goal) -> Fit? {
     every foot in found.feet { foot.overshoot.abs() <= max_overshoot }
   }
 
-  var line = copy sketch, goal = first_goal
-  for _ in 0..max_final_fits {
+  var line = copy sketch, goal = first_goal, fits_left = max_final_fits
+  while fits_left > 0 {
     invariant alternates(line)
 
     fitted = try fit(line, goal)
-    line = without_flat_clothoids(fitted.line)
+    line = without_flat_clothoids(trimmed(fitted))
     is_covered = fitted.feet.all(foot => foot.overshoot.abs() <= max_overshoot)
     if is_covered and line == fitted.line { return fitted }
+    if line.size >= fitted.line.size { fits_left -= 1 }
 
     // Where the limits hold the line far from its points, it can settle short of them.
     behind = min(fitted.feet.map(foot => foot.overshoot).min() else 0.0, 0.0)
@@ -102,6 +106,24 @@ fn fit_to_cover(sketch: [Piece], first_goal: Goal) -> Fit? {
   }
 
   none
+}
+
+// Opening out a curve lengthens it, which can push its neighbors off an end of the survey. No point
+// holds them there, so they could curl round for many kilometers to end abreast of the last one.
+fn trimmed(fitted: Fit) -> List<Piece> {
+  proved require every foot in fitted.feet { foot.piece < fitted.line.size }
+  claim if alternates(fitted.line) { alternates(result) }
+
+  first = fitted.feet.map(foot => foot.piece).min() else return fitted.line
+  furthest = fitted.feet.max_by(foot => (foot.piece, foot.trace.distance)) else never
+  last = fitted.line[furthest.piece]
+  if last.length <= furthest.trace.distance + max_overrun {
+    return fitted.line[first..furthest.piece + 1]
+  }
+
+  length = max(furthest.trace.distance, shortest_piece)
+  fitted.line[first..furthest.piece]
+    + [Piece { ..last, length, end_curvature: last.curvature_at(length) }]
 }
 
 // The first few points may be out of order, so the first isn't always the one at the line's end.

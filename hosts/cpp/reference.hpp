@@ -2,6 +2,7 @@
 // Its geometry is plain Simpson's rule in long doubles, and shares nothing with the library's.
 #pragma once
 
+#include <algorithm>
 #include <cmath>
 #include <complex>
 #include <functional>
@@ -100,6 +101,14 @@ inline void check_elements(const std::vector<railway::Element> &elements, const 
   }
 }
 
+// No element lies wholly outside the survey, and the line doesn't run on far past it.
+inline void check_ends(const railway::Alignment &alignment) {
+  auto [first, last] = std::ranges::minmax(alignment.measurements, {}, &railway::Measurement::chainage);
+  CHECK(first.chainage <= alignment.elements.front().end_chainage);
+  CHECK(last.chainage >= alignment.elements.back().start_chainage);
+  CHECK(alignment.elements.back().end_chainage - last.chainage < 1000.001);
+}
+
 // Fits the points, and checks all that has to hold of any answer.
 inline railway::Alignment checked_fit(const std::vector<railway::Point> &points,
                                       const railway::Limits &limits) {
@@ -129,6 +138,7 @@ inline railway::Alignment checked_fit(const std::vector<railway::Point> &points,
   }
 
   CHECK(alignment.beyond_adjustment == beyond);
+  check_ends(alignment);
   return alignment;
 }
 

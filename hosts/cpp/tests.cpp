@@ -196,14 +196,18 @@ void a_shifted_pier_is_listed(Dice &dice) {
 }
 
 // The fit can't follow the points here, but it has to keep the rules.
-void limits_that_the_line_breaks(Dice &dice) {
+void check_broken_limits(Dice &dice, int curves) {
   railway::Limits limits = high_speed;
   limits.min_radius = dice.between(5000, dice.chance(0.3) ? 50000 : 9000);
   limits.min_transition_length = dice.between(100, 700);
   limits.min_arc_or_straight_length = dice.between(100, 500);
-  auto shapes = random_line(dice, 2);
+  auto shapes = random_line(dice, curves);
   checked_fit(sample_of(shapes, dice.between(5, 33), true, dice).points, limits);
 }
+
+void limits_that_the_line_breaks(Dice &dice) { check_broken_limits(dice, 2); }
+
+void limits_that_a_long_line_breaks(Dice &dice) { check_broken_limits(dice, 6); }
 
 // A drunkard's walk, with limits to match. It may be refused, but any answer has to keep the rules.
 void nonsense(Dice &dice) {
@@ -306,6 +310,9 @@ int main() {
   RUN(a_patchy_survey, 20);
   RUN(a_shifted_pier_is_listed, 20);
   RUN(limits_that_the_line_breaks, 30);
+  // Each of these once ran on for 20 to 700 km past its survey.
+  for (int seed : {11, 50, 385, 846, 1238}) RUN_SEED(limits_that_the_line_breaks, seed);
+  RUN_SEED(limits_that_a_long_line_breaks, 52);  // This sheds elements over more than eight fits.
   RUN(nonsense, 300);
   RUN(lines_that_were_once_hard, 5);
   RUN(the_longest_viaduct, 1);
