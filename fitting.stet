@@ -123,7 +123,9 @@ fn close_gaps(sketch: Fit, goal: Goal) -> Fit? {
 
   good_enough = 2.0 * sketch.loss + goal.loss_of_wander()
   var legs = linearize(sketch, goal), best: Fit? = none
-  for factor in [1.0, 10.0, 100.0, 1000.0] {
+  for factor in [1.0, 10.0, 100.0, 1000.0, 1e4, 1e5] {
+    // The last two barely move the line, so they're only for when every other step was too wild.
+    if factor > 1000.0 and best is not none { break }
     trial = try_step(sketch.line, edit legs, first_damping * factor, goal) else continue
     if trial.loss <= good_enough { return trial }
     if trial.loss < (best?.loss else F64.infinity()) { best = trial }

@@ -313,6 +313,7 @@ int main() {
   // Each of these once ran on for 20 to 700 km past its survey.
   for (int seed : {11, 50, 385, 846, 1238}) RUN_SEED(limits_that_the_line_breaks, seed);
   RUN_SEED(limits_that_a_long_line_breaks, 52);  // This sheds elements over more than eight fits.
+  for (int seed : {129, 540}) RUN_SEED(limits_that_a_long_line_breaks, seed);  // These were once refused.
   RUN(nonsense, 300);
   RUN(lines_that_were_once_hard, 5);
   RUN(the_longest_viaduct, 1);
