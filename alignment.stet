@@ -121,6 +121,17 @@ export fn fit(points: [Point], limits: Limits) -> Alignment fails Problem {
     }
   }
 
+  // Bad input is always refused.
+  claim if succeeds {
+    are_lengths(limits) and every point in points { has_place(point) and has_adjustments(point) }
+  }
+
+  // A refusal that blames the input is right to, and its index is of a point that was given.
+  claim if fails :bad_limits { not are_lengths(limits) }
+  claim if fails :bad_coordinate(i) { i < points.size and not has_place(points[i]) }
+  claim if fails :bad_adjustment(i) { i < points.size and not has_adjustments(points[i]) }
+  claim if fails :doubles_back(i) { i < points.size }
+
   if not limits.are_valid() { fail :bad_limits }
   for i, point in points {
     if not (point.north.is_finite() and point.east.is_finite()) { fail :bad_coordinate(i) }
@@ -143,6 +154,19 @@ export fn fit(points: [Point], limits: Limits) -> Alignment fails Problem {
 
 fn positions_of(points: [Point]) -> List<Position> {
   points.map(point => Position { north: point.north, east: point.east })
+}
+
+spec fn are_lengths(limits: Limits) -> Bool {
+  0.0 < limits.min_radius < F64.infinity()
+    and 0.0 < limits.min_transition_length < F64.infinity()
+    and 0.0 < limits.min_arc_or_straight_length < F64.infinity()
+    and 0.0 < limits.wander < F64.infinity()
+}
+
+spec fn has_place(point: Point) -> Bool { point.north.is_finite() and point.east.is_finite() }
+
+spec fn has_adjustments(point: Point) -> Bool {
+  point.adjustment_left >= 0.0 and point.adjustment_right >= 0.0
 }
 
 spec fn keeps_length(element: Element, limits: Limits) -> Bool {

@@ -38,6 +38,9 @@ pub fn recover(points: [Position], limits: Limits) -> Fit fails Problem {
       and just_clothoids_ease(result.line)
   }
 
+  claim if fails :doubles_back(i) { i < points.size }
+  claim never fails :bad_limits | :bad_coordinate(_) | :bad_adjustment(_)
+
   chords = chords_of(points)
   (first, last) = (chords[0], chords[chords.size - 1])
   stations = chords.map(chord => chord.from) + [last.to]

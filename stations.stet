@@ -27,6 +27,9 @@ const wanted_chords = 16.0
 // other may be repeated or out of order, since the line's direction doesn't depend on them.
 pub fn chords_of(points: [Position]) -> List<Chord> fails Problem {
   claim if succeeds { not result.is_empty() }
+  claim if fails {
+    fails :too_few_points or (fails :doubles_back(i) and i < points.size)
+  }
 
   first = points.first() else fail :too_few_points
   reach = points.map(point => (point - first).length()).max() else 0.0
