@@ -42,4 +42,6 @@ expect_refusal "point 0 has an adjustment that isn't zero or more" '0,0,-1,1\n5,
 expect_refusal "point 1 is where the line doubles back" '0,0,1,1\n64,0,1,1\n32,0,1,1\n' 5500
 expect_refusal "it takes two different points to make a line" '' 5500
 expect_refusal "each limit has to be finite and above zero" '0,0,1,1\n5,5,1,1\n' 0
+expect_refusal "no line that keeps the limits was found along the points" \
+  '0,0,1,1\n1e300,0,1,1\n' 5500
 expect_refusal "7km isn't a number" '' 7km

@@ -178,6 +178,29 @@ void a_patchy_survey(Dice &dice) {
   check_offsets(alignment, patchy, 0.005);
 }
 
+// It begins a little before a join and ends a little after one, so its outer elements may be missed.
+// That mustn't spoil the stretch that's 40 m and four points from each end, as README.md promises.
+void a_survey_that_stops_near_joins(Dice &dice) {
+  auto shapes = random_line(dice, 2);
+  double spacing = random_spacing(dice), length = 0;
+  Sample whole = sample_of(shapes, spacing, false, dice);
+  std::vector<double> joins;
+  for (const auto &shape : shapes) joins.push_back(length += shape.length);
+  joins.pop_back();
+
+  double first_join = joins[dice.bits() % 3];
+  size_t from = std::max(0.0, first_join - dice.between(0, 250)) / spacing;
+  double last_join = joins[joins.size() - 1 - dice.bits() % 3];
+  size_t to = (last_join + dice.between(0, 250)) / spacing;
+  auto alignment = checked_fit({whole.points.begin() + from, whole.points.begin() + to}, high_speed);
+
+  // A missed element may move the line by the wander, beyond the usual 5 mm.
+  size_t margin = std::max(4.0, std::ceil(40 / spacing));
+  for (size_t i = from + margin; i < to - margin; i++) {
+    CHECK(std::abs(alignment.measurements[i - from].offset - whole.errors[i]) < high_speed.wander + 0.005);
+  }
+}
+
 // A pier has moved 60 mm sideways, and taken the two spans on it along.
 void a_shifted_pier_is_listed(Dice &dice) {
   auto shapes = random_line(dice, 2);
@@ -308,6 +331,7 @@ int main() {
   RUN(many_curves_at_most_limits, 60);
   RUN_SEED(many_curves_at_most_limits, 244);  // This once lost an element at the edge of a part.
   RUN(a_patchy_survey, 20);
+  RUN(a_survey_that_stops_near_joins, 40);
   RUN(a_shifted_pier_is_listed, 20);
   RUN(limits_that_the_line_breaks, 30);
   // Each of these once ran on for 20 to 700 km past its survey.
