@@ -4,7 +4,8 @@
 - **Which design limits are there?** SPEC.md names only the minimum radius. We also take a shortest transition and a shortest arc or straight, as railway design codes do.
 - **Is every point a support?** We take it that any point may be. One that isn't has an infinite adjustment.
 - **Should the fit bend to keep supports within their adjustment?** We take it that it shouldn't. The line follows the points alone, and the adjustments only decide what's listed.
-- **When is a bend a curve, and when is it a fault?** The points alone can't say, so the caller gives a `wander`. A fault that's larger than that, and long enough to hold elements within the limits on length, comes back as a curve. Its supports then aren't listed.
+- **When is a bend a curve, and when is it a fault?** The points alone can't say, so the caller gives a `wander`. A fault that's larger than that, and long enough to hold elements within the limits on length, comes back as a curve. Its supports then aren't listed. A long transition has that room: a 150 m fault of 30 to 100 mm on or beside one can split it, as it did on 16 of 400 random lines with limits of 100 m.
+- **How sharp should that threshold be?** An element is dropped if that adds no more than `wander` to any point's offset, and several drops can add up. So a bend of up to about twice `wander` may still come back as corrections. We keep that, since it errs toward listing supports.
 - **What's the tolerance at a join?** SPEC.md gives none. Joins are made exact, so the caller passes none.
 
 ## Rules that must always hold

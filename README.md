@@ -51,7 +51,7 @@ int main() {
 
 - Lengths are in meters. Headings are in radians, clockwise from north. Offsets, corrections and curvatures are positive to the right, as seen facing the later points.
 - Give a point that isn't at a support infinite adjustments.
-- `wander` is how far the track may stray from its design. A bend that moves the line by less is a fault to correct. A larger one is given elements of its own if the limits on length leave room for them, so pass the line's real limits, and look over the elements.
+- `wander` is how far the track may stray from its design. A bend that moves the line by less is a fault to correct. A larger one may be given elements of its own, and from about twice that size it is, if the limits on length leave room for them, so pass the line's real limits, and look over the elements.
 - Survey at least 40 m and four points past the stretch that you'll correct. An element that only the last few points reach can't be told from bad points, so they get large corrections instead.
 
 A 10 km line takes about 0.1 s, and 110 km with 175,000 points takes 3 s. 1.3 million points take 25 s and 360 MB.

@@ -1,3 +1,4 @@
+import math { tau }
 import ./layouts { beside, high_speed, line_of, simple_curve, survey_of }
 
 // Each support can move 10 mm to the left and 4 mm to the right.
@@ -47,6 +48,19 @@ test "a compound curve that's all too tight becomes one arc" {
   built = line_of(wide, [(600.0, wide), (200.0, tight), (600.0, tight)])
   alignment = fit(supports(survey_of(built, 20.0)), Limits { ..high_speed, min_radius: 7000.0 })
   expect alignment.elements.map(element => element.kind) == [:arc]
+}
+
+// The track swings from side to side in waves of 2 km, so a straight misses it by their height.
+// Between one and two times the wander, it can come out either way (see NOTES.md).
+test "a bend is a fault or a curve according to the wander that was given" {
+  wander = each(0.004, 0.02, 0.2)
+  (miss, is_fault) = each((0.8 * wander, true), (2.0 * wander, false))
+  straight = line_of(0.0, [(4000.0, 0.0)])
+  positions =
+    List.filled_by(201, i => beside(straight, F64(i) * 20.0, miss * (F64(i) * tau / 100.0).cos()))
+  alignment = fit(supports(positions), Limits { ..high_speed, wander })
+  expect (alignment.elements.map(element => element.kind) == [:straight]) == is_fault
+  expect alignment.measurements.all(measured => measured.offset.abs() < wander)
 }
 
 test "a correction that takes exactly the adjustment isn't listed" {

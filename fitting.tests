@@ -48,6 +48,18 @@ test "an arc that was built too tight is held at the limit" {
   expect line[2].end_curvature == 1.0 / 7200.0
 }
 
+// Among 101 points, one in the middle that pulls as if it were d off moves a straight by d / 100.
+test "a bad point pulls as hard as one that's a quarter of the wander off" {
+  wander = each(0.02, 0.4)
+  built = line_of(0.0, [(2000.0, 0.0)])
+  var points = List.filled_by(101, i => beside(built, F64(i) * 20.0, 0.0))
+  points[50] = beside(built, 1000.0, each(wander, 5.0 * wander))
+  limits = Limits { ..high_speed, wander }
+  goal = Goal { points, from: points[0], to: points[100], limits, max_curvature: 0.01 }
+  fitted = fit(built, goal) else panic("there's no fit")
+  expect fitted.feet[0].offset.is_near(-wander / 400.0, wander / 10_000.0)
+}
+
 test "one bad point hardly moves the line" {
   built = simple_curve(7000.0)
   var points = survey_of(built, 20.0)

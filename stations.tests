@@ -25,6 +25,13 @@ test "points that are out of order are refused where the line turns back" {
   expect chords_of(northward([0.0, 32.0, 96.0, 64.0, 128.0])) fails :doubles_back(2)
 }
 
+test "a turn of up to a right angle between chords is allowed, and no more" {
+  east = each(100.0, -100.0)
+  corner = northward([0.0, 100.0])
+  expect chords_of(corner + [Position { north: 101.0, east }]).size == 2
+  expect chords_of(corner + [Position { north: 99.0, east }]) fails :doubles_back(1)
+}
+
 test "it takes two different points to make a line" {
   expect chords_of([]) fails :too_few_points
   expect chords_of(northward([5.0])) fails :too_few_points

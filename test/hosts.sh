@@ -28,6 +28,22 @@ expect_line "27 1 864.000 -16.9"
 expect_line "point 27 at 864.000 m needs 16.9 mm to the right, and has 12.0"
 expect_line "point 55 at 1760.000 m needs 25.5 mm to the left, and has 8.0"
 
+# Each limit on the command line reaches the library as itself.
+dist/realign 5500 600 200 0.02 < hosts/cpp/viaduct.csv > dist/report.txt
+test "$(awk '$2 == "clothoid" { printf "%s ", $4 }' dist/report.txt)" = "600.000 600.000 "
+dist/realign 5500 300 200 1000 < hosts/cpp/viaduct.csv > dist/report.txt
+test "$(grep -c 'straight\|arc\|clothoid' dist/report.txt)" = 1
+
+# Blank lines and Windows line ends are allowed.
+printf '0,0,1,1\r\n\r\n  \n32,0,1,1\r\n' | dist/realign 5500 300 200 0.02 > dist/report.txt
+expect_line "1 0 32.000 0.0"
+
+# A report that can't be written is an error, since it may have lost its list of supports.
+status=0
+dist/realign 5500 300 200 0.02 < hosts/cpp/viaduct.csv >&- 2> dist/error.txt || status=$?
+test "$status" = 1
+test "$(cat dist/error.txt)" = "realign: the report couldn't be written"
+
 # Takes the expected message, the survey and the minimum radius.
 expect_refusal() {
   status=0

@@ -336,6 +336,8 @@ int main() {
   RUN(limits_that_the_line_breaks, 30);
   // Each of these once ran on for 20 to 700 km past its survey.
   for (int seed : {11, 50, 385, 846, 1238}) RUN_SEED(limits_that_the_line_breaks, seed);
+  RUN_SEED(limits_that_the_line_breaks, 906);  // This needs its last element cut back.
+  RUN_SEED(limits_that_the_line_breaks, 332);  // This needs its curves opened out in stages.
   RUN_SEED(limits_that_a_long_line_breaks, 52);  // This sheds elements over more than eight fits.
   for (int seed : {129, 540}) RUN_SEED(limits_that_a_long_line_breaks, seed);  // These were once refused.
   RUN(nonsense, 300);
