@@ -63,17 +63,24 @@ For every fit that's returned:
 - Each point's chainage lies in the element that it names, and in no other.
 - A support is listed exactly when its correction is more than its adjustment on that side. The list holds only points' indexes, in order and with no repeats.
 - Each element's kind agrees with its curvatures. None is under 1 mm, and all but the first and last keep the limits on length.
+- Of any two elements that meet, exactly one is a clothoid.
 - Each measurement is worked out from its own point and that point's foot. That the foot is traced truly is only tested.
 
-Two more rules are checked on every call: each point is within 1 mm of being abreast of its foot, and clothoids take turns with the other elements.
+For every call:
+- The library never panics, whatever numbers it's given. That doesn't cover running out of memory, when railway.hpp throws and the process carries on. That a call always ends isn't proved.
+- A bad limit, coordinate or adjustment is always refused, and is only blamed if it is bad. The index in a refusal is that of a point that you gave.
+
+One more rule is checked on every call: each point is within 1 mm of being abreast of its foot. A line that fails that is fitted again, or refused as `no_fit`.
 
 ## What's only tested
 hosts/cpp/tests.cpp checks these on random railways, with geometry of its own:
 - An element that's drawn from its start, length and curvatures arrives within 0.001 mm and a billionth of a radian of its stated end. The proof about joins relies on that.
 - Offsets from the fitted line are right to 0.001 mm, and chainages to 1 mm.
 - A fit is found, and has the elements that were built. With up to 3 mm of noise, offsets are within 5 mm of those from the true design. With long waves and bad points too, they're within 12 mm. The search is local, so it isn't sure to find the best line: of 2,000 lines with six curves mostly at their limits, it got 3 wrong.
+- Where a survey stops near a join, the offsets from 40 m and four points inside it are within `wander` and 5 mm of the true ones.
+- No element lies wholly beyond the points, and the line ends within 1 km of one, even under limits that the track breaks.
 
-Nothing proves that the library never panics. If it does, railway.hpp throws, and the process carries on.
+The Stet tests check when a survey has too few points or doubles back, and what `wander` does. test/hosts.sh checks the small caller. Nothing in C++ is proved.
 
 ## How it works
 | File | Its job |
