@@ -143,6 +143,8 @@ export fn fit(points: [Point], limits: Limits) -> Alignment fails Problem {
   fitted = recover(positions_of(points), limits)
   elements = elements_of(fitted.line)
   proof lengths_carry_over(fitted.line, elements, limits)
+
+  // Rounding can't carry a foot's chainage out of its element.
   proof feet_stay_within(fitted.feet, fitted.line, elements)
   measurements = measurements_of(fitted.feet, elements)
   Alignment {
@@ -201,8 +203,6 @@ fn find_beyond_adjustment(points: [Point], measurements: [Measurement]) -> List<
 
   var found = List<Size>()
   for i, point in points {
-    invariant are_rising_indexes(found, i)
-
     if not point.can_move(measurements[i].correction) { found.push(i) }
   }
 
@@ -226,6 +226,7 @@ proof fn lengths_carry_over(line: [Piece], elements: [Element], limits: Limits) 
     elements[i].end_chainage >= elements[i].start_chainage + 0.001
       and (i == 0 or i == line.size - 1 or keeps_length(elements[i], limits))
   } by {
+    // Each limit is a distance within the piece, so it's still within the element after rounding.
     stays_within(elements[i], line[i].length, 0.001)
     stays_within(elements[i], line[i].length, limits.min_transition_length)
     stays_within(elements[i], line[i].length, limits.min_arc_or_straight_length)

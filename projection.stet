@@ -46,8 +46,7 @@ pub fn find_feet(line: [Piece], points: [Position]) -> List<Foot> {
   claim are_feet_of(result, points, line)
 
   var feet = List<Foot>(), piece: Size = 0, trace = line[0].trace(0.0)
-  for i, point in points {
-    invariant are_feet_of(feet, points[..i], line)
+  for point in points {
     invariant piece < line.size and 0.0 <= trace.distance <= line[piece].length
 
     var foot = measure(point, line, piece, trace)

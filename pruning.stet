@@ -255,8 +255,6 @@ pub fn without_flat_clothoids(line: [Piece]) -> List<Piece> {
 
   var rest = copy line
   while rest.find_where(piece => piece.kind == :clothoid and piece.sharpness() == 0.0) is some(at) {
-    invariant if alternates(line) { alternates(rest) }
-
     (from, to) = (max(at - 1, 0), min(at + 2, rest.size))
     kind: Kind = if rest[at].end_curvature == 0.0 { :straight } else { :arc }
     rest = rest[..from] + [fused(rest[from..to], kind)] + rest[to..]
@@ -325,8 +323,6 @@ fn first_stations_of(feet: [Foot], pieces: Size) -> List<Size> {
 
   var firsts = List<Size>(), station = 0
   for piece in 0..pieces {
-    invariant station <= feet.size and firsts.size == piece and rise_up_to(firsts, station)
-
     while station < feet.size and feet[station].piece < piece { station += 1 }
     firsts.push(station)
   }

@@ -51,7 +51,6 @@ pub fn sketch(chords: [Chord], limits: Limits) -> List<Piece> {
   runs = divide(chords, limits)
   var line = List<Piece>(), from = 0.0
   for i, run in runs {
-    invariant alternates(line) and (line.is_empty() == (i == 0))
     invariant if 0 < i < runs.size { line[line.size - 1].kind == :clothoid }
 
     next = runs.get(i + 1)

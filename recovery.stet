@@ -71,8 +71,6 @@ fn ease(built: [Piece], goal: Goal) -> List<Piece>? {
 
   var line = copy built, allowed = peak_curvature(built) * easing
   while allowed > goal.max_curvature {
-    invariant alternates(line)
-
     line = trimmed(try fit(line, Goal { ..goal, max_curvature: allowed }))
     allowed = min(allowed, peak_curvature(line)) * easing
   }

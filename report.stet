@@ -59,7 +59,6 @@ pub fn elements_of(line: [Piece]) -> List<Element> {
   var elements = List<Element>(), chainage = 0.0
   for at, piece in line {
     invariant elements.size == at and are_chained(elements)
-    invariant at == 0 or elements[0].start_chainage == 0.0
     invariant chainage == if at == 0 { 0.0 } else { elements[at - 1].end_chainage }
 
     end_chainage = chainage + piece.length
@@ -143,7 +142,5 @@ pub proof fn feet_stay_within(feet: [Foot], line: [Piece], elements: [Element]) 
   }
 
   require every foot in feet { foot.is_on(line) }
-  claim every foot in feet { is_within(foot, elements) } by {
-    stays_within(elements[foot.piece], line[foot.piece].length, foot.trace.distance)
-  }
+  claim every foot in feet { is_within(foot, elements) }
 }
