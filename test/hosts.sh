@@ -44,6 +44,20 @@ dist/realign 5500 300 200 0.02 < hosts/cpp/viaduct.csv >&- 2> dist/error.txt || 
 test "$status" = 1
 test "$(cat dist/error.txt)" = "realign: the report couldn't be written"
 
+# So is a survey that can't be read to its end. This pipe gives 47 points, and then an error.
+rm -f dist/pipe
+mkfifo dist/pipe
+exec 3<> dist/pipe
+rm dist/pipe
+head -n 50 hosts/cpp/viaduct.csv >&3
+dd iflag=nonblock count=0 status=none <&3
+status=0
+dist/realign 5500 300 200 0.02 <&3 > dist/report.txt 2> dist/error.txt || status=$?
+exec 3<&-
+test "$status" = 1
+test ! -s dist/report.txt
+test "$(cat dist/error.txt)" = "realign: the survey couldn't be read"
+
 # Takes the expected message, the survey and the minimum radius.
 expect_refusal() {
   status=0
