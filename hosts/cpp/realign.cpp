@@ -19,10 +19,10 @@ double parse_limit(const char *text) {
 }
 
 // Blank lines and those that begin with # are skipped.
-std::vector<railway::Point> read_points(std::istream &input) {
+std::vector<railway::Point> read_points() {
   std::vector<railway::Point> points;
   std::string line;
-  for (size_t number = 1; std::getline(input, line); number++) {
+  for (size_t number = 1; std::getline(std::cin, line); number++) {
     if (line.find_first_not_of(" \t\r") == std::string::npos || line[0] == '#') continue;
     railway::Point point;
     char extra;
@@ -32,7 +32,8 @@ std::vector<railway::Point> read_points(std::istream &input) {
     }
     points.push_back(point);
   }
-  if (input.bad()) throw std::runtime_error("the survey couldn't be read");
+  // std::cin reads through stdin, and takes an error there for the end of the file.
+  if (std::cin.bad() || std::ferror(stdin)) throw std::runtime_error("the survey couldn't be read");
   return points;
 }
 
@@ -84,7 +85,7 @@ int main(int count, char **arguments) {
                            .min_transition_length = parse_limit(arguments[2]),
                            .min_arc_or_straight_length = parse_limit(arguments[3]),
                            .wander = parse_limit(arguments[4])};
-    auto points = read_points(std::cin);
+    auto points = read_points();
     print(railway::fit(points, limits), points);
     if (std::fflush(stdout) != 0 || std::ferror(stdout)) {
       throw std::runtime_error("the report couldn't be written");
