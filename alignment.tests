@@ -136,6 +136,19 @@ test "limits that are next to nothing still give the curve" {
   expect fit(points[..2], tiny).elements.map(element => element.kind) == [:straight]
 }
 
+// Zero and infinity are refused, so these are what a caller passes who means them.
+test "a wander that's next to nothing still gives a line through the points" {
+  points = supports(survey_of(simple_curve(7000.0), 20.0, 0.001))
+  alignment = fit(points, Limits { ..high_speed, wander: F64.epsilon() })
+  expect alignment.measurements.all(measured => measured.offset.abs() < 0.005)
+}
+
+test "the largest wander gives one straight" {
+  points = supports(survey_of(simple_curve(7000.0), 20.0, 0.001))
+  alignment = fit(points, Limits { ..high_speed, wander: F64.max_value() })
+  expect alignment.elements.map(element => element.kind) == [:straight]
+}
+
 // Held at the limit, the arcs join up one by one. Tracing what they'd become once caused a panic.
 test "a spiral that would be one arc of a hundred circles is refused" {
   (wide, tight) = (1.0 / 100.0, 1.0 / 99.9)
