@@ -109,6 +109,20 @@ void any_limits_that_the_line_keeps(Dice &dice) {
   check_recovery(dice, 2, random_spacing(dice), false, limits);
 }
 
+// However loose the other limits are, and whatever the wander, the line stays near its points.
+void limits_of_any_magnitude(Dice &dice) {
+  auto scaled = [&](double usual, double lowest, double highest) {
+    double share = dice.chance(0.5) ? 1 : 0.05;
+    return dice.chance(0.3) ? usual : usual * std::pow(10, share * dice.between(lowest, highest));
+  };
+  railway::Limits limits{scaled(3000, -300, 0), scaled(100, -300, 0), scaled(100, -300, 0),
+                         scaled(0.02, -300, 300)};
+  auto points = survey(random_line(dice, 1), 32.7, [&](double) { return 0.001 * dice.normal(); });
+  for (const auto &measured : checked_fit(points, limits).measurements) {
+    CHECK(std::abs(measured.offset) < 0.005 + 4 * limits.wander);
+  }
+}
+
 // Such limits make a sketch's staircases steep.
 void a_limit_far_below_the_transitions(Dice &dice) {
   railway::Limits limits = high_speed;
@@ -324,6 +338,7 @@ int main() {
   RUN(smooth_track, 30);
   RUN(rough_track, 30);
   RUN(any_limits_that_the_line_keeps, 30);
+  RUN(limits_of_any_magnitude, 100);
   RUN(a_limit_far_below_the_transitions, 20);
   RUN(tight_curves, 20);
   RUN_SEED(tight_curves, 82);  // A part of this line once ran away in a loop.
