@@ -22,5 +22,6 @@
 - The fit is least squares for offsets up to a quarter of `wander`. A point that's further off pulls no harder.
 - Repeated points, and points that are out of order by less than about 10 m, are measured where they lie. A turn of more than a right angle between chords is refused as `doubles_back`.
 - `no_fit` means that no line within the limits was found abreast of every point. It's also the answer if one element would turn more than about 16 full circles.
+- A `wander` under 0.1 mm counts as 0.1 mm, and one over 10,000 km as that.
 - No element is shorter than 1 mm, whatever the limits say.
 - Straights and arcs are always joined by a clothoid. Two arcs may share one, even if they turn opposite ways.

@@ -157,7 +157,7 @@ fn try_step(line: [Piece], edit legs: [Leg], damping: F64, goal: Goal) -> Fit? {
 }
 
 // A generous allowance for track that wanders as far as it may at every point.
-pub fn Goal.loss_of_wander(self) -> F64 { F64(@points.size) * @limits.wander.powi(2) }
+pub fn Goal.loss_of_wander(self) -> F64 { F64(@points.size) * @limits.working_wander().powi(2) }
 
 fn measure(take line: List<Piece>, goal: Goal) -> Fit {
   require not line.is_empty()
@@ -173,7 +173,7 @@ fn measure(take line: List<Piece>, goal: Goal) -> Fit {
 }
 
 // Most points on sound track are well inside the limit on wander.
-fn Goal.outlier_offset(self) -> F64 { @limits.wander / 4.0 }
+fn Goal.outlier_offset(self) -> F64 { @limits.working_wander() / 4.0 }
 
 // Huber's loss. A point that's further off than `outlier` pulls no harder for being further, so
 // one bad support doesn't drag the line away from its neighbors.

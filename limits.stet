@@ -28,6 +28,10 @@ pub fn Limits.shortest_arc_or_straight(self) -> F64 {
   max(@min_arc_or_straight_length, shortest_piece)
 }
 
+// The wander scales each point's pull. Far below what a survey can show, the points would be too
+// weak to move the line, and far above the size of the earth, its square would overflow.
+pub fn Limits.working_wander(self) -> F64 { @wander.clamp(1e-4, 1e7) }
+
 // A sketch's joins fall on whole chords, so it has no room for a series of elements that are all as
 // short as they may be. It's drawn to this share of the limits on length instead.
 const sketch_share = 0.85

@@ -176,7 +176,7 @@ fn Draft.attempt(edit self, change: Change) -> Bool {
   simpler =
     with_all.line[..first] + [fused(with_all.line[first..end], change.kind)] + with_all.line[end..]
   with_fewer = fit(simpler, goal, ceiling: with_all.loss + goal.loss_of_wander()) else return false
-  if not is_as_good(with_fewer, with_all, @limits.wander) { return false }
+  if not is_as_good(with_fewer, with_all, @limits.working_wander()) { return false }
   if length_of(with_fewer.line) > length_of(@line[from..to]) + max_growth { return false }
   @splice(from, to, with_fewer)
   true
@@ -203,7 +203,7 @@ fn Draft.attempt_stub(edit self, end: End) -> Bool {
   goal = @goal_for(from, to)
   without = fit(@line[from..to], goal) else return false
   with_stub = fit(with_stub_at(end, without.line), goal) else return false
-  if is_as_good(without, with_stub, @limits.wander) { return false }
+  if is_as_good(without, with_stub, @limits.working_wander()) { return false }
   @splice(from, to, with_stub)
   true
 }

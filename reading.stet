@@ -186,7 +186,7 @@ fn price_of_run(chords: [Chord], limits: Limits) -> F64 {
   }
 
   noise = if wobbles.is_empty() { 0.0 } else { median(wobbles) }
-  10.0 * noise.powi(2) + 4.0 * (limits.wander / 100.0).powi(2)
+  10.0 * noise.powi(2) + 4.0 * (limits.working_wander() / 100.0).powi(2)
 }
 
 // One bad point spoils the two chords beside it, which a median of five leaves out. It doesn't
