@@ -21,6 +21,16 @@ test "a repeated shot and a small step back are allowed" {
   expect chords.map(chord => chord.length) == [100.0, 100.0]
 }
 
+test "a small step back is allowed in a short survey too" {
+  chords = chords_of(northward([0.0, 10.0, 20.0, 15.0, 30.0, 40.0, 50.0, 60.0]))
+  expect chords.all(chord => chord.heading == 0.0)
+}
+
+test "a last point that steps back nearly 10 m doesn't turn the line" {
+  points = northward([0.0, 100.0, 200.0, 210.0]) + [Position { north: 200.01, east: 0.02 }]
+  expect chords_of(points).all(chord => chord.heading.abs() < 0.01)
+}
+
 test "points that are out of order are refused where the line turns back" {
   expect chords_of(northward([0.0, 32.0, 96.0, 64.0, 128.0])) fails :doubles_back(2)
 }
