@@ -192,6 +192,24 @@ void a_patchy_survey(Dice &dice) {
   check_offsets(alignment, patchy, 0.005);
 }
 
+// No point comes after one that's 10 m or more ahead of it. The survey is from 30 m to 1 km long.
+void points_a_little_out_of_order(Dice &dice) {
+  double bend = dice.chance(0.5) ? 0 : 1 / dice.between(3500, 12000), spacing = dice.between(0.5, 5);
+  auto points = survey({{30 * std::pow(33, dice.between(0, 1)), bend, bend}}, spacing,
+                       [&](double) { return 0.001 * dice.normal(); });
+  std::vector<std::pair<double, size_t>> order;
+  for (size_t i = 0; i < points.size(); i++) order.push_back({i * spacing + dice.between(0, 9.9), i});
+  std::ranges::sort(order);
+  std::vector<railway::Point> shuffled;
+  for (auto [_, i] : order) shuffled.push_back(points[i]);
+
+  auto alignment = checked_fit(shuffled, high_speed);
+  for (size_t i = 0; i < order.size(); i++) {
+    CHECK(std::abs(alignment.measurements[i].chainage - order[i].second * spacing) < 0.002);
+    CHECK(std::abs(alignment.measurements[i].offset) < high_speed.wander + 0.005);
+  }
+}
+
 // It begins a little before a join and ends a little after one, so its outer elements may be missed.
 // That mustn't spoil the stretch that's 40 m and four points from each end, as README.md promises.
 void a_survey_that_stops_near_joins(Dice &dice) {
@@ -346,6 +364,7 @@ int main() {
   RUN(many_curves_at_most_limits, 60);
   RUN_SEED(many_curves_at_most_limits, 244);  // This once lost an element at the edge of a part.
   RUN(a_patchy_survey, 20);
+  RUN(points_a_little_out_of_order, 300);
   RUN(a_survey_that_stops_near_joins, 40);
   RUN(a_shifted_pier_is_listed, 20);
   RUN(limits_that_the_line_breaks, 30);
