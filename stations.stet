@@ -23,8 +23,8 @@ pub const usual_spacing = 10.0
 // A short survey gets closer stations, so that it can still show a bend.
 const wanted_chords = 16.0
 
-// The chords run from the first point to the last. Points that are closer than a chord to each
-// other may be repeated or out of order, since the line's direction doesn't depend on them.
+// The chords run from the first point to the last, unless that's a step back. Points within the
+// usual spacing of each other may be repeated or out of order, since no chord runs back to one.
 pub fn chords_of(points: [Position]) -> List<Chord> fails Problem {
   claim if succeeds { not result.is_empty() }
   claim if fails {
@@ -36,7 +36,7 @@ pub fn chords_of(points: [Position]) -> List<Chord> fails Problem {
   if reach == 0.0 { fail :too_few_points }
 
   var chords = List<Chord>()
-  stations = pick_stations(points, min(usual_spacing, reach / wanted_chords))
+  stations = pick_stations(points, reach)
   for i in 1..stations.size {
     (from, to) = (points[stations[i - 1]], points[stations[i]])
     step = to - from
@@ -62,15 +62,26 @@ pub fn chords_of(points: [Position]) -> List<Chord> fails Problem {
   chords
 }
 
-fn pick_stations(points: [Position], spacing: F64) -> List<Size> {
+// `reach` is how far the survey gets from its first point.
+fn pick_stations(points: [Position], reach: F64) -> List<Size> {
   require not points.is_empty()
 
-  var stations: List<Size> = [0]
+  spacing = min(usual_spacing, reach / wanted_chords)
+
+  // A point that's this far from the last station is the next one, whichever way it lies.
+  slack = min(usual_spacing, reach / 2.0)
+  far = points.first_where(point => (point - points[0]).length() >= slack) else return [0]
+  var stations: List<Size> = [0], course = far - points[0]
   for i, point in points {
-    if (point - points[stations[stations.size - 1]]).length() >= spacing { stations.push(i) }
+    step = point - points[stations[stations.size - 1]]
+    if step.length() >= slack or (step.length() >= spacing and step.dot(course) > 0.0) {
+      stations.push(i)
+      course = step
+    }
   }
 
   // What's left over would be too short to have a heading, so it joins the last chord.
-  if stations.size > 1 { stations[stations.size - 1] = points.size - 1 }
+  left_over = points[points.size - 1] - points[stations[stations.size - 1]]
+  if left_over.dot(course) > 0.0 { stations[stations.size - 1] = points.size - 1 }
   stations
 }
