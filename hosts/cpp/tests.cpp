@@ -363,6 +363,8 @@ int main() {
   RUN(two_curves_at_every_limit, 100);
   RUN(many_curves_at_most_limits, 60);
   RUN_SEED(many_curves_at_most_limits, 244);  // This once lost an element at the edge of a part.
+  // These have elements of 30 m, and points just under 10 m apart.
+  for (int seed : {1027, 1633, 1891}) RUN_SEED(many_curves_at_most_limits, seed);
   RUN(a_patchy_survey, 20);
   RUN(points_a_little_out_of_order, 300);
   RUN(a_survey_that_stops_near_joins, 40);
