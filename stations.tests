@@ -11,6 +11,14 @@ test "close points are thinned, and the chords still reach both ends" {
   expect chords[0].from == points[0] and chords[chords.size - 1].to == points[points.size - 1]
 }
 
+test "thinning never leaves a gap of over 12 m that it could have filled" {
+  spacing = F64(each(1..=120)) / 10.0
+  chords = chords_of(survey_of(line_of(0.002, [(400.0, 0.002)]), spacing))
+
+  // The last one also takes what's left over.
+  expect chords[..chords.size - 1].all(chord => 5.9 < chord.length < 12.001)
+}
+
 test "the heading runs on through south and round a whole loop" {
   chords = chords_of(survey_of(line_of(0.002, [(4000.0, 0.002)]), 20.0))
   expect chords.all(chord => chord.heading.is_near(2.9 + 0.002 * chord.middle(), 1e-3))
