@@ -23,6 +23,10 @@ pub const usual_spacing = 10.0
 // A short survey gets closer stations, so that it can still show a bend.
 const wanted_chords = 16.0
 
+// A chord is cut short rather than grow past this many spacings. Otherwise points that are just
+// under one apart would be thinned to nearly two, and a short element could fall between stations.
+const stretch = 1.2
+
 // The chords run from the first point to the last, unless that's a step back. Points within the
 // usual spacing of each other may be repeated or out of order, since no chord runs back to one.
 pub fn chords_of(points: [Position]) -> List<Chord> fails Problem {
@@ -73,8 +77,12 @@ fn pick_stations(points: [Position], reach: F64) -> List<Size> {
   far = points.first_where(point => (point - points[0]).length() >= slack) else return [0]
   var stations: List<Size> = [0], course = far - points[0]
   for i, point in points {
-    step = point - points[stations[stations.size - 1]]
-    if step.length() >= slack or (step.length() >= spacing and step.dot(course) > 0.0) {
+    station = points[stations[stations.size - 1]]
+    step = point - station
+    is_last_chance =
+      points.get(i + 1) is some(next) and (next - station).length() > stretch * spacing
+    shortest = if is_last_chance { stretch * spacing / 2.0 } else { spacing }
+    if step.length() >= slack or (step.length() >= shortest and step.dot(course) > 0.0) {
       stations.push(i)
       course = step
     }
