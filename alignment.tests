@@ -30,6 +30,19 @@ test "recovers a curve, and lists the supports that can't reach it" {
   }
 }
 
+test "a bad last point doesn't bend the short straight that it's on" {
+  bend = -1.0 / 8243.0
+  built = line_of(0.0, [(477.0, 0.0), (367.0, bend), (1793.0, bend), (204.0, 0.0), (170.0, 0.0)])
+  var positions = survey_of(built, 32.7, 0.001)
+  last = positions.size - 1
+  positions[last] = beside(built, F64(last) * 32.7, 0.68)
+
+  alignment = fit(supports(positions), high_speed)
+  expect alignment.elements.map(element => element.kind) == built.map(piece => piece.kind)
+  expect alignment.beyond_adjustment == [last]
+  expect alignment.measurements[last].correction.is_near(-0.68, 0.005)
+}
+
 test "a curve that was built too tight is opened out, and its supports are listed" {
   radius = each(6900.0, 3000.0)
   bend = 1.0 / radius
