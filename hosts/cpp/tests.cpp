@@ -233,6 +233,31 @@ void a_survey_that_stops_near_joins(Dice &dice) {
   }
 }
 
+// One of the four outermost points is up to 3 m out, or else the very first or last is up to 100 m
+// out, in any direction. The end straights are short, so they're easy to swing.
+void a_bad_point_near_an_end(Dice &dice) {
+  auto shapes = random_line(dice, 1);
+  for (auto *end : {&shapes.front(), &shapes.back()}) end->length = dice.between(100, 500);
+  auto sample = sample_of(shapes, dice.chance(0.5) ? 32.7 : 10, false, dice);
+  auto &points = sample.points;
+  size_t inside = dice.chance(0.7) ? 0 : dice.bits() % 4;
+  size_t bad = dice.chance(0.5) ? inside : points.size() - 1 - inside;
+  double size = inside == 0 ? std::pow(10, dice.between(-1, 2)) : dice.between(0.1, 3);
+  double heading = dice.between(0, 2 * M_PI);
+  points[bad].north += size * std::cos(heading);
+  points[bad].east += size * std::sin(heading);
+
+  try {
+    auto alignment = checked_fit(points, high_speed);
+    for (size_t i = 4; i < points.size() - 4; i++) {
+      CHECK(std::abs(alignment.measurements[i].offset - sample.errors[i]) < high_speed.wander + 0.005);
+    }
+  } catch (const railway::Refused &refused) {
+    // It takes an error of about the points' spacing to turn the line back.
+    CHECK(refused.kind == alignment_Problem_doubles_back && size > 9);
+  }
+}
+
 // A pier has moved 60 mm sideways, and taken the two spans on it along.
 void a_shifted_pier_is_listed(Dice &dice) {
   auto shapes = random_line(dice, 2);
@@ -368,6 +393,7 @@ int main() {
   RUN(a_patchy_survey, 20);
   RUN(points_a_little_out_of_order, 300);
   RUN(a_survey_that_stops_near_joins, 40);
+  RUN(a_bad_point_near_an_end, 300);
   RUN(a_shifted_pier_is_listed, 20);
   RUN(limits_that_the_line_breaks, 30);
   // Each of these once ran on for 20 to 700 km past its survey.
