@@ -19,7 +19,7 @@
 ## Other rules
 - Chainage is zero abreast of the first point, and the line ends abreast of the last, or of the outermost ones if the points there are out of order. Where the limits hold the line far from its points, it may run a little past them: the first and last elements still reach a point, and the last ends within 1 km of one.
 - A curve that was built tighter or shorter than the limits is fitted at the limits, and isn't refused. If that moves it by tens of meters, the straights beside it turn too.
-- The fit is least squares for offsets up to a quarter of `wander`. A point that's further off pulls no harder.
+- The fit is least squares for offsets up to a quarter of `wander`. A point that's further off pulls no harder. A first or last point that's over 0.1 m off the course of those next to it, when they agree, doesn't pull at all. It's still measured and listed.
 - Repeated points, and points that are out of order by less than 10 m, are measured where they lie. In a survey under 30 m long, a smaller step back may be refused. A turn of more than a right angle between chords is refused as `doubles_back`.
 - `no_fit` means that no line within the limits was found abreast of every point. It's also the answer if one element would turn more than about 16 full circles.
 - A `wander` under 0.1 mm counts as 0.1 mm, and one over 10,000 km as that.

@@ -86,8 +86,9 @@ The Stet tests check when a survey has too few points or doubles back, and what 
 | File | Its job |
 |-|-|
 | alignment.stet, report.stet | The exported `fit`, its claims and its results |
-| recovery.stet | Runs the next four steps |
+| recovery.stet | Runs the next five steps |
 | stations.stet | Thins the points to chords of about 10 m |
+| strays.stet | Sets aside a bad first or last point |
 | reading.stet | Divides the chords into runs of steady curvature |
 | pruning.stet | Merges those into real elements, and finds the straights |
 | fitting.stet | Fits lengths and curvatures, by way of plan.stet, stage.stet and least_squares.stet |

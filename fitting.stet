@@ -6,6 +6,7 @@ import ./limits { Limits, shortest_piece }
 import ./plan { Bound, Leg, plan }
 import ./projection { Foot, are_feet_of, find_feet }
 import ./stage { Stage, change_of_start, curvature, east, end_curvature, heading, length, north }
+import ./strays { Strays }
 
 // What a line is fitted to.
 pub data Goal {
@@ -18,6 +19,8 @@ pub data Goal {
   // Whether the survey stops partway through the first or last piece, which may then be short.
   cuts_first: Bool = true,
   cuts_last: Bool = true,
+  // These points are measured, but have no say in the line's shape.
+  strays: Strays = Strays {},
 } where max_curvature >= 0.0
 
 // A line, with a foot for each of its goal's points.
@@ -166,7 +169,7 @@ fn measure(take line: List<Piece>, goal: Goal) -> Fit {
   feet = find_feet(line, goal.points)
   first = line[0].start
   last = line[line.size - 1].end()
-  loss = feet.sum(foot => loss_of(foot.offset, goal.outlier_offset()))
+  loss = goal.strays.left_out_of(feet).sum(foot => loss_of(foot.offset, goal.outlier_offset()))
     + (end_weight * first.distance_ahead(goal.from)).powi(2)
     + (end_weight * last.distance_ahead(goal.to)).powi(2)
   Fit { line, feet, loss }
@@ -192,7 +195,7 @@ fn linearize(current: Fit, goal: Goal) -> List<Leg> {
 
   line = current.line
   var stages = List.filled(line.size, Stage {})
-  for foot in current.feet {
+  for foot in goal.strays.left_out_of(current.feet) {
     stages[foot.piece].wish_for(
       line[foot.piece],
       foot,

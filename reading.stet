@@ -49,7 +49,7 @@ pub fn sketch(chords: [Chord], limits: Limits) -> List<Piece> {
   claim not result.is_empty() and alternates(result)
 
   runs = divide(chords, limits)
-  var line = List<Piece>(), from = 0.0
+  var line = List<Piece>(), from = chords[0].chainage
   for i, run in runs {
     invariant if 0 < i < runs.size { line[line.size - 1].kind == :clothoid }
 

@@ -8,6 +8,7 @@ import ./projection { are_feet_of }
 import ./pruning { prune, without_flat_clothoids }
 import ./reading { sketch }
 import ./stations { chords_of, usual_spacing }
+import ./strays { find_strays }
 
 // In meters. The fit leaves far less than this between an end of the line and the outermost point.
 const max_overshoot = 0.001
@@ -41,7 +42,9 @@ pub fn recover(points: [Position], limits: Limits) -> Fit fails Problem {
   claim if fails :doubles_back(i) { i < points.size }
   claim never fails :bad_limits | :bad_coordinate(_) | :bad_adjustment(_)
 
-  chords = chords_of(points)
+  all_chords = chords_of(points)
+  strays = find_strays(all_chords)
+  chords = strays.left_out_of(all_chords)
   (first, last) = (chords[0], chords[chords.size - 1])
   stations = chords.map(chord => chord.from) + [last.to]
   goal = Goal {
@@ -56,7 +59,7 @@ pub fn recover(points: [Position], limits: Limits) -> Fit fails Problem {
   if not rough.all(piece => piece.is_traceable()) { fail :no_fit }
   built = prune(rough, stations, limits)
   eased = ease(built, Goal { ..goal, points: stations }) else fail :no_fit
-  fit_to_cover(eased, goal) else fail :no_fit
+  fit_to_cover(eased, Goal { ..goal, strays }) else fail :no_fit
 }
 
 spec fn just_clothoids_ease(line: [Piece]) -> Bool {
