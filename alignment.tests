@@ -76,6 +76,13 @@ test "a bend is a fault or a curve according to the wander that was given" {
   expect alignment.measurements.all(measured => measured.offset.abs() < wander)
 }
 
+test "a bend of a minute of arc between two long straights is found" {
+  bend = 1.0 / 800_000.0
+  built = line_of(0.0, [(7000.0, 0.0), (120.0, bend), (120.0, bend), (120.0, 0.0), (7000.0, 0.0)])
+  alignment = fit(supports(survey_of(built, 32.7, 0.001)), high_speed)
+  expect alignment.measurements.all(measured => measured.offset.abs() < high_speed.wander)
+}
+
 test "a correction that takes exactly the adjustment isn't listed" {
   point = supports([Position { north: 0.0, east: 0.0 }])[0]
   expect point.can_move(0.004) and point.can_move(-0.01)
