@@ -177,6 +177,22 @@ void two_curves_at_every_limit(Dice &dice) { check_line_at_limits(dice, 2, 1); }
 
 void many_curves_at_most_limits(Dice &dice) { check_line_at_limits(dice, 6, 0.7); }
 
+// It turns by 10 seconds to half a degree. The slightest may be taken for wander, as README.md says.
+void a_slight_curve_between_straights(Dice &dice) {
+  double shortest = std::vector{0.001, 10.0, 100.0, 300.0}[dice.bits() % 4];
+  double transition = std::max(shortest, 20.0) * dice.between(1, 1.5);
+  double arc = std::max(shortest, 20.0) * dice.between(1, 1.5);
+  double bend = (dice.chance(0.5) ? 1 : -1) * std::pow(10, dice.between(-4.3, -2)) / (transition + arc);
+  std::vector<Shape> shapes{{dice.between(500, 8000), 0, 0},
+                            {transition, 0, bend},
+                            {arc, bend, bend},
+                            {transition, bend, 0},
+                            {dice.between(500, 8000), 0, 0}};
+  auto sample = sample_of(shapes, dice.chance(0.5) ? 32.7 : 5, false, dice);
+  railway::Limits limits{3000, shortest, shortest, 0.02};
+  check_offsets(checked_fit(sample.points, limits), sample, 4 * limits.wander);
+}
+
 // A third of the points are missing, and so is a stretch of 150 m.
 void a_patchy_survey(Dice &dice) {
   auto shapes = random_line(dice, 2);
@@ -390,6 +406,7 @@ int main() {
   RUN_SEED(many_curves_at_most_limits, 244);  // This once lost an element at the edge of a part.
   // These have elements of 30 m, and points just under 10 m apart.
   for (int seed : {1027, 1633, 1891}) RUN_SEED(many_curves_at_most_limits, seed);
+  RUN(a_slight_curve_between_straights, 100);
   RUN(a_patchy_survey, 20);
   RUN(points_a_little_out_of_order, 300);
   RUN(a_survey_that_stops_near_joins, 40);
