@@ -6,7 +6,7 @@
 
 import ./geometry { Piece, Pose, Position, alternates }
 import ./limits { Limits }
-import ./stations { Chord }
+import ./stations { Chord, usual_spacing }
 
 // A stretch of steady curvature, between two chainages.
 data Run { from: F64, to: F64, trend: Trend }
@@ -48,7 +48,7 @@ pub fn sketch(chords: [Chord], limits: Limits) -> List<Piece> {
   require not chords.is_empty()
   claim not result.is_empty() and alternates(result)
 
-  runs = divide(chords, limits)
+  runs = with_kinks(divide(chords, limits), limits)
   var line = List<Piece>(), from = chords[0].chainage
   for i, run in runs {
     invariant if 0 < i < runs.size { line[line.size - 1].kind == :clothoid }
@@ -78,6 +78,38 @@ pub fn sketch(chords: [Chord], limits: Limits) -> List<Piece> {
 
   line
 }
+
+// A division is free to let the heading jump between two runs, and it does at a slight, short bend.
+// A clothoid can't make such a turn, so the bend is given a run of its own.
+fn with_kinks(runs: [Run], limits: Limits) -> List<Run> {
+  claim result.is_empty() == runs.is_empty()
+
+  var all = List<Run>(), half = length_of_kink(limits) / 2.0
+  for run in runs {
+    if all.last() is some(before) and is_kink(before, run, limits) {
+      var bend = Run { from: run.from - half, to: run.from + half, trend: Trend {} }
+      bend.trend.add(bend.from, before.trend.heading_at(bend.from))
+      bend.trend.add(bend.to, run.trend.heading_at(bend.to))
+      all[all.size - 1].to = bend.from
+      all += [bend, Run { ..run, from: bend.to }]
+    } else {
+      all.push(run)
+    }
+  }
+
+  all
+}
+
+// Whether the heading jumps by more than moving the join could make up, with room for a bend there.
+fn is_kink(before: Run, after: Run, limits: Limits) -> Bool {
+  jump = after.trend.heading_at(after.from) - before.trend.heading_at(after.from)
+  change = after.trend.curvature() - before.trend.curvature()
+  room = min(before.to - before.from, after.to - after.from)
+  room >= 1.5 * length_of_kink(limits) and jump.abs() > change.abs() * room / 2.0
+}
+
+// However small the limits are, it spans several stations, or the fit would have nothing to go by.
+fn length_of_kink(limits: Limits) -> F64 { max(shortest_run(limits), 10.0 * usual_spacing) }
 
 // The shortest transition, and half of the room that the shorter run has to spare.
 fn transition_length(before: Run, after: Run, limits: Limits) -> F64 {
