@@ -1,5 +1,6 @@
 // Tests the library from C++, on random railways and at full size.
 
+#include <atomic>
 #include <cstdio>
 #include <random>
 #include <thread>
@@ -374,18 +375,24 @@ void a_refusal_names_its_point(Dice &dice) {
   CHECK(!"it was refused");
 }
 
-int failures = 0;
+std::atomic<int> failures = 0;
 
+// The seeds are shared among four threads.
 void run(const char *name, void (*test)(Dice &), int first_seed, int seeds) {
-  for (int seed = first_seed; seed < first_seed + seeds; seed++) {
-    try {
-      Dice dice(seed);
-      test(dice);
-    } catch (const std::exception &error) {
-      std::printf("%s failed with seed %d: %s\n", name, seed, error.what());
-      failures++;
+  std::atomic<int> next = first_seed;
+  auto work = [&] {
+    for (int seed; (seed = next++) < first_seed + seeds;) {
+      try {
+        Dice dice(seed);
+        test(dice);
+      } catch (const std::exception &error) {
+        std::printf("%s failed with seed %d: %s\n", name, seed, error.what());
+        failures++;
+      }
     }
-  }
+  };
+  std::jthread threads[4];
+  for (auto &thread : threads) thread = std::jthread(work);
 }
 
 }  // namespace
