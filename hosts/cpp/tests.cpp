@@ -292,6 +292,22 @@ void a_shifted_pier_is_listed(Dice &dice) {
   CHECK(listed.size() >= 45 && listed.front() >= pier - 33 && listed.back() <= pier + 33);
 }
 
+// Such a pier can pass for the start of a curve, which mustn't spoil more than README.md's margin.
+void a_shifted_pier_near_an_end(Dice &dice) {
+  auto shapes = random_line(dice, 1);
+  double spacing = random_spacing(dice), shift = dice.between(0.03, 0.15), length = 0;
+  for (const auto &shape : shapes) length += shape.length;
+  double pier = dice.chance(0.5) ? dice.between(0, 100) : length - dice.between(0, 100);
+  auto fault = [&](double at) { return shift * std::max(0.0, 1 - std::abs(at - pier) / 32.7); };
+  auto points = survey(shapes, spacing, [&](double at) { return 0.001 * dice.normal() + fault(at); });
+
+  auto alignment = checked_fit(points, high_speed);
+  size_t margin = std::max(4.0, std::ceil(100 / spacing));
+  for (size_t i = margin; i < points.size() - margin; i++) {
+    CHECK(std::abs(alignment.measurements[i].offset - fault(i * spacing)) < high_speed.wander + 0.005);
+  }
+}
+
 // The fit can't follow the points here, but it has to keep the rules.
 void check_broken_limits(Dice &dice, int curves) {
   railway::Limits limits = high_speed;
@@ -419,6 +435,7 @@ int main() {
   RUN(a_survey_that_stops_near_joins, 40);
   RUN(a_bad_point_near_an_end, 300);
   RUN(a_shifted_pier_is_listed, 20);
+  RUN(a_shifted_pier_near_an_end, 40);
   RUN(limits_that_the_line_breaks, 30);
   // Each of these once ran on for 20 to 700 km past its survey.
   for (int seed : {11, 50, 385, 846, 1238}) RUN_SEED(limits_that_the_line_breaks, seed);
