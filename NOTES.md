@@ -5,8 +5,8 @@
 - **Is every point a support?** We take it that any point may be. One that isn't has an infinite adjustment.
 - **Should the fit bend to keep supports within their adjustment?** We take it that it shouldn't. The line follows the points alone, and the adjustments only decide what's listed.
 - **When is a bend a curve, and when is it a fault?** The points alone can't say, so the caller gives a `wander`. A fault that's larger than that, and long enough to hold elements within the limits on length, comes back as a curve. Its supports then aren't listed. A long transition has that room: a 150 m fault of 30 to 100 mm on or beside one can split it, as it did on 16 of 400 random lines with limits of 100 m.
-- **How sharp should that threshold be?** An element is dropped if that adds no more than `wander` to any point's offset, and several drops can add up. So a bend of up to about twice `wander` may still come back as corrections. We keep that, since it errs toward listing supports.
-- **Should a fault at an end of the survey be allowed to pass for a curve?** Today it can, since the survey may really stop just inside one. A pier near an end that's shifted by 90 mm or more can be partly hidden, up to about 70 m in. Two bad points at one end spoiled good ones beyond README.md's margin, by about 50 mm, on 40 of 1,000 lines with short end straights. The alternative is to give an end element a least length, and then a real one that's shorter gets false corrections.
+- **How sharp should that threshold be?** An element is dropped if that adds no more than `wander` to any point's offset, and several drops can add up. So a bend of up to about twice `wander` may still come back as corrections, and one that's spread over kilometers, up to about four times. We keep that, since it errs toward listing supports.
+- **Should a fault at an end of the survey be allowed to pass for a curve?** Today it can, since the survey may really stop just inside one. A pier near an end that's shifted by 90 mm or more can be partly hidden, up to about 70 m in. Two bad points at one end spoiled good ones beyond README.md's margin, by 25 mm or more, on 40 of 1,000 lines with short end straights. The alternative is to give an end element a least length, and then a real one that's shorter gets false corrections.
 - **Should a wildly mistyped first or last point be refused?** In the middle of a survey it is, as `doubles_back`. At an end it's often accepted and listed, and the line is drawn on to reach it. From about 1 km out, that can bend the end of the line by decimeters or more. Refusing it would also refuse a true last point beyond a long gap.
 - **What's the tolerance at a join?** SPEC.md gives none. Joins are made exact, so the caller passes none.
 

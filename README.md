@@ -51,8 +51,8 @@ int main() {
 
 - Lengths are in meters. Headings are in radians, clockwise from north. Offsets, corrections and curvatures are positive to the right, as seen facing the later points.
 - Give a point that isn't at a support infinite adjustments.
-- `wander` is how far the track may stray from its design. A bend that moves the line by less is a fault to correct. A larger one may be given elements of its own, and from about twice that size it is, if the limits on length leave room for them, so pass the line's real limits, and look over the elements.
-- Survey at least 100 m and four points past the stretch that you'll correct. Near an end, an element can't be told from a fault. So sound points there may get large corrections, and a shifted pier may get too small a one. If an end point's correction is hundreds of meters, mend that point and fit again before you trust the rest.
+- `wander` is how far the track may stray from its design. A bend that moves the line by less is a fault to correct. A larger one may be given elements of its own, and from about four times that size it nearly always is, if the limits on length leave room for them. So pass the line's real limits, and look over the elements.
+- Survey at least 100 m and four points past the stretch that you'll correct. Near an end, an element can't be told from a fault. So sound points there may get large corrections, and a shifted pier may get too small a one. If an end point's offset or chainage is out by hundreds of meters, mend that point and fit again before you trust the rest.
 
 A 10 km line takes about 0.1 s, and 110 km with 175,000 points takes 3 s. 1.3 million points take 25 s and 360 MB.
 
@@ -76,9 +76,12 @@ One more rule is checked on every call: each point is within 1 mm of being abrea
 hosts/cpp/tests.cpp checks these on random railways, with geometry of its own:
 - An element that's drawn from its start, length and curvatures arrives within 0.001 mm and a billionth of a radian of its stated end. The proof about joins relies on that.
 - Offsets from the fitted line are right to 0.001 mm, and chainages to 1 mm.
-- A fit is found, and has the elements that were built. With up to 3 mm of noise, offsets are within 5 mm of those from the true design. With long waves and bad points too, they're within 12 mm. The search is local, so it isn't sure to find the best line: of 2,000 lines with six curves mostly at their limits, it got 3 wrong.
+- A fit is found, and has the elements that were built. With up to 3 mm of noise, offsets are within 5 mm of those from the true design. With long waves and bad points too, they're within 12 mm.
+- A bad point near an end, points that are a little out of order and very loose limits don't spoil the line. A slight curve between long straights is found, or leaves offsets under four times `wander`.
 - Where a survey stops near a join, the offsets from 40 m and four points inside it are within `wander` and 5 mm of the true ones. With a shifted pier near the end, that takes 100 m.
 - No element lies wholly beyond the points, and the line ends within 1 km of one, even under limits that the track breaks.
+
+The search is local, so it isn't sure to find the best line, and it doesn't say when it hasn't. Look for a long run of listed supports. It got all of 2,000 lines with six curves mostly at their limits right. But it misplaced a very slight curve on a line with others in 1 to 3 of 100 trials, by up to 0.5 m, and a gap of 1 km in the points misled it in 2 of 300.
 
 The Stet tests check when a survey has too few points or doubles back, and what `wander` does. test/hosts.sh checks the small caller. Nothing in C++ is proved.
 
