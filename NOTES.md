@@ -1,14 +1,8 @@
 # Notes
 
 ## Open questions about the spec
-- **Which design limits are there?** SPEC.md names only the minimum radius. We also take a shortest transition and a shortest arc or straight, as railway design codes do.
-- **Is every point a support?** We take it that any point may be. One that isn't has an infinite adjustment.
-- **Should the fit bend to keep supports within their adjustment?** We take it that it shouldn't. The line follows the points alone, and the adjustments only decide what's listed.
 - **When is a bend a curve, and when is it a fault?** The points alone can't say, so the caller gives a `wander`. A fault that's larger than that, and long enough to hold elements within the limits on length, comes back as a curve. Its supports then aren't listed. A long transition has that room: a 150 m fault of 30 to 100 mm on or beside one can split it, as it did on 16 of 400 random lines with limits of 100 m.
-- **How sharp should that threshold be?** An element is dropped if that adds no more than `wander` to any point's offset, and several drops can add up. So a bend of up to about twice `wander` may still come back as corrections, and one that's spread over kilometers, up to about four times. We keep that, since it errs toward listing supports.
-- **Should a fault at an end of the survey be allowed to pass for a curve?** Today it can, since the survey may really stop just inside one. A pier near an end that's shifted by 90 mm or more can be partly hidden, up to about 70 m in. Two bad points at one end spoiled good ones beyond README.md's margin, by 25 mm or more, on 40 of 1,000 lines with short end straights. The alternative is to give an end element a least length, and then a real one that's shorter gets false corrections.
 - **Should a wildly mistyped first or last point be refused?** In the middle of a survey it is, as `doubles_back`. At an end it's often accepted and listed, and the line is drawn on to reach it. From about 1 km out, that can bend the end of the line by decimeters or more. Refusing it would also refuse a true last point beyond a long gap.
-- **What's the tolerance at a join?** SPEC.md gives none. Joins are made exact, so the caller passes none.
 
 ## Rules that must always hold
 1. The line has no break: position, heading and curvature agree at every join.
@@ -19,6 +13,10 @@
 6. I get the curves that were built. A bad point, a shifted pier or track that wanders comes back as a correction, and not as an extra curve.
 
 ## Other rules
+- There are three design limits: the minimum radius, a shortest transition, and a shortest arc or straight. Joins are exact, so the caller passes no tolerance.
+- Any point may be a support. The line follows the points alone, and the adjustments only decide which supports are listed.
+- An element is dropped if that adds no more than `wander` to any point's offset, and several drops can add up. So a bend of up to about twice `wander` may still come back as corrections, and one that's spread over kilometers, up to about four times.
+- The first and last elements have no least length, since the survey may really stop just inside one. So a fault near an end can pass for a curve, and README.md asks for a margin of 100 m.
 - Chainage is zero abreast of the first point, and the line ends abreast of the last, or of the outermost ones if the points there are out of order. Where the limits hold the line far from its points, it may run a little past them: the first and last elements still reach a point, and the last ends within 1 km of one.
 - A curve that was built tighter or shorter than the limits is fitted at the limits, and isn't refused. If that moves it by tens of meters, the straights beside it turn too.
 - The fit is least squares for offsets up to a quarter of `wander`. A point that's further off pulls no harder. A first or last point that's over 0.1 m off the course of those next to it, when they agree, doesn't pull at all. It's still measured and listed.
