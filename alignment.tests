@@ -1,13 +1,15 @@
 import math { tau }
-import ./layouts { beside, high_speed, line_of, simple_curve, survey_of }
+import ./layouts {
+  beside, curve, high_speed, line_of, main_line, northward_line, simple_curve, straight, survey_of,
+}
 
-// Each support can move 10 mm to the left and 4 mm to the right.
-fn supports(positions: [Position]) -> List<Point> {
+// Unless told otherwise, each support can move 10 mm to the left and 4 mm to the right.
+fn supports(positions: [Position], left: F64 = 0.01, right: F64 = 0.004) -> List<Point> {
   positions.map(at => Point {
     north: at.north,
     east: at.east,
-    adjustment_left: 0.01,
-    adjustment_right: 0.004,
+    adjustment_left: left,
+    adjustment_right: right,
   })
 }
 
@@ -68,9 +70,9 @@ test "a compound curve that's all too tight becomes one arc" {
 test "a bend is a fault or a curve according to the wander that was given" {
   wander = each(0.004, 0.02, 0.2)
   (miss, is_fault) = each((0.8 * wander, true), (2.0 * wander, false))
-  straight = line_of(0.0, [(4000.0, 0.0)])
+  built = line_of(0.0, [(4000.0, 0.0)])
   positions =
-    List.filled_by(201, i => beside(straight, F64(i) * 20.0, miss * (F64(i) * tau / 100.0).cos()))
+    List.filled_by(201, i => beside(built, F64(i) * 20.0, miss * (F64(i) * tau / 100.0).cos()))
   alignment = fit(supports(positions), Limits { ..high_speed, wander })
   expect (alignment.elements.map(element => element.kind) == [:straight]) == is_fault
   expect alignment.measurements.all(measured => measured.offset.abs() < wander)
@@ -81,6 +83,28 @@ test "a bend of a minute of arc between two long straights is found" {
   built = line_of(0.0, [(7000.0, 0.0), (120.0, bend), (120.0, bend), (120.0, 0.0), (7000.0, 0.0)])
   alignment = fit(supports(survey_of(built, 32.7, 0.001)), high_speed)
   expect alignment.measurements.all(measured => measured.offset.abs() < high_speed.wander)
+}
+
+// Whether it was lost once hung on the last digits, so it's tried with and without them.
+test "a slight curve beside another curve is found" {
+  (before, other, between, radius, after, spacing) = each(
+    (3700.0, curve(410.0, 2600.0, -11_000.0), 1300.0, 20_000.0, 5200.0, 5.0),
+    (4000.0, curve(590.0, 2300.0, 8000.0), 1100.0, -20_000.0, 2500.0, 10.0),
+  )
+  built = northward_line(
+    straight(before) + other + straight(between) + curve(20.0, 20.0, radius) + straight(after)
+  )
+  scale = each(1e5, 1e12)
+  positions = survey_of(built, spacing).map(at => Position {
+    north: (at.north * scale).round() / scale,
+    east: (at.east * scale).round() / scale,
+  })
+
+  limits = Limits { ..main_line, min_transition_length: 20.0, min_arc_or_straight_length: 20.0 }
+  alignment = fit(supports(positions, right: 0.01), limits)
+  expect alignment.elements.map(element => element.kind) == built.map(piece => piece.kind)
+  expect alignment.measurements.all(measured => measured.offset.abs() < 0.005)
+  expect alignment.beyond_adjustment.is_empty()
 }
 
 test "a correction that takes exactly the adjustment isn't listed" {

@@ -11,13 +11,36 @@ pub const high_speed = Limits {
   wander: 0.02,
 }
 
+pub const main_line = Limits {
+  min_radius: 5000.0,
+  min_transition_length: 200.0,
+  min_arc_or_straight_length: 200.0,
+  wander: 0.02,
+}
+
 // Coordinates as large as a real grid's, so that tests meet the same rounding.
 pub const origin = Position { north: 3_512_000.0, east: 486_000.0 }
 
 // Joins pieces that are each given as a length and the curvature at its end.
 pub fn line_of(first_curvature: F64, shapes: [(F64, F64)]) -> List<Piece> {
-  var line = List<Piece>()
-  var start = Pose { position: origin, heading: 2.9, curvature: first_curvature }
+  line_from(Pose { position: origin, heading: 2.9, curvature: first_curvature }, shapes)
+}
+
+// The same, from north 0 and east 0, heading north.
+pub fn northward_line(shapes: [(F64, F64)]) -> List<Piece> {
+  zero = Position { north: 0.0, east: 0.0 }
+  line_from(Pose { position: zero, heading: 0.0, curvature: 0.0 }, shapes)
+}
+
+pub fn straight(length: F64) -> List<(F64, F64)> { [(length, 0.0)] }
+
+// An arc with a transition at each end. It turns left if the radius is negative.
+pub fn curve(transition: F64, arc: F64, radius: F64) -> List<(F64, F64)> {
+  [(transition, 1.0 / radius), (arc, 1.0 / radius), (transition, 0.0)]
+}
+
+fn line_from(first: Pose, shapes: [(F64, F64)]) -> List<Piece> {
+  var line = List<Piece>(), start = first
   for (length, end_curvature) in shapes {
     kind: Kind = if end_curvature != start.curvature {
       :clothoid
