@@ -194,6 +194,31 @@ void a_slight_curve_between_straights(Dice &dice) {
   check_offsets(checked_fit(sample.points, limits), sample, 4 * limits.wander);
 }
 
+// It turns by 4 to 30 minutes of arc, and there's a full-size curve before it, after it or both.
+void a_slight_curve_among_others(Dice &dice) {
+  std::vector<Shape> shapes{{dice.between(1000, 3000), 0, 0}};
+  auto add_curve = [&](double transition, double arc, double radius) {
+    double bend = (dice.chance(0.5) ? 1 : -1) / radius;
+    shapes.insert(shapes.end(), {{transition, 0, bend}, {arc, bend, bend}, {transition, bend, 0}});
+    shapes.push_back({dice.between(400, 2500), 0, 0});
+  };
+  auto add_full_curve = [&] {
+    double transition = dice.between(200, 650), arc = dice.between(300, 2000);
+    add_curve(transition, arc, dice.between(3500, 12000));
+  };
+
+  int order = dice.bits() % 3;
+  if (order != 0) add_full_curve();
+  double transition = dice.between(20, 30), arc = dice.between(20, 30);
+  add_curve(transition, arc, (transition + arc) / std::pow(10, dice.between(-2.9, -2.1)));
+  if (order != 1) add_full_curve();
+
+  auto sample = sample_of(shapes, dice.chance(0.5) ? 10 : 5, false, dice);
+  auto alignment = checked_fit(sample.points, {3000, 20, 20, 0.02});
+  check_kinds(alignment, shapes);
+  check_offsets(alignment, sample, 0.005);
+}
+
 // A third of the points are missing, and so is a stretch of 150 m.
 void a_patchy_survey(Dice &dice) {
   auto shapes = random_line(dice, 2);
@@ -291,6 +316,24 @@ void a_shifted_pier_is_listed(Dice &dice) {
   const auto &listed = alignment.beyond_adjustment;
   CHECK(listed.size() >= 45 && listed.front() >= pier - 33 && listed.back() <= pier + 33);
 }
+
+std::atomic<int> hidden_faults = 0;
+
+// Piers have moved by up to 150 mm over 60 to 400 m, and the limits may leave room for curves there.
+// Some such faults do pass for curves, so this counts them.
+void count_a_hidden_fault(Dice &dice) {
+  auto shapes = random_line(dice, 1);
+  double shortest = dice.between(20, 200), length = 0;
+  for (const auto &shape : shapes) length += shape.length;
+  double middle = dice.between(300, length - 300), reach = dice.between(30, 200);
+  double shift = dice.between(0.03, 0.15);
+  auto fault = [&](double at) { return shift * std::max(0.0, 1 - std::abs(at - middle) / reach); };
+  auto points = survey(shapes, 10, [&](double at) { return 0.001 * dice.normal() + fault(at); });
+  if (checked_fit(points, {3000, shortest, shortest, 0.02}).elements.size() > shapes.size()) hidden_faults++;
+}
+
+// A search that's keener to find slight curves mustn't hide more faults.
+void no_more_faults_are_hidden(Dice &) { CHECK(hidden_faults <= 55); }
 
 // Such a pier can pass for the start of a curve, which mustn't spoil more than README.md's margin.
 void a_shifted_pier_near_an_end(Dice &dice) {
@@ -430,11 +473,14 @@ int main() {
   // These have elements of 30 m, and points just under 10 m apart.
   for (int seed : {1027, 1633, 1891}) RUN_SEED(many_curves_at_most_limits, seed);
   RUN(a_slight_curve_between_straights, 100);
+  RUN(a_slight_curve_among_others, 100);
   RUN(a_patchy_survey, 20);
   RUN(points_a_little_out_of_order, 300);
   RUN(a_survey_that_stops_near_joins, 40);
   RUN(a_bad_point_near_an_end, 300);
   RUN(a_shifted_pier_is_listed, 20);
+  RUN(count_a_hidden_fault, 300);
+  RUN(no_more_faults_are_hidden, 1);
   RUN(a_shifted_pier_near_an_end, 40);
   RUN(limits_that_the_line_breaks, 30);
   // Each of these once ran on for 20 to 700 km past its survey.
