@@ -16,6 +16,8 @@ type Draft {
   first_stations: List<Size>,
   limits: Limits,
   max_curvature: F64,
+  // Where the sketch had a lone bend. What's left of a fault can look like one later on.
+  sketched_bends: List<Position>,
 }
   claim not @line.is_empty() and alternates(@line)
   claim not @stations.is_empty() and @max_curvature >= 0.0
@@ -55,6 +57,12 @@ const witnesses = 3
 // In meters. A part that grows by more has run on past its stations, and looped back to its end.
 const max_growth = 100.0
 
+// In meters. Shifted piers bend the track out, over and back, with less than this between bends.
+const bend_clearance = 200.0
+
+// In meters. Taking out a fault's pieces moves the line off less track than this.
+const longest_fault = 2.0 * bend_clearance
+
 pub fn prune(sketch: [Piece], stations: [Position], limits: Limits) -> List<Piece> {
   require not sketch.is_empty() and not stations.is_empty() and limits.are_valid()
   proved require sketch.all(piece => piece.is_traceable()) and alternates(sketch)
@@ -71,6 +79,7 @@ pub fn prune(sketch: [Piece], stations: [Position], limits: Limits) -> List<Piec
     first_stations,
     limits: limits.for_sketch(),
     max_curvature,
+    sketched_bends: find_lone_bends(sketch),
   }
 
   draft.refit()
@@ -178,8 +187,51 @@ fn Draft.attempt(edit self, change: Change) -> Bool {
   with_fewer = fit(simpler, goal, ceiling: with_all.loss + goal.loss_of_wander()) else return false
   if not is_as_good(with_fewer, with_all, @limits.working_wander()) { return false }
   if length_of(with_fewer.line) > length_of(@line[from..to]) + max_growth { return false }
+  if @loses_bend(from, to, with_fewer.line) { return false }
   @splice(from, to, with_fewer)
   true
+}
+
+// A part that ends in a slight curve can straighten it at no cost, since the track that it turns
+// toward is outside the part. So this fits the simpler part together with that track.
+//
+// Faults are taken apart in just that way, a bend at a time, so a check that was any stricter would
+// leave more of them as curves.
+fn Draft.loses_bend(self, from: Size, to: Size, simpler: [Piece]) -> Bool {
+  proved require @has_part(from, to)
+
+  wide_from = if @is_slight_curve(from) { from - 2 } else { from }
+  wide_to = if @is_slight_curve(to - 1) { to + 2 } else { to }
+  if wide_from == from and wide_to == to { return false }
+
+  goal = @goal_for(wide_from, wide_to)
+  before = fit(@line[wide_from..wide_to], goal) else return false
+  after = fit(@line[wide_from..from] + simpler + @line[to..wide_to], goal) else return false
+  wander = @limits.working_wander()
+  not is_as_good(after, before, wander)
+    and length_spoiled(after, before, goal.points, wander) > longest_fault
+}
+
+fn Draft.is_slight_curve(self, at: Size) -> Bool {
+  is_lone_bend(@line, at)
+    and @sketched_bends.any(bend => (bend - @line[at].start.position).length() < bend_clearance)
+}
+
+fn find_lone_bends(line: [Piece]) -> List<Position> {
+  var bends = List<Position>()
+  for at, piece in line {
+    if is_lone_bend(line, at) { bends.push(piece.start.position) }
+  }
+
+  bends
+}
+
+// Whether a piece is a short arc, with a long arc or straight beyond each of its transitions.
+fn is_lone_bend(line: [Piece], at: Size) -> Bool {
+  2 <= at < line.size - 2
+    and line[at].kind == :arc
+    and line[at].length < bend_clearance
+    and min(line[at - 2].length, line[at + 2].length) >= bend_clearance
 }
 
 // The pieces that are refitted reach to an arc or a straight on each side. If that has too few
@@ -303,6 +355,22 @@ fn is_as_good(simpler: Fit, original: Fit, wander: F64) -> Bool {
     i => simpler.feet[i].offset.abs() - original.feet[i].offset.abs(),
   )
   harms.all(harm => harm <= wander) or harms.count(harm => harm > wander / 4.0) < witnesses
+}
+
+// How much track the original line follows closely, and the simpler one leaves.
+fn length_spoiled(simpler: Fit, original: Fit, stations: [Position], wander: F64) -> F64 {
+  require simpler.feet.size == stations.size and original.feet.size == stations.size
+
+  close = wander / 4.0
+  var length = 0.0
+  for i in 1..stations.size {
+    miss = original.feet[i].offset.abs()
+    if miss <= close and simpler.feet[i].offset.abs() > miss + close {
+      length += (stations[i] - stations[i - 1]).length()
+    }
+  }
+
+  length
 }
 
 fn Draft.splice(edit self, from: Size, to: Size, part: Fit) {

@@ -480,6 +480,8 @@ int main() {
   RUN(a_bad_point_near_an_end, 300);
   RUN(a_shifted_pier_is_listed, 20);
   RUN(count_a_hidden_fault, 300);
+  // Pruning would take these for slight curves, if it went by the look of a lone bend.
+  for (int seed : {802, 1059, 1062, 1689}) RUN_SEED(count_a_hidden_fault, seed);
   RUN(no_more_faults_are_hidden, 1);
   RUN(a_shifted_pier_near_an_end, 40);
   RUN(limits_that_the_line_breaks, 30);
