@@ -45,6 +45,13 @@ test "a bad last point doesn't bend the short straight that it's on" {
   expect alignment.measurements[last].correction.is_near(-0.68, 0.005)
 }
 
+test "a mistyped first point is refused, and doesn't spoil the line" {
+  built = northward_line(straight(100.0) + curve(590.0, 1000.0, 8000.0) + straight(500.0))
+  var positions = survey_of(built, 10.0)
+  positions[0] = Position { north: -300.0, east: -3.0 }
+  expect fit(supports(positions), main_line) fails _
+}
+
 test "a curve that was built too tight is opened out, and its supports are listed" {
   radius = each(6900.0, 3000.0)
   bend = 1.0 / radius
