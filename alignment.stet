@@ -122,15 +122,23 @@ export fn fit(points: [Point], limits: Limits) -> Alignment fails Problem {
   }
 
   // Bad input is always refused.
-  claim if succeeds {
-    are_lengths(limits) and every point in points { has_place(point) and has_adjustments(point) }
-  }
+  spec is_valid = are_lengths(limits)
+    and every point in points { has_place(point) and has_adjustments(point) }
+  claim if succeeds { is_valid }
+
+  // An end point that's too far out is always refused, unless the input is bad in those ways too.
+  spec first_is_out = is_too_far_out(points, 0, 1)
+  spec last_is_out = is_too_far_out(points, points.size - 1, -1)
+  claim (fails :lone_end(_)) == (is_valid and (first_is_out or last_is_out))
 
   // A refusal that blames the input is right to, and its index is of a point that was given.
   claim if fails :bad_limits { not are_lengths(limits) }
   claim if fails :bad_coordinate(i) { i < points.size and not has_place(points[i]) }
   claim if fails :bad_adjustment(i) { i < points.size and not has_adjustments(points[i]) }
   claim if fails :doubles_back(i) { i < points.size }
+  claim if fails :lone_end(i) {
+    i < points.size and i == if first_is_out { 0 } else { points.size - 1 }
+  }
 
   if not limits.are_valid() { fail :bad_limits }
   for i, point in points {
@@ -169,6 +177,23 @@ spec fn has_place(point: Point) -> Bool { point.north.is_finite() and point.east
 
 spec fn has_adjustments(point: Point) -> Bool {
   point.adjustment_left >= 0.0 and point.adjustment_right >= 0.0
+}
+
+// `inward` is 1 at the first point, and -1 at the last.
+spec fn is_too_far_out(points: [Point], end: Int, inward: Int) -> Bool {
+  if points.size < 5 or not (0 <= end < points.size and 0 <= end + 4 * inward < points.size) {
+    return false
+  }
+
+  gap = distance(points[end], points[end + inward])
+  gap > 50.0
+    and gap > 3.0 * distance(points[end + inward], points[end + 2 * inward])
+    and gap > 3.0 * distance(points[end + 2 * inward], points[end + 3 * inward])
+    and gap > 3.0 * distance(points[end + 3 * inward], points[end + 4 * inward])
+}
+
+spec fn distance(from: Point, to: Point) -> F64 {
+  (to.north - from.north).hypot(to.east - from.east)
 }
 
 spec fn keeps_length(element: Element, limits: Limits) -> Bool {

@@ -6,3 +6,4 @@ pub type Problem =
   | bad_adjustment(Size)
   | doubles_back(Size)
   | no_fit
+  | lone_end(Size)

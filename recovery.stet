@@ -40,7 +40,7 @@ pub fn recover(points: [Position], limits: Limits) -> Fit fails Problem {
   }
 
   claim if fails :doubles_back(i) { i < points.size }
-  claim never fails :bad_limits | :bad_coordinate(_) | :bad_adjustment(_)
+  claim never fails :bad_limits | :bad_coordinate(_) | :bad_adjustment(_) | :lone_end(_)
 
   all_chords = chords_of(points)
   strays = find_strays(all_chords)

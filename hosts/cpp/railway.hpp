@@ -51,6 +51,8 @@ inline Refused refusal(const alignment_Problem &problem) {
       return {problem.kind, "is where the line doubles back", problem.doubles_back};
     case alignment_Problem_no_fit:
       return {problem.kind, "no line that keeps the limits was found along the points"};
+    case alignment_Problem_lone_end:
+      return {problem.kind, "is an end point that's too far from the rest", problem.lone_end};
   }
   throw std::logic_error("the library gave a problem that this header doesn't know");
 }

@@ -109,10 +109,37 @@ inline void check_ends(const railway::Alignment &alignment) {
   CHECK(alignment.elements.back().end_chainage - last.chainage < 1000.001);
 }
 
+// The end point that's too far out, if there's one.
+inline std::optional<size_t> lone_end_of(std::vector<railway::Point> points) {
+  if (points.size() < 5) return {};
+  for (size_t end : {size_t(0), points.size() - 1}) {
+    auto step = [&](size_t i) {
+      return std::abs(Place(points[i].north, points[i].east) - Place(points[i + 1].north, points[i + 1].east));
+    };
+    if (step(0) > 50 && step(0) > 3 * std::max({step(1), step(2), step(3)})) return end;
+    std::ranges::reverse(points);
+  }
+  return {};
+}
+
+// Fits valid input, and checks that it's refused as lone_end just when it should be.
+inline railway::Alignment fit_checking_ends(const std::vector<railway::Point> &points,
+                                            const railway::Limits &limits) {
+  auto lone_end = lone_end_of(points);
+  try {
+    auto alignment = railway::fit(points, limits);
+    CHECK(!lone_end);
+    return alignment;
+  } catch (const railway::Refused &refused) {
+    CHECK(lone_end == (refused.kind == alignment_Problem_lone_end ? refused.point : std::nullopt));
+    throw;
+  }
+}
+
 // Fits the points, and checks all that has to hold of any answer.
 inline railway::Alignment checked_fit(const std::vector<railway::Point> &points,
                                       const railway::Limits &limits) {
-  auto alignment = railway::fit(points, limits);
+  auto alignment = fit_checking_ends(points, limits);
   const auto &elements = alignment.elements;
   check_elements(elements, limits);
 

@@ -275,16 +275,16 @@ void a_survey_that_stops_near_joins(Dice &dice) {
   }
 }
 
-// One of the four outermost points is up to 3 m out, or else the very first or last is up to 100 m
-// out, in any direction. The end straights are short, so they're easy to swing.
-void a_bad_point_near_an_end(Dice &dice) {
+// One of the four outermost points is up to 3 m out, or else the very first or last is out by 10 to a
+// power in this range, in any direction. The end straights are short, so they're easy to swing.
+void check_bad_point_near_an_end(Dice &dice, double least_power, double most_power) {
   auto shapes = random_line(dice, 1);
   for (auto *end : {&shapes.front(), &shapes.back()}) end->length = dice.between(100, 500);
   auto sample = sample_of(shapes, dice.chance(0.5) ? 32.7 : 10, false, dice);
   auto &points = sample.points;
   size_t inside = dice.chance(0.7) ? 0 : dice.bits() % 4;
   size_t bad = dice.chance(0.5) ? inside : points.size() - 1 - inside;
-  double size = inside == 0 ? std::pow(10, dice.between(-1, 2)) : dice.between(0.1, 3);
+  double size = inside == 0 ? std::pow(10, dice.between(least_power, most_power)) : dice.between(0.1, 3);
   double heading = dice.between(0, 2 * M_PI);
   points[bad].north += size * std::cos(heading);
   points[bad].east += size * std::sin(heading);
@@ -295,10 +295,16 @@ void a_bad_point_near_an_end(Dice &dice) {
       CHECK(std::abs(alignment.measurements[i].offset - sample.errors[i]) < high_speed.wander + 0.005);
     }
   } catch (const railway::Refused &refused) {
+    if (refused.kind == alignment_Problem_lone_end) return CHECK(refused.point == bad);
+
     // It takes an error of about the points' spacing to turn the line back.
     CHECK(refused.kind == alignment_Problem_doubles_back && size > 9);
   }
 }
+
+void a_bad_point_near_an_end(Dice &dice) { check_bad_point_near_an_end(dice, -1, 2); }
+
+void a_mistyped_end_point(Dice &dice) { check_bad_point_near_an_end(dice, 1.5, 6); }
 
 // A pier has moved 60 mm sideways, and taken the two spans on it along.
 void a_shifted_pier_is_listed(Dice &dice) {
@@ -384,6 +390,7 @@ void nonsense(Dice &dice) {
   try {
     checked_fit(points, {limit(1, 4), limit(-1, 3), limit(-1, 3), limit(-3, 0)});
   } catch (const railway::Refused &refused) {
+    if (lone_end_of(points)) return;  // checked_fit has checked that refusal.
     CHECK(refused.kind == alignment_Problem_doubles_back || refused.kind == alignment_Problem_no_fit);
   }
 }
@@ -478,6 +485,7 @@ int main() {
   RUN(points_a_little_out_of_order, 300);
   RUN(a_survey_that_stops_near_joins, 40);
   RUN(a_bad_point_near_an_end, 300);
+  RUN(a_mistyped_end_point, 100);
   RUN(a_shifted_pier_is_listed, 20);
   RUN(count_a_hidden_fault, 300);
   // Pruning would take these for slight curves, if it went by the look of a lone bend.
