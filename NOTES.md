@@ -2,7 +2,6 @@
 
 ## Open questions about the spec
 - **When is a bend a curve, and when is it a fault?** The points alone can't say, so the caller gives a `wander`. A fault that's larger than that, and long enough to hold elements within the limits on length, comes back as a curve. Its supports then aren't listed. A long transition has that room: a 150 m fault of 30 to 100 mm on or beside one can split it, as it did on 16 of 400 random lines with limits of 100 m.
-- **Should a wildly mistyped first or last point be refused?** In the middle of a survey it is, as `doubles_back`. At an end it's often accepted and listed, and the line is drawn on to reach it. From about 1 km out, that can bend the end of the line by decimeters or more. Refusing it would also refuse a true last point beyond a long gap.
 
 ## Rules that must always hold
 1. The line has no break: position, heading and curvature agree at every join.
@@ -11,6 +10,7 @@
 4. Every support that needs more than its available adjustment is listed, and no other is.
 5. Moving a point by its correction puts it on the line, at the distance that's reported for it.
 6. I get the curves that were built. A bad point, a shifted pier or track that wanders comes back as a correction, and not as an extra curve.
+7. An end point that's too far out is always refused, and no other point is blamed as one.
 
 ## Other rules
 - There are three design limits: the minimum radius, a shortest transition, and a shortest arc or straight. Joins are exact, so the caller passes no tolerance.
@@ -21,6 +21,7 @@
 - A curve that was built tighter or shorter than the limits is fitted at the limits, and isn't refused. If that moves it by tens of meters, the straights beside it turn too.
 - The fit is least squares for offsets up to a quarter of `wander`. A point that's further off pulls no harder. A first or last point that's over 0.1 m off the course of those next to it, when they agree, doesn't pull at all. It's still measured and listed.
 - Repeated points, and points that are out of order by less than 10 m, are measured where they lie. In a survey under 30 m long, a smaller step back may be refused. A turn of more than a right angle between chords is refused as `doubles_back`.
+- Bad limits, coordinates and adjustments are refused before `lone_end`, and it comes before `doubles_back` and `no_fit`. If both ends are too far out, it names the first.
 - `no_fit` means that no line within the limits was found abreast of every point. It's also the answer if one element would turn more than about 16 full circles.
 - A `wander` under 0.1 mm counts as 0.1 mm, and one over 10,000 km as that.
 - No element is shorter than 1 mm, whatever the limits say.

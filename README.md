@@ -52,7 +52,8 @@ int main() {
 - Lengths are in meters. Headings are in radians, clockwise from north. Offsets, corrections and curvatures are positive to the right, as seen facing the later points.
 - Give a point that isn't at a support infinite adjustments.
 - `wander` is how far the track may stray from its design. A bend that moves the line by less is a fault to correct. A larger one may be given elements of its own, and from about four times that size it nearly always is, if the limits on length leave room for them. So pass the line's real limits, and look over the elements.
-- Survey at least 100 m and four points past the stretch that you'll correct. Near an end, an element can't be told from a fault. So sound points there may get large corrections, and a shifted pier may get too small a one. If an end point's offset or chainage is out by hundreds of meters, mend that point and fit again before you trust the rest.
+- Survey at least 100 m and four points past the stretch that you'll correct. Near an end, an element can't be told from a fault. So sound points there may get large corrections, and a shifted pier may get too small a one.
+- In a survey of five points or more, an end point is too far out when it's over 50 m from the next point, and that's also over three times the longest of the three steps that follow inward. The survey is refused as `lone_end`, with that point's index. Mend the point if it's mistyped. If it's a true shot beyond a gap, leave it out or survey the gap.
 
 A 10 km line takes about 0.1 s, and 110 km with 175,000 points takes 3 s. 1.3 million points take 25 s and 360 MB.
 
@@ -69,6 +70,7 @@ For every fit that's returned:
 For every call:
 - The library never panics, whatever numbers it's given. That doesn't cover running out of memory, when railway.hpp throws and the process carries on. That a call always ends isn't proved.
 - A bad limit, coordinate or adjustment is always refused, and is only blamed if it is bad. The index in a refusal is that of a point that you gave.
+- Otherwise a survey is refused as `lone_end` exactly when an end point is too far out. The refusal names that point, or the first if both are.
 
 One more rule is checked on every call: each point is within 1 mm of being abreast of its foot. A line that fails that is fitted again, or refused as `no_fit`.
 

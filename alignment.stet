@@ -11,6 +11,7 @@ import ./recovery { recover }
 import ./report {
   Element, Measurement, elements_of, feet_stay_within, is_in, measurements_of, stays_within,
 }
+import ./strays { find_lone_end }
 
 // A surveyed point on the centerline, in meters on a plane grid.
 pub data Point {
@@ -148,7 +149,11 @@ export fn fit(points: [Point], limits: Limits) -> Alignment fails Problem {
     }
   }
 
-  fitted = recover(positions_of(points), limits)
+  positions = positions_of(points)
+  if find_lone_end(positions) is some(i) { fail :lone_end(i) }
+  prove not first_is_out and not last_is_out
+
+  fitted = recover(positions, limits)
   elements = elements_of(fitted.line)
   proof lengths_carry_over(fitted.line, elements, limits)
 

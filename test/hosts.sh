@@ -70,6 +70,8 @@ expect_refusal "line 2 isn't north,east,left,right" '0,0,1,1\n5,5,1\n' 5500
 expect_refusal "point 1 has a coordinate that isn't finite" '0,0,1,1\nnan,5,1,1\n' 5500
 expect_refusal "point 0 has an adjustment that isn't zero or more" '0,0,-1,1\n5,5,1,1\n' 5500
 expect_refusal "point 1 is where the line doubles back" '0,0,1,1\n64,0,1,1\n32,0,1,1\n' 5500
+expect_refusal "point 4 is an end point that's too far from the rest" \
+  '0,0,1,1\n10,0,1,1\n20,0,1,1\n30,0,1,1\n81,0,1,1\n' 5500
 expect_refusal "it takes two different points to make a line" '' 5500
 expect_refusal "each limit has to be finite and above zero" '0,0,1,1\n5,5,1,1\n' 0
 expect_refusal "no line that keeps the limits was found along the points" \
