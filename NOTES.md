@@ -1,7 +1,7 @@
 # Notes
 
 ## Open questions about the spec
-- **When is a bend a curve, and when is it a fault?** The points alone can't say, so the caller gives a `wander`. A fault that's larger than that, and long enough to hold elements within the limits on length, comes back as a curve. Its supports then aren't listed. A long transition has that room: a 150 m fault of 30 to 100 mm on or beside one can split it, as it did on 16 of 400 random lines with limits of 100 m.
+None.
 
 ## Rules that must always hold
 1. The line has no break: position, heading and curvature agree at every join.
@@ -11,11 +11,13 @@
 5. Moving a point by its correction puts it on the line, at the distance that's reported for it.
 6. I get the curves that were built. A bad point, a shifted pier or track that wanders comes back as a correction, and not as an extra curve.
 7. An end point that's too far out is always refused, and no other point is blamed as one.
+8. An element is marked doubtful exactly when README.md's rule says so.
 
 ## Other rules
 - There are three design limits: the minimum radius, a shortest transition, and a shortest arc or straight. Joins are exact, so the caller passes no tolerance.
 - Any point may be a support. The line follows the points alone, and the adjustments only decide which supports are listed.
 - An element is dropped if that adds no more than `wander` to any point's offset, and several drops can add up. So a bend of up to about twice `wander` may still come back as corrections, and one that's spread over kilometers, up to about four times.
+- A fault that's larger than `wander`, and long enough to hold elements within the limits on length, can come back as a curve, since the points can't tell the two apart. Its supports then aren't listed. That's the exception to rule 6, and `doubtful` says where to look.
 - The first and last elements have no least length, since the survey may really stop just inside one. So a fault near an end can pass for a curve, and README.md asks for a margin of 100 m.
 - Chainage is zero abreast of the first point, and the line ends abreast of the last, or of the outermost ones if the points there are out of order. Where the limits hold the line far from its points, it may run a little past them: the first and last elements still reach a point, and the last ends within 1 km of one.
 - A curve that was built tighter or shorter than the limits is fitted at the limits, and isn't refused. If that moves it by tens of meters, the straights beside it turn too.
@@ -23,6 +25,6 @@
 - Repeated points, and points that are out of order by less than 10 m, are measured where they lie. In a survey under 30 m long, a smaller step back may be refused. A turn of more than a right angle between chords is refused as `doubles_back`.
 - Bad limits, coordinates and adjustments are refused before `lone_end`, and it comes before `doubles_back` and `no_fit`. If both ends are too far out, it names the first.
 - `no_fit` means that no line within the limits was found abreast of every point. It's also the answer if one element would turn more than about 16 full circles.
-- A `wander` under 0.1 mm counts as 0.1 mm, and one over 10,000 km as that.
-- No element is shorter than 1 mm, whatever the limits say.
+- A `wander` under 0.1 mm counts as 0.1 mm, and one over 10,000 km as that, both in the fit and in finding a long run.
+- No element is shorter than 1 mm, whatever the limits say. Whether one is doubtful goes by the limits as they were given.
 - Straights and arcs are always joined by a clothoid. Two arcs may share one, even if they turn opposite ways.

@@ -1,6 +1,6 @@
 # alignment
 
-A library for C++ that recovers a railway's curves from points surveyed along its centerline. It divides them into straights, arcs and clothoids, and fits those as one unbroken line within your design limits. It gives each point's chainage, offset and correction, and lists the supports that can't be adjusted that far.
+A library for C++ that recovers a railway's curves from points surveyed along its centerline. It divides them into straights, arcs and clothoids, and fits those as one unbroken line within your design limits. It gives each point's chainage, offset and correction, and lists the supports that can't be adjusted that far. It also marks the elements that may be wrong.
 
 ## Try it
 You need Stet, make and a C++20 compiler.
@@ -57,12 +57,26 @@ int main() {
 
 A 10 km line takes about 0.1 s, and 110 km with 175,000 points takes 3 s. 1.3 million points take 25 s and 360 MB.
 
+## Doubtful elements
+Shifted piers or several bad points in a row can pass for a curve, and a long gap can mislead the fit. The corrections there are then false, and look true. So the result's `doubtful` lists the index of each element for which either of these holds:
+- It's neither the first nor the last, and it's shorter than 1.01 times its limit on length.
+- It holds a point of a long run. A run is a series of consecutive points, in the order given, that are all more than `wander` off the line, on the same side. It's long if its greatest and least chainages are 100 m or more apart.
+
+Adjustments play no part in this, and the list changes no other result.
+
+**Don't move track on or beside a doubtful element until you've checked it.** Compare it with the design drawings, and survey that stretch again, filling any gap. If the drawings have no such element, look there for shifted piers or bad points, even if no support is listed.
+
+Track that was built at its limits, or has really moved, is marked too. So if the element agrees with the drawings and the new points with the old, its corrections stand.
+
+An empty list is no guarantee, since a wrong line can have long elements and stay near its points. A survey with a gap of over 500 m is best fitted in two parts.
+
 ## What's proved
 For every fit that's returned:
 - Each element starts with exactly the position, heading, curvature and chainage that the one before it ends with.
 - At both ends of each element, the curvature is at most one over the minimum radius.
 - Each point's chainage lies in the element that it names, and in no other.
 - A support is listed exactly when its correction is more than its adjustment on that side. The list holds only points' indexes, in order and with no repeats.
+- An element is in `doubtful` exactly when the rule above says so, going by the lengths, chainages and offsets that are returned. The list holds only elements' indexes, in order and with no repeats. That a tiny `wander` counts as 0.1 mm is only tested.
 - Each element's kind agrees with its curvatures. None is under 1 mm, and all but the first and last keep the limits on length.
 - Of any two elements that meet, exactly one is a clothoid.
 - Each measurement is worked out from its own point and that point's foot. That the foot is traced truly is only tested.
@@ -81,9 +95,10 @@ hosts/cpp/tests.cpp checks these on random railways, with geometry of its own:
 - A fit is found, and has the elements that were built. With up to 3 mm of noise, offsets are within 5 mm of those from the true design. With long waves and bad points too, they're within 12 mm.
 - A bad point near an end, points that are a little out of order and very loose limits don't spoil the line. A slight curve between long straights is found, or leaves offsets under four times `wander`. One of 4 minutes of arc or more, with 400 m of straight between it and other curves, is found.
 - Where a survey stops near a join, the offsets from 40 m and four points inside it are within `wander` and 5 mm of the true ones. With a shifted pier near the end, that takes 100 m.
+- No more than 55 of 300 faults, of up to 150 mm and 400 m, pass for curves.
 - No element lies wholly beyond the points, and the line ends within 1 km of one, even under limits that the track breaks.
 
-The search is local, so it isn't sure to find the best line, and it doesn't say when it hasn't. Look for a long run of listed supports. It got all of 2,000 lines with six curves mostly at their limits right. But it misplaced a slight curve that was within 300 m of a larger one by over 80 mm in 3 of 300 trials, and a gap of 1 km in the points misled it in 2 of 300.
+The search is local, so it isn't sure to find the best line, and `doubtful` doesn't always show when it hasn't. It got all of 2,000 lines with six curves mostly at their limits right. But it misplaced a slight curve that was within 300 m of a larger one by over 80 mm in 3 of 300 trials, and a gap of 1 km in the points misled it in 2 of 300.
 
 The Stet tests check when a survey has too few points or doubles back, and what `wander` does. test/hosts.sh checks the small caller. Nothing in C++ is proved.
 
@@ -91,9 +106,10 @@ The Stet tests check when a survey has too few points or doubles back, and what 
 | File | Its job |
 |-|-|
 | alignment.stet, report.stet | The exported `fit`, its claims and its results |
+| doubt.stet | Marks the doubtful elements |
 | recovery.stet | Runs the next five steps |
 | stations.stet | Thins the points to chords of about 10 m |
-| strays.stet | Sets aside a bad first or last point |
+| strays.stet | Sets aside a bad first or last point, and finds one that's too far out |
 | reading.stet | Divides the chords into runs of steady curvature |
 | pruning.stet | Merges those into real elements, and finds the straights |
 | fitting.stet | Fits lengths and curvatures, by way of plan.stet, stage.stet and least_squares.stet |

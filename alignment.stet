@@ -2,6 +2,7 @@
 
 must not panic
 
+import ./doubt { find_doubtful, is_doubtful }
 import ./fitting { keeps_lengths }
 import ./geometry { Piece, Position }
 import ./limits { Limits }
@@ -9,7 +10,8 @@ import ./problem { Problem }
 import ./projection { Foot }
 import ./recovery { recover }
 import ./report {
-  Element, Measurement, elements_of, feet_stay_within, is_in, measurements_of, stays_within,
+  Element, Measurement, are_rising_indexes, elements_of, feet_stay_within, is_in, measurements_of,
+  stays_within,
 }
 import ./strays { find_lone_end }
 
@@ -30,6 +32,10 @@ pub data Alignment {
   measurements: List<Measurement>,
   // The index of each point whose correction is more than its support's adjustment, in order.
   beyond_adjustment: List<Size>,
+  // The index of each element that may be wrong, in order. It's an inner one that's within 1% of
+  // its limit on length, or one that holds part of a run of points that's over `wander` off to one
+  // side for 100 m or more.
+  doubtful: List<Size>,
 }
 
 // Fits one unbroken line to points that are in order along it, and measures each point against it.
@@ -122,6 +128,14 @@ export fn fit(points: [Point], limits: Limits) -> Alignment fails Problem {
     }
   }
 
+  // An element is marked doubtful just when the rule says so, in order and with no repeats.
+  claim if succeeds {
+    are_rising_indexes(result.doubtful, result.elements.size)
+      and every at in 0..result.elements.size {
+        result.doubtful.has(at) == is_doubtful(at, result.elements, result.measurements, limits)
+      }
+  }
+
   // Bad input is always refused.
   spec is_valid = are_lengths(limits)
     and every point in points { has_place(point) and has_adjustments(point) }
@@ -164,6 +178,7 @@ export fn fit(points: [Point], limits: Limits) -> Alignment fails Problem {
     elements,
     measurements,
     beyond_adjustment: find_beyond_adjustment(points, measurements),
+    doubtful: find_doubtful(elements, measurements, limits),
   }
 }
 
@@ -216,12 +231,6 @@ spec fn is_measured(point: Point, foot: Foot, measured: Measurement, elements: [
       elements[foot.piece].start.position,
     )
     and foot.overshoot.abs() <= 0.001
-}
-
-spec fn are_rising_indexes(indexes: [Size], count: Int) -> Bool {
-  every i in 0..indexes.size {
-    indexes[i] < count and (i == 0 or indexes[i - 1] < indexes[i])
-  }
 }
 
 fn find_beyond_adjustment(points: [Point], measurements: [Measurement]) -> List<Size> {

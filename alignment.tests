@@ -50,6 +50,7 @@ test "a mistyped first point is refused, and doesn't spoil the line" {
   var positions = survey_of(built, 10.0)
   sound = fit(supports(positions, right: 0.01), main_line)
   expect sound.elements.size == 5 and sound.beyond_adjustment.is_empty()
+  expect sound.doubtful.is_empty()
 
   positions[0] = Position { north: -300.0, east: -3.0 }
   expect fit(supports(positions), main_line) fails :lone_end(0)
@@ -156,6 +157,75 @@ test "a slight curve beside another curve is found" {
   expect alignment.elements.map(element => element.kind) == built.map(piece => piece.kind)
   expect alignment.measurements.all(measured => measured.offset.abs() < 0.005)
   expect alignment.beyond_adjustment.is_empty()
+}
+
+// Points at even steps along a line, each as far to the right as `offset_at` says for its chainage.
+fn shifted_survey(line: [Piece], spacing: F64, offset_at: fn(F64) -> F64) -> List<Position> {
+  List.filled_by(survey_of(line, spacing).size, i => {
+    chainage = F64(i) * spacing
+    beside(line, chainage, offset_at(chainage))
+  })
+}
+
+// The next three lines are wrong, and the points can't show it. A fit that got them right would do
+// too.
+test "shifted piers that pass for a curve make it doubtful" {
+  built = northward_line(straight(1100.0) + curve(370.0, 400.0, 12_000.0) + straight(2600.0))
+  positions = shifted_survey(built, 10.0, at => 0.12 * max(0.0, 1.0 - (at - 1200.0).abs() / 160.0))
+  alignment = fit(supports(positions), main_line)
+  expect alignment.elements.size == 7 and alignment.doubtful == [1, 2]
+}
+
+test "five bad points that pass for a curve make it doubtful" {
+  built = northward_line(
+    straight(800.0)
+      + curve(670.0, 1000.0, -7000.0)
+      + straight(1900.0)
+      + curve(590.0, 1100.0, 8000.0)
+      + straight(1300.0)
+  )
+  positions = shifted_survey(built, 32.0, at => if 218.0 <= at / 32.0 <= 222.0 { 0.5 } else { 0.0 })
+  alignment = fit(supports(positions), main_line)
+  expect alignment.elements.size == 11 and alignment.doubtful == [7, 8, 9]
+}
+
+test "a line that a long gap has misled is doubtful" {
+  built = northward_line(
+    straight(500.0)
+      + curve(410.0, 400.0, -11_000.0)
+      + straight(200.0)
+      + curve(300.0, 400.0, -5500.0)
+      + straight(700.0)
+  )
+  positions = survey_of(built, 10.0)
+  alignment = fit(supports(positions[..=90] + positions[190..]), main_line)
+  expect alignment.elements.size == 7 and alignment.doubtful == [0, 1, 2, 3, 4, 5]
+}
+
+test "a straight is doubtful if 100 m of it is off to one side, whatever its adjustments are" {
+  (last_right, last_left, is_long) =
+    each((1610.0, 0.0, true), (1590.0, 0.0, false), (1550.0, 1610.0, false))
+  positions = shifted_survey(northward_line(straight(3000.0)), 10.0, at => {
+    if 1500.0 <= at <= last_right {
+      0.03
+    } else if last_right < at <= last_left {
+      -0.03
+    } else {
+      0.0
+    }
+  })
+
+  adjustment = each(0.01, F64.infinity())
+  alignment = fit(supports(positions, adjustment, adjustment), main_line)
+  expect alignment.elements.map(element => element.kind) == [:straight]
+  expect alignment.doubtful == if is_long { [0] } else { [] }
+}
+
+test "an arc that was built within 1% of its limit is doubtful, though no support is listed" {
+  (arc, doubtful): (F64, List<Size>) = each((201.0, [2]), (205.0, []))
+  built = northward_line(straight(1000.0) + curve(540.0, arc, 7000.0) + straight(1000.0))
+  alignment = fit(supports(survey_of(built, 10.0)), main_line)
+  expect alignment.beyond_adjustment.is_empty() and alignment.doubtful == doubtful
 }
 
 test "a correction that takes exactly the adjustment isn't listed" {

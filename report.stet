@@ -34,6 +34,12 @@ pub spec fn Measurement.is_at(self, foot: Foot, elements: [Element]) -> Bool {
     and identical(@correction, -foot.offset)
 }
 
+pub spec fn are_rising_indexes(indexes: [Size], count: Int) -> Bool {
+  every i in 0..indexes.size {
+    indexes[i] < count and (i == 0 or indexes[i - 1] < indexes[i])
+  }
+}
+
 // Whether each element's chainages carry on from the one before.
 pub spec fn are_chained(elements: [Element]) -> Bool {
   every i in 0..elements.size {

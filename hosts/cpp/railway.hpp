@@ -22,6 +22,7 @@ struct Alignment {
   std::vector<Element> elements;
   std::vector<Measurement> measurements;
   std::vector<size_t> beyond_adjustment;
+  std::vector<size_t> doubtful;
 };
 
 // The survey or the limits were refused.
@@ -76,10 +77,11 @@ inline Alignment fit(const std::vector<Point> &points, const Limits &limits) {
   }
   if (answer.kind == alignment_AlignmentOrProblem_failed) throw detail::refusal(answer.failed);
 
-  const auto &[elements, measurements, beyond] = answer.ok;
+  const auto &[elements, measurements, beyond, doubtful] = answer.ok;
   return {{elements.data, elements.data + elements.size},
           {measurements.data, measurements.data + measurements.size},
-          {beyond.data, beyond.data + beyond.size}};
+          {beyond.data, beyond.data + beyond.size},
+          {doubtful.data, doubtful.data + doubtful.size}};
 }
 
 }  // namespace railway

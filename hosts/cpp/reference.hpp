@@ -6,6 +6,8 @@
 #include <cmath>
 #include <complex>
 #include <functional>
+#include <set>
+#include <utility>
 
 #include "railway.hpp"
 
@@ -109,6 +111,34 @@ inline void check_ends(const railway::Alignment &alignment) {
   CHECK(alignment.elements.back().end_chainage - last.chainage < 1000.001);
 }
 
+inline std::vector<size_t> doubtful_of(const railway::Alignment &alignment, const railway::Limits &limits) {
+  std::set<size_t> found;
+  for (size_t i = 1; i + 1 < alignment.elements.size(); i++) {
+    const auto &element = alignment.elements[i];
+    bool is_clothoid = element.kind == alignment_Kind_clothoid;
+    double limit = is_clothoid ? limits.min_transition_length : limits.min_arc_or_straight_length;
+    if (element.end_chainage - element.start_chainage < 1.01 * limit) found.insert(i);
+  }
+
+  const auto &points = alignment.measurements;
+  double wander = std::clamp(limits.wander, 1e-4, 1e7);
+  for (double side : {-1, 1}) {
+    std::vector<railway::Measurement> run;
+    for (size_t i = 0; i <= points.size(); i++) {
+      if (i < points.size() && side * points[i].offset > wander) {
+        run.push_back(points[i]);
+      } else if (!run.empty()) {
+        std::ranges::sort(run, {}, &railway::Measurement::chainage);
+        bool is_long = run.back().chainage - run.front().chainage >= 100;
+        for (const auto &point : std::exchange(run, {})) {
+          if (is_long) found.insert(point.element);
+        }
+      }
+    }
+  }
+  return {found.begin(), found.end()};
+}
+
 // The end point that's too far out, if there's one.
 inline std::optional<size_t> lone_end_of(std::vector<railway::Point> points) {
   if (points.size() < 5) return {};
@@ -165,6 +195,7 @@ inline railway::Alignment checked_fit(const std::vector<railway::Point> &points,
   }
 
   CHECK(alignment.beyond_adjustment == beyond);
+  CHECK(alignment.doubtful == doubtful_of(alignment, limits));
   check_ends(alignment);
   return alignment;
 }
