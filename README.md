@@ -26,6 +26,8 @@ The numbers are the four limits below. Here's how the report begins and ends:
     point 55 at 1760.000 m needs 25.5 mm to the right, and has 10.0
     point 56 at 1792.000 m needs 14.0 mm to the right, and has 10.0
 
+    Doubtful elements: 0
+
 ## Call it
 Include hosts/cpp/railway.hpp, and compile and link as the Makefile does. To ship, build the library with `stet release --lib c alignment.stet -o dist/c`. The generated dist/c/alignment.h describes every field, and C can use it directly.
 
@@ -62,7 +64,7 @@ Shifted piers or several bad points in a row can pass for a curve, and a long ga
 - It's neither the first nor the last, and it's shorter than 1.01 times its limit on length.
 - It holds a point of a long run. A run is a series of consecutive points, in the order given, that are all more than `wander` off the line, on the same side. It's long if its greatest and least chainages are 100 m or more apart.
 
-Adjustments play no part in this, and the list changes no other result.
+Adjustments play no part in this, and the list changes no other result. The small caller ends its report with a line for each, such as `element 2 from 955.600 m to 1155.600 m`.
 
 **Don't move track on or beside a doubtful element until you've checked it.** Compare it with the design drawings, and survey that stretch again, filling any gap. If the drawings have no such element, look there for shifted piers or bad points, even if no support is listed.
 

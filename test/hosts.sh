@@ -19,6 +19,15 @@ expect_line "2 arc 1180.129 899.743 6999.7 right"
 expect_line "27 1 864.000 16.9"
 expect_line "Supports beyond their adjustment: 3"
 expect_line "point 27 at 864.000 m needs 16.9 mm to the left, and has 10.0"
+test "$(tail -n 2 dist/report.txt)" = "
+Doubtful elements: 0"
+
+# The viaduct's transitions are within 1% of this limit.
+dist/realign 5500 540 200 0.02 < hosts/cpp/viaduct.csv > dist/report.txt
+test "$(tail -n 4 dist/report.txt)" = "
+Doubtful elements: 2
+element 1 from 639.937 m to 1180.129 m
+element 3 from 2079.872 m to 2620.060 m"
 
 # In a mirror every side swaps. These supports also have less adjustment to the left than the right.
 awk -F, '!/^#/ { print $1 ",-" $2 ",0.008,0.012" }' hosts/cpp/viaduct.csv |

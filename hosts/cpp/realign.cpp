@@ -1,5 +1,6 @@
 // A small caller. It reads a survey from standard input, one "north,east,left,right" line for each
-// point, and prints the elements, the points and the supports that can't reach the line.
+// point, and prints the elements, the points, the supports that can't reach the line, and the elements
+// that are doubtful.
 
 #include <cmath>
 #include <cstdio>
@@ -69,6 +70,12 @@ void print(const railway::Alignment &alignment, const std::vector<railway::Point
     std::printf("point %zu at %.3f m needs %.1f mm to the %s, and has %.1f\n", i, measured.chainage,
                 std::abs(measured.correction) * 1000, is_right ? "right" : "left",
                 (is_right ? points[i].adjustment_right : points[i].adjustment_left) * 1000);
+  }
+
+  std::printf("\nDoubtful elements: %zu\n", alignment.doubtful.size());
+  for (size_t i : alignment.doubtful) {
+    const auto &element = alignment.elements[i];
+    std::printf("element %zu from %.3f m to %.3f m\n", i, element.start_chainage, element.end_chainage);
   }
 }
 
