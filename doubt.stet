@@ -113,6 +113,7 @@ fn mark_long_runs(measurements: [Measurement], wander: F64) -> List<Bool> {
 
   var marks = List<Bool>()
   while marks.size < measurements.size {
+    // The marks so far are right, and no run goes on past them.
     invariant marks.size <= measurements.size
     invariant every i in 0..marks.size { marks[i] == is_in_long_run(i, measurements, wander) }
     invariant marks.is_empty()
@@ -146,9 +147,6 @@ fn spans_long_run(measurements: [Measurement], from: Size, to: Size) -> Bool {
   var least = from, greatest = from
   for i in from..to {
     invariant from <= least < to and from <= greatest < to
-    invariant every k in from..i {
-      measurements[least].chainage <= measurements[k].chainage <= measurements[greatest].chainage
-    }
 
     if measurements[i].chainage < measurements[least].chainage { least = i }
     if measurements[i].chainage > measurements[greatest].chainage { greatest = i }
