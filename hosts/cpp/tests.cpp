@@ -481,6 +481,7 @@ int main() {
   for (int seed : {1027, 1633, 1891}) RUN_SEED(many_curves_at_most_limits, seed);
   RUN(a_slight_curve_between_straights, 100);
   RUN(a_slight_curve_among_others, 100);
+  RUN_SEED(a_slight_curve_among_others, 1580);  // The sketch draws this one in two steps.
   RUN(a_patchy_survey, 20);
   RUN(points_a_little_out_of_order, 300);
   RUN(a_survey_that_stops_near_joins, 40);
