@@ -95,12 +95,12 @@ hosts/cpp/tests.cpp checks these on random railways, with geometry of its own:
 - An element that's drawn from its start, length and curvatures arrives within 0.001 mm and a billionth of a radian of its stated end. The proof about joins relies on that.
 - Offsets from the fitted line are right to 0.001 mm, and chainages to 1 mm.
 - A fit is found, and has the elements that were built. With up to 3 mm of noise, offsets are within 5 mm of those from the true design. With long waves and bad points too, they're within 12 mm.
-- A bad point near an end, points that are a little out of order and very loose limits don't spoil the line. A slight curve between long straights is found, or leaves offsets under four times `wander`. One of 4 minutes of arc or more, with 400 m of straight between it and other curves, is found.
+- A bad point near an end, points that are a little out of order and very loose limits don't spoil the line. A slight curve between long straights is found, or leaves offsets under four times `wander`. One of 4 minutes of arc or more, with 400 m of straight between it and other curves, is nearly always found.
 - Where a survey stops near a join, the offsets from 40 m and four points inside it are within `wander` and 5 mm of the true ones. With a shifted pier near the end, that takes 100 m.
 - No more than 55 of 300 faults, of up to 150 mm and 400 m, pass for curves.
 - No element lies wholly beyond the points, and the line ends within 1 km of one, even under limits that the track breaks.
 
-The search is local, so it isn't sure to find the best line, and `doubtful` doesn't always show when it hasn't. It got all of 2,000 lines with six curves mostly at their limits right. But it misplaced a slight curve that was within 300 m of a larger one by over 80 mm in 3 of 300 trials, and a gap of 1 km in the points misled it in 2 of 300.
+The search is local, so it isn't sure to find the best line, and `doubtful` doesn't always show when it hasn't. It got all of 2,000 lines with six curves mostly at their limits right. But it lost 1 of 3,000 slight curves among others, by 51 mm. Within 300 m of a larger curve, a slight one was over 20 mm out in 56 of 300 trials, and by up to 0.1 m. A shifted pier beside a slight curve can hide it too. And a gap of 1 km in the points misled it in 2 of 300.
 
 The Stet tests check when a survey has too few points or doubles back, and what `wander` does. test/hosts.sh checks the small caller. Nothing in C++ is proved.
 

@@ -3,7 +3,7 @@
 // Each simplification is tried by fitting the pieces around it both with and without it.
 
 import ./fitting { Fit, Goal, fit }
-import ./geometry { Kind, Piece, Position, alternates, can_follow_within, peak_curvature }
+import ./geometry { Kind, Piece, Pose, Position, alternates, can_follow_within, peak_curvature }
 import ./limits { Limits }
 import ./projection { Foot, find_feet }
 
@@ -16,7 +16,7 @@ type Draft {
   first_stations: List<Size>,
   limits: Limits,
   max_curvature: F64,
-  // Where the sketch had a lone bend. What's left of a fault can look like one later on.
+  // Where the sketch had a short bend. What's left of a fault can look like one later on.
   sketched_bends: List<Position>,
 }
   claim not @line.is_empty() and alternates(@line)
@@ -79,7 +79,7 @@ pub fn prune(sketch: [Piece], stations: [Position], limits: Limits) -> List<Piec
     first_stations,
     limits: limits.for_sketch(),
     max_curvature,
-    sketched_bends: find_lone_bends(sketch),
+    sketched_bends: find_bends(sketch),
   }
 
   draft.refit()
@@ -212,27 +212,42 @@ fn Draft.loses_bend(self, from: Size, to: Size, simpler: [Piece]) -> Bool {
     and length_spoiled(after, before, goal.points, wander) > longest_fault
 }
 
+// Whether a piece is a short arc between two long pieces, where the sketch had a bend.
 fn Draft.is_slight_curve(self, at: Size) -> Bool {
-  is_lone_bend(@line, at)
+  2 <= at < @line.size - 2
+    and is_long(@line[at - 2])
+    and @line[at].kind == :arc
+    and not is_long(@line[at])
+    and is_long(@line[at + 2])
     and @sketched_bends.any(bend => (bend - @line[at].start.position).length() < bend_clearance)
 }
 
-fn find_lone_bends(line: [Piece]) -> List<Position> {
-  var bends = List<Position>()
-  for at, piece in line {
-    if is_lone_bend(line, at) { bends.push(piece.start.position) }
+// The short arcs between two long ones are a bend if they all turn the same way from those. A
+// fault's turn both ways, and a staircase's lie in between.
+fn find_bends(sketch: [Piece]) -> List<Position> {
+  var bends = List<Position>(), short_arcs = List<Pose>(), last_curvature: F64? = none
+  for piece in sketch {
+    if piece.kind == :clothoid { continue }
+    if not is_long(piece) {
+      short_arcs.push(piece.start)
+      continue
+    }
+
+    after = piece.start.curvature
+    if last_curvature is some(before)
+        and (short_arcs.all(arc => arc.curvature > max(before, after))
+          or short_arcs.all(arc => arc.curvature < min(before, after))) {
+      bends += short_arcs.map(arc => arc.position)
+    }
+
+    short_arcs.clear()
+    last_curvature = after
   }
 
   bends
 }
 
-// Whether a piece is a short arc, with a long arc or straight beyond each of its transitions.
-fn is_lone_bend(line: [Piece], at: Size) -> Bool {
-  2 <= at < line.size - 2
-    and line[at].kind == :arc
-    and line[at].length < bend_clearance
-    and min(line[at - 2].length, line[at + 2].length) >= bend_clearance
-}
+fn is_long(piece: Piece) -> Bool { piece.length >= bend_clearance }
 
 // The pieces that are refitted reach to an arc or a straight on each side. If that has too few
 // stations to speak for itself, they reach to the next.
