@@ -11,11 +11,14 @@ None.
 5. Moving a point by its correction puts it on the line, at the distance that's reported for it.
 6. I get the curves that were built. A bad point, a shifted pier or track that wanders comes back as a correction, and not as an extra curve.
 7. An end point that's too far out is always refused, and no other point is blamed as one.
-8. An element is marked doubtful exactly when README.md's rule says so.
+8. An element of the plain fit is marked doubtful exactly when README.md's rule says so. A steered line has the plain fit's list.
+9. Steering never lists a support that the plain fit doesn't, and `spared` is exactly the difference.
+10. The line never shifts further than I allowed, at a held point or any other.
+11. A steered line is unbroken, keeps my limits, and lists exactly the supports that can't reach it.
 
 ## Other rules
 - There are three design limits: the minimum radius, a shortest transition, and a shortest arc or straight. Joins are exact, so the caller passes no tolerance.
-- Any point may be a support. The line follows the points alone, and the adjustments only decide which supports are listed.
+- Any point may be a support. The plain fit follows the points alone, and its adjustments only decide which supports are listed.
 - An element is dropped if that adds no more than `wander` to any point's offset, and several drops can add up. So a bend of up to about twice `wander` may still come back as corrections, and one that's spread over kilometers, up to about four times.
 - A fault that's larger than `wander`, and long enough to hold elements within the limits on length, can come back as a curve, since the points can't tell the two apart. Its supports then aren't listed. That's the exception to rule 6, and `doubtful` says where to look.
 - The first and last elements have no least length, since the survey may really stop just inside one. So a fault near an end can pass for a curve, and README.md asks for a margin of 100 m.
@@ -28,3 +31,7 @@ None.
 - A `wander` under 0.1 mm counts as 0.1 mm, and one over 10,000 km as that, both in the fit and in finding a long run.
 - No element is shorter than 1 mm, whatever the limits say. Whether one is doubtful goes by the limits as they were given.
 - Straights and arcs are always joined by a clothoid. Two arcs may share one, even if they turn opposite ways.
+- A steered line has the plain fit's kinds of element in the same order, and each arc turns the same way. It spares as many supports as the search can, and then has the least sum of squared shifts, over all the points. If it spares none, it's exactly the plain fit.
+- Steering refuses a bad `max_shift` first, then a bad held index, and then whatever the plain fit would. So `bad_hold` comes before a bad radius, length or `wander`.
+- A held point may shift by 1 mm or by `max_shift`, whichever is less.
+- Steering aims 0.001 mm inside each adjustment and each bound on shift, so that rounding can't break one. So a support with no adjustment either way isn't steered for.
