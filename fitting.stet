@@ -27,7 +27,7 @@ pub data Goal {
 pub data Fit { line: List<Piece>, feet: List<Foot>, loss: F64 }
 
 // Whether there's a line that can be traced, and each foot is on one of its pieces.
-spec fn Fit.has_line(self) -> Bool {
+pub spec fn Fit.has_line(self) -> Bool {
   not @line.is_empty()
     and @line.all(piece => piece.is_traceable())
     and every foot in @feet { foot.piece < @line.size }
@@ -155,14 +155,22 @@ fn try_step(line: [Piece], edit legs: [Leg], damping: F64, goal: Goal) -> Fit? {
   claim if result is some(fitted) { fitted.meets(goal) and have_same_kinds(fitted.line, line) }
 
   for i, piece in line { legs[i].damping = damping_of(piece, damping) }
-  measured = measure(try take_step(line, plan(legs), goal), goal)
+  follow(line, plan(legs), goal)
+}
+
+// Takes a step that's been planned, and measures the line that it leads to.
+pub fn follow(line: [Piece], responses: [Triangle], goal: Goal) -> Fit? {
+  require not line.is_empty() and responses.size == line.size
+  claim if result is some(fitted) { fitted.meets(goal) and have_same_kinds(fitted.line, line) }
+
+  measured = measure(try take_step(line, responses, goal), goal)
   if measured.loss.is_finite() { measured } else { none }
 }
 
 // A generous allowance for track that wanders as far as it may at every point.
 pub fn Goal.loss_of_wander(self) -> F64 { F64(@points.size) * @limits.working_wander().powi(2) }
 
-fn measure(take line: List<Piece>, goal: Goal) -> Fit {
+pub fn measure(take line: List<Piece>, goal: Goal) -> Fit {
   require not line.is_empty()
   proved require line.all(piece => piece.is_traceable())
 
@@ -203,8 +211,17 @@ fn linearize(current: Fit, goal: Goal) -> List<Leg> {
     )
   }
 
-  stages[0].wish_start(line[0], goal.from, end_weight)
-  stages[line.size - 1].wish_end(line[line.size - 1], goal.to, end_weight)
+  legs_of(line, stages, goal, end_weight)
+}
+
+// Joins up the stages, which have their points' wishes, and pulls the line's ends to the goal's.
+pub fn legs_of(line: [Piece], take stages: List<Stage>, goal: Goal, pull: F64) -> List<Leg> {
+  require not line.is_empty() and stages.size == line.size
+  proved require line.all(piece => piece.is_traceable())
+  claim result.size == line.size
+
+  stages[0].wish_start(line[0], goal.from, pull)
+  stages[line.size - 1].wish_end(line[line.size - 1], goal.to, pull)
   for i in 1..line.size { stages[i - 1].hand_over(line[i - 1], line[i].start) }
 
   List.filled_by(line.size, i => Leg {
@@ -215,7 +232,7 @@ fn linearize(current: Fit, goal: Goal) -> List<Leg> {
 }
 
 // Offsets are nearly linear in the curvatures, so it's mostly the lengths that need holding back.
-fn damping_of(piece: Piece, damping: F64) -> [Equation; 3] {
+pub fn damping_of(piece: Piece, damping: F64) -> [Equation; 3] {
   [
     Equation.fixing(length, 0.0) * (damping / min(piece.length + 10.0, 300.0)),
     Equation.fixing(end_curvature, 0.0) * (damping * 100.0),

@@ -17,6 +17,13 @@ pub fn Equation.fixing(unknown: Unknown, target: F64) -> Equation {
   equation
 }
 
+// What `factors . x` comes to.
+pub fn Equation.value_at(self, x: [F64; 6]) -> F64 {
+  var sum = 0.0
+  for i in 0..unknowns { sum += @cells[i] * x[i] }
+  sum
+}
+
 // Any number of equations, reduced by Givens rotations to six that have the same best solution.
 // Row i has no factors before its i-th, so the rows from i on say what's best for the later
 // unknowns when the earlier ones are free to adapt.

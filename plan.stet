@@ -38,7 +38,8 @@ pub fn plan(legs: [Leg]) -> List<Triangle> {
   responses
 }
 
-fn sweep(legs: [Leg], holds: [List<Equation>]) -> List<Triangle> {
+// The same, with just these unknowns held.
+pub fn sweep(legs: [Leg], holds: [List<Equation>]) -> List<Triangle> {
   require holds.size == legs.size
   claim result.size == legs.size
 

@@ -23,9 +23,14 @@ pub data Stage {
 
 // Asks for the line to pass through a foot's point.
 pub fn Stage.wish_for(edit self, piece: Piece, foot: Foot, weight: F64) {
-  var equation = movement(piece, foot.trace, foot.trace.ahead.turned_right())
+  var equation = rightward_movement(piece, foot)
   equation.cells[unknowns] = foot.offset
   @wishes.add(equation * weight)
+}
+
+// How far the line moves to the right at a foot.
+pub fn rightward_movement(piece: Piece, foot: Foot) -> Equation {
+  movement(piece, foot.trace, foot.trace.ahead.turned_right())
 }
 
 // Asks for the piece to start abreast of a place.
