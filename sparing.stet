@@ -1,0 +1,156 @@
+// Chooses which supports to spare, and the least move that does it, in a linear model of the line.
+//
+// Each listed support is a wish. They're granted from the easiest on, and then each one that was
+// refused is tried in place of those in its way.
+
+import ./least_squares { Equation, unknowns }
+import ./leeway { Leeway }
+import ./nearest { Blocker, Nearest }
+
+// Asks for `low <= factors . x <= high` of one piece's unknowns. It's scaled to be in meters.
+pub data Window { piece: Size, factors: Equation, low: F64, high: F64 }
+
+// The first windows are wishes, and the rest have to be met.
+pub data Puzzle { leeway: Leeway, windows: List<Window>, wishes: Size }
+  where wishes <= windows.size and windows.all(window => window.piece < leeway.legs.size)
+
+pub type Choice { nearest: Nearest, pub readonly verdicts: List<Verdict> }
+
+// A refusal names the wishes that were in the way, and stands for as long as they're all granted.
+pub type Verdict = granted | untried | refused(List<Size>)
+
+// In meters. A window that's missed by less counts as met.
+const tolerance = 1e-8
+
+// An exchange has to spare more, or else cut the squared shifts by this share.
+const least_saving = 1e-3
+
+// The least move that meets the firm windows and these wishes, less any that are in the way.
+// Returns none if the firm ones can't be met.
+pub fn keep(puzzle: Puzzle, wanted: [Bool]) -> Choice? {
+  var choice = Choice {
+    nearest: Nearest.new(),
+    verdicts: wanted.map(is_wanted => if is_wanted { Verdict.granted } else { Verdict.untried }),
+  }
+
+  if choice.make_way(puzzle, none) { choice } else { none }
+}
+
+// The same, and then it grants as many more as it can.
+pub fn choose(puzzle: Puzzle, wanted: [Bool]) -> Choice? {
+  var best = try keep(puzzle, wanted), is_improving = true
+  best.grant_more(puzzle)
+  while is_improving {
+    is_improving = false
+    for wish in 0..puzzle.wishes {
+      if best.exchanged_for(wish, puzzle) is some(other) and other.is_better_than(best) {
+        (best, is_improving) = (other, true)
+      }
+    }
+  }
+
+  best
+}
+
+pub fn Choice.move(self) -> [F64] { @nearest.point }
+
+pub fn Choice.granted(self) -> List<Bool> { @verdicts.map(verdict => verdict is :granted) }
+
+fn Choice.is_granted(self, id: Size) -> Bool { @verdicts.get(id) is some(:granted) }
+
+fn Choice.is_better_than(self, other: Choice) -> Bool {
+  gain =
+    @granted().count(is_granted => is_granted) - other.granted().count(is_granted => is_granted)
+  is_nearer = @nearest.squared_distance() < (1.0 - least_saving) * other.nearest.squared_distance()
+  gain > 0 or (gain == 0 and is_nearer)
+}
+
+// Grants a wish that others were in the way of, and then any that can go with it.
+fn Choice.exchanged_for(self, wish: Size, puzzle: Puzzle) -> Choice? {
+  if not (@verdicts.get(wish) is some(:refused(rivals)) and not rivals.is_empty()) { return none }
+
+  var other = self
+  other.verdicts[wish] = :granted
+  if not other.make_way(puzzle, wish) { return none }
+  other.grant_more(puzzle)
+  other
+}
+
+// Tries each wish whose refusal doesn't stand, from the one that's nearest to being met.
+fn Choice.grant_more(edit self, puzzle: Puzzle) {
+  changes = puzzle.leeway.changes_by(@nearest.point)
+  var open = List<Size>()
+  for wish, verdict in @verdicts {
+    is_open = match verdict {
+      :granted => false
+      :untried => true
+      :refused(rivals) => not rivals.all(rival => @is_granted(rival))
+    }
+
+    if is_open { open.push(wish) }
+  }
+
+  open.sort_by(wish => puzzle.windows[wish].miss(changes))
+  for wish in open {
+    before = @nearest
+    @verdicts[wish] = :granted
+    if @meet_windows(puzzle) is some(blockers) {
+      @nearest = before
+      @refuse(wish, blockers)
+    }
+  }
+}
+
+// Refuses wishes until the rest can be met, but never the favorite. Returns false if that fails.
+fn Choice.make_way(edit self, puzzle: Puzzle, favorite: Size?) -> Bool {
+  while @meet_windows(puzzle) is some(blockers) {
+    rivals = blockers.filter(blocker => @is_granted(blocker.id) and blocker.id != favorite)
+    loser = rivals.max_by(rival => rival.weight) else return false
+    @refuse(loser.id, blockers)
+    @nearest.release(loser.id)
+  }
+
+  true
+}
+
+fn Choice.refuse(edit self, wish: Size, blockers: [Blocker]) {
+  require wish < @verdicts.size
+
+  ids = blockers.map(blocker => blocker.id)
+  @verdicts[wish] = :refused(ids.filter(id => id != wish and @is_granted(id)))
+}
+
+// Moves until it meets the firm windows and the granted ones, or else returns those that clash.
+fn Choice.meet_windows(edit self, puzzle: Puzzle) -> List<Blocker>? {
+  loop {
+    changes = puzzle.leeway.changes_by(@nearest.point)
+    var worst: Size? = none, widest = tolerance
+    for id, window in puzzle.windows {
+      miss = window.miss(changes)
+      if miss > widest and (id >= puzzle.wishes or @is_granted(id)) { (worst, widest) = (id, miss) }
+    }
+
+    id = try worst
+    window = puzzle.windows[id]
+    wall = puzzle.leeway.wall(id, window.piece, window.missed_side(changes))
+    if @nearest.press(wall) is some(blockers) { return blockers }
+  }
+}
+
+// It's negative if the window is met.
+fn Window.miss(self, changes: [[F64; 6]]) -> F64 {
+  require @piece < changes.size
+
+  value = @factors.value_at(changes[@piece])
+  max(@low - value, value - @high)
+}
+
+// The side that's missed, as `factors . x >= target`.
+fn Window.missed_side(self, changes: [[F64; 6]]) -> Equation {
+  require @piece < changes.size
+
+  is_under = @factors.value_at(changes[@piece]) < @low
+  var side = @factors
+  side.cells[unknowns] = if is_under { @low } else { @high }
+  if is_under { side } else { -side }
+}
