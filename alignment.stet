@@ -40,61 +40,15 @@ pub data Alignment {
 
 // Fits one unbroken line to points that are in order along it, and measures each point against it.
 export fn fit(points: [Point], limits: Limits) -> Alignment fails Problem {
-  // The line has no break.
-  claim if succeeds {
-    every i in 1..result.elements.size {
-      identical(result.elements[i].start, result.elements[i - 1].end)
-        and result.elements[i].start_chainage == result.elements[i - 1].end_chainage
-    }
-  }
-
-  // No curve is tighter than the minimum radius.
-  claim if succeeds {
-    every element in result.elements {
-      element.start.curvature.abs() <= 1.0 / limits.min_radius
-        and element.end.curvature.abs() <= 1.0 / limits.min_radius
-    }
-  }
-
-  // Chainage starts at zero.
-  claim if succeeds {
-    not result.elements.is_empty() and result.elements[0].start_chainage == 0.0
-  }
-
-  // Each element is of the kind that its curvatures make it.
-  claim if succeeds {
-    every element in result.elements {
-      match element.kind {
-        :straight => element.start.curvature == 0.0 and element.end.curvature == 0.0
-        :arc => element.start.curvature == element.end.curvature and element.end.curvature != 0.0
-        :clothoid => element.start.curvature != element.end.curvature
-      }
-    }
-  }
-
-  // Of any two elements that meet, exactly one is a clothoid.
-  claim if succeeds {
-    every i in 1..result.elements.size {
-      (result.elements[i].kind == :clothoid) != (result.elements[i - 1].kind == :clothoid)
-    }
-  }
-
-  // No element is under 1 mm, and only the first and last may be under their limit on length.
-  claim if succeeds {
-    every i, element in result.elements {
-      element.end_chainage >= element.start_chainage + 0.001
-        and (i == 0 or i == result.elements.size - 1 or keeps_length(element, limits))
-    }
-  }
-
-  // Every point is in the element that it names, and in no other.
-  claim if succeeds {
-    result.measurements.size == points.size and every measured in result.measurements {
-      every at: Int {
-        is_in(measured.chainage, result.elements, at) == (at == measured.element)
-      }
-    }
-  }
+  claim if succeeds { is_unbroken(result.elements) }
+  claim if succeeds { keeps_radius(result.elements, limits) }
+  claim if succeeds { starts_at_zero(result.elements) }
+  claim if succeeds { have_true_kinds(result.elements) }
+  claim if succeeds { clothoids_alternate(result.elements) }
+  claim if succeeds { are_long_enough(result.elements, limits) }
+  claim if succeeds { places_each_point(result, points) }
+  claim if succeeds { lists_exactly(result, points) }
+  claim if succeeds { unlisted_can_reach(result, points) }
 
   // Each measurement is of its own point, from a foot that's within 1 mm of being abreast of it.
   claim if succeeds {
@@ -104,28 +58,6 @@ export fn fit(points: [Point], limits: Limits) -> Alignment fails Problem {
       and every i in 0..points.size {
         is_measured(points[i], feet[i], result.measurements[i], result.elements)
       }
-  }
-
-  // A support is listed just when it needs more than its adjustment.
-  claim if succeeds {
-    result.measurements.size == points.size and every i in 0..points.size {
-      result.beyond_adjustment.has(i)
-        == not (-points[i].adjustment_left
-          <= result.measurements[i].correction
-          <= points[i].adjustment_right)
-    }
-  }
-
-  // The list holds nothing but the indexes of points, in order and with no repeats.
-  claim if succeeds { are_rising_indexes(result.beyond_adjustment, points.size) }
-
-  // However the correction's sign is meant, a support that isn't listed can reach the line.
-  claim if succeeds {
-    result.measurements.size == points.size and every i in 0..points.size {
-      result.beyond_adjustment.has(i)
-        or (result.measurements[i].offset <= points[i].adjustment_left
-          and -result.measurements[i].offset <= points[i].adjustment_right)
-    }
   }
 
   // An element is marked doubtful just when the rule says so, in order and with no repeats.
@@ -184,6 +116,83 @@ export fn fit(points: [Point], limits: Limits) -> Alignment fails Problem {
 
 fn positions_of(points: [Point]) -> List<Position> {
   points.map(point => Position { north: point.north, east: point.east })
+}
+
+// The line has no break.
+spec fn is_unbroken(elements: [Element]) -> Bool {
+  every i in 1..elements.size {
+    identical(elements[i].start, elements[i - 1].end)
+      and elements[i].start_chainage == elements[i - 1].end_chainage
+  }
+}
+
+// No curve is tighter than the minimum radius.
+spec fn keeps_radius(elements: [Element], limits: Limits) -> Bool {
+  every element in elements {
+    element.start.curvature.abs() <= 1.0 / limits.min_radius
+      and element.end.curvature.abs() <= 1.0 / limits.min_radius
+  }
+}
+
+spec fn starts_at_zero(elements: [Element]) -> Bool {
+  not elements.is_empty() and elements[0].start_chainage == 0.0
+}
+
+// Each element is of the kind that its curvatures make it.
+spec fn have_true_kinds(elements: [Element]) -> Bool {
+  every element in elements {
+    match element.kind {
+      :straight => element.start.curvature == 0.0 and element.end.curvature == 0.0
+      :arc => element.start.curvature == element.end.curvature and element.end.curvature != 0.0
+      :clothoid => element.start.curvature != element.end.curvature
+    }
+  }
+}
+
+// Of any two elements that meet, exactly one is a clothoid.
+spec fn clothoids_alternate(elements: [Element]) -> Bool {
+  every i in 1..elements.size {
+    (elements[i].kind == :clothoid) != (elements[i - 1].kind == :clothoid)
+  }
+}
+
+// No element is under 1 mm, and only the first and last may be under their limit on length.
+spec fn are_long_enough(elements: [Element], limits: Limits) -> Bool {
+  every i, element in elements {
+    element.end_chainage >= element.start_chainage + 0.001
+      and (i == 0 or i == elements.size - 1 or keeps_length(element, limits))
+  }
+}
+
+// Every point is in the element that it names, and in no other.
+spec fn places_each_point(alignment: Alignment, points: [Point]) -> Bool {
+  alignment.measurements.size == points.size and every measured in alignment.measurements {
+    every at: Int {
+      is_in(measured.chainage, alignment.elements, at) == (at == measured.element)
+    }
+  }
+}
+
+// A support is listed just when it needs more than its adjustment. The list holds nothing but the
+// indexes of points, in order and with no repeats.
+spec fn lists_exactly(alignment: Alignment, points: [Point]) -> Bool {
+  are_rising_indexes(alignment.beyond_adjustment, points.size)
+    and alignment.measurements.size == points.size
+    and every i in 0..points.size {
+      alignment.beyond_adjustment.has(i)
+        == not (-points[i].adjustment_left
+          <= alignment.measurements[i].correction
+          <= points[i].adjustment_right)
+    }
+}
+
+// However the correction's sign is meant, a support that isn't listed can reach the line.
+spec fn unlisted_can_reach(alignment: Alignment, points: [Point]) -> Bool {
+  alignment.measurements.size == points.size and every i in 0..points.size {
+    alignment.beyond_adjustment.has(i)
+      or (alignment.measurements[i].offset <= points[i].adjustment_left
+        and -alignment.measurements[i].offset <= points[i].adjustment_right)
+  }
 }
 
 spec fn are_lengths(limits: Limits) -> Bool {
