@@ -2,8 +2,10 @@
 
 must not panic
 
+part steer
+
 import ./doubt { find_doubtful, is_doubtful }
-import ./fitting { keeps_lengths }
+import ./fitting { Fit, keeps_lengths }
 import ./geometry { Piece, Position }
 import ./limits { Limits }
 import ./problem { Problem }
@@ -13,6 +15,7 @@ import ./report {
   Element, Measurement, are_rising_indexes, elements_of, feet_stay_within, is_in, measurements_of,
   stays_within,
 }
+import ./steering { Site, find_line }
 import ./strays { find_lone_end }
 
 // A surveyed point on the centerline, in meters on a plane grid.
@@ -99,7 +102,15 @@ export fn fit(points: [Point], limits: Limits) -> Alignment fails Problem {
   if find_lone_end(positions) is some(i) { fail :lone_end(i) }
   prove not first_is_out and not last_is_out
 
-  fitted = recover(positions, limits)
+  alignment = alignment_of(recover(positions, limits), points, limits)
+  Alignment {
+    ..alignment,
+    doubtful: find_doubtful(alignment.elements, alignment.measurements, limits),
+  }
+}
+
+// All of the answer for a line, but for what's doubtful.
+fn alignment_of(fitted: Fit, points: [Point], limits: Limits) -> Alignment {
   elements = elements_of(fitted.line)
   proof lengths_carry_over(fitted.line, elements, limits)
 
@@ -110,7 +121,7 @@ export fn fit(points: [Point], limits: Limits) -> Alignment fails Problem {
     elements,
     measurements,
     beyond_adjustment: find_beyond_adjustment(points, measurements),
-    doubtful: find_doubtful(elements, measurements, limits),
+    doubtful: [],
   }
 }
 

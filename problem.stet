@@ -7,3 +7,4 @@ pub type Problem =
   | doubles_back(Size)
   | no_fit
   | lone_end(Size)
+  | bad_hold

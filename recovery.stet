@@ -11,7 +11,7 @@ import ./stations { chords_of, usual_spacing }
 import ./strays { find_strays }
 
 // In meters. The fit leaves far less than this between an end of the line and the outermost point.
-const max_overshoot = 0.001
+pub const max_overshoot = 0.001
 
 // In meters. A line that the limits hold far from its points may end this far past the last.
 const max_overrun = 1000.0
@@ -40,7 +40,7 @@ pub fn recover(points: [Position], limits: Limits) -> Fit fails Problem {
   }
 
   claim if fails :doubles_back(i) { i < points.size }
-  claim never fails :bad_limits | :bad_coordinate(_) | :bad_adjustment(_) | :lone_end(_)
+  claim never fails :bad_limits | :bad_coordinate(_) | :bad_adjustment(_) | :lone_end(_) | :bad_hold
 
   all_chords = chords_of(points)
   strays = find_strays(all_chords)

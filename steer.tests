@@ -1,0 +1,136 @@
+import ./layouts { beside, curve, main_line, northward_line, straight }
+
+// Points 0 to 100, 32 m apart, each as far to the right of the line as `millimeters` says.
+fn piers_beside(line: [Piece], adjustment: F64, millimeters: fn(Int) -> F64) -> List<Point> {
+  List.filled_by(101, i => {
+    Position { north, east } = beside(line, 32.0 * F64(i), millimeters(i) / 1000.0)
+    Point { north, east, adjustment_left: adjustment, adjustment_right: adjustment }
+  })
+}
+
+fn piers(millimeters: fn(Int) -> F64) -> List<Point> {
+  piers_beside(northward_line(straight(3200.0)), 0.01, millimeters)
+}
+
+const five: List<Size> = [48, 49, 50, 51, 52]
+const six: List<Size> = [47, 48, 49, 51, 52, 53]
+
+fn five_piers_out(millimeters: F64) -> List<Point> {
+  piers(i => if 48 <= i <= 52 { millimeters } else { 0.0 })
+}
+
+fn six_piers_out_and_one_across(millimeters: F64) -> List<Point> {
+  piers(i => if i == 50 { millimeters } else if 47 <= i <= 53 { 14.0 } else { 0.0 })
+}
+
+fn is_about(meters: F64, millimeters: F64) -> Bool { meters.is_near(millimeters / 1000.0, 0.0002) }
+
+fn is_left_alone(points: [Point], max_shift: F64, held: [Int]) -> Bool {
+  steer(points, main_line, max_shift, held)
+    == Steered { alignment: fit(points, main_line), shift: points.map(_ => 0.0), spared: [] }
+}
+
+test "the line moves just far enough to spare five supports" {
+  points = five_piers_out(14.0)
+  expect fit(points, main_line).beyond_adjustment == five
+  Steered { alignment, shift, spared } = steer(points, main_line, 0.02, [])
+  expect alignment.elements.map(element => element.kind) == [:straight]
+  expect alignment.beyond_adjustment.is_empty() and spared == five
+  expect shift.size == 101 and shift.all(meters => is_about(meters, 3.7))
+  for i, measured in alignment.measurements {
+    expect is_about(measured.offset, if five.has(i) { 10.0 } else { -4.0 })
+  }
+}
+
+test "the answer is the plain fit's if the line can't shift far enough, or needn't shift" {
+  expect is_left_alone(five_piers_out(14.0), 0.003, [])
+  expect is_left_alone(five_piers_out(8.0), 0.02, [])
+}
+
+test "supports that can only move one way are spared" {
+  var points = five_piers_out(4.0)
+  for i in five {
+    points[i] = Point { ..points[i], adjustment_left: 0.0, adjustment_right: 0.02 }
+  }
+
+  steered = steer(points, main_line, 0.02, [])
+  expect steered.spared == five and steered.shift.all(meters => is_about(meters, 3.8))
+}
+
+test "supports that can't be spared don't pull the line" {
+  points = piers(i => if i == 20 or i == 80 { -60.0 } else if 48 <= i <= 52 { 14.0 } else { 0.0 })
+  Steered { alignment, spared, .. } = steer(points, main_line, 0.02, [])
+  expect alignment.beyond_adjustment == [20, 80] and spared == five
+  expect is_about(alignment.measurements[each(20, 80)].offset, -64.0)
+}
+
+// At 12 mm, the one is easier to spare than the six.
+test "six supports are spared, and not the one that's across from them" {
+  across = each(-14.0, -12.0)
+  Steered { alignment, spared, .. } =
+    steer(six_piers_out_and_one_across(across), main_line, 0.02, [])
+  expect alignment.beyond_adjustment == [50] and spared == six
+  expect is_about(alignment.measurements[50].offset, across - 4.0)
+}
+
+test "no support is spared at the cost of listing another" {
+  points = six_piers_out_and_one_across(-8.0)
+  expect fit(points, main_line).beyond_adjustment == six and is_left_alone(points, 0.02, [])
+}
+
+test "the line swings about a held point, and two can keep it from moving" {
+  points = five_piers_out(14.0)
+  Steered { shift, spared, .. } = steer(points, main_line, 0.02, [0])
+  expect spared == five and is_about(shift[0], 1.0) and shift[0] <= 0.001
+  expect is_about(shift[48], 3.7) and 0.0067 <= shift[100] <= 0.0072
+  expect is_left_alone(points, 0.02, [100, 0, 0])
+}
+
+test "holding a point doesn't let it shift by more than the others may" {
+  expect is_left_alone(five_piers_out(11.0), 0.0005, List.filled_by(101, i => i))
+  expect steer(five_piers_out(11.0), main_line, 0.02, List.filled_by(101, i => i)).spared == five
+}
+
+test "a curve is steered by its radius, or by its lengths if that's at the limit" {
+  (min_radius, least, most, spread) =
+    each((5000.0, 6996.0, 6998.0, 0.0018), (7000.0, 7000.0, F64.infinity(), 0.0035))
+  line = northward_line(straight(640.0) + curve(540.0, 900.0, 7000.0) + straight(580.0))
+  points = piers_beside(line, 0.01, i => if 49 <= i <= 53 { -16.0 } else { 0.0 })
+  limits = Limits { ..main_line, min_radius }
+  expect fit(points, limits).beyond_adjustment == [49, 50, 51, 52, 53]
+
+  Steered { alignment, shift, spared } = steer(points, limits, 0.02, [])
+  expect alignment.elements.size == 5 and spared == [49, 50, 51, 52, 53]
+  expect least <= 1.0 / alignment.elements[2].start.curvature <= most
+  expect (shift.sum(meters => meters * meters) / 101.0).sqrt() < spread
+}
+
+test "steering doesn't settle a doubt" {
+  line = northward_line(straight(3200.0))
+  points = piers_beside(line, 0.018, i => if 48 <= i <= 52 { 30.0 } else { 0.0 })
+  plain = fit(points, main_line)
+  expect plain.beyond_adjustment == five and plain.doubtful == [0]
+
+  Steered { alignment, shift, spared } = steer(points, main_line, 0.02, [])
+  expect spared == five and five.all(i => is_about(alignment.measurements[i].offset, 18.0))
+  expect shift.all(meters => is_about(meters, 11.7))
+  expect alignment.measurements.all(measured => measured.offset.abs() <= main_line.wander)
+  expect alignment.doubtful == [0]
+}
+
+test "a bad max_shift is refused first, then a bad hold, and then what the plain fit refuses" {
+  points = five_piers_out(14.0)
+  bad = each(0.0, -0.01, F64.infinity(), F64.nan())
+  expect steer(points, main_line, bad, []) fails :bad_limits
+  expect steer(points, main_line, bad, [101]) fails :bad_limits
+  expect steer(points, main_line, 0.02, [0, each(101, -1)]) fails :bad_hold
+  expect steer(points, main_line, 0.02, [100]).spared == five
+
+  no_wander = Limits { ..main_line, wander: 0.0 }
+  expect steer(points, no_wander, 0.02, [101]) fails :bad_hold
+  expect steer(points, no_wander, 0.02, []) fails :bad_limits
+
+  lone = [0.0, 51.0, 61.0, 71.0, 81.0].map(north => Point { ..points[0], north })
+  expect steer(lone, main_line, 0.02, []) fails :lone_end(0)
+  expect steer(lone, main_line, 0.02, [5]) fails :bad_hold
+}
