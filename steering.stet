@@ -35,7 +35,7 @@ type Job {
 } where sites.size == goal.points.size and wishes.all(i => i < sites.size)
 
 // In meters. The line aims this far inside each bound, so that rounding can't carry it over.
-const margin = 1e-6
+const margin = 1e-5
 
 // In meters. About how far the model may be out, for the longest step of each round.
 const errors_allowed = [0.001, 0.016, 0.25]

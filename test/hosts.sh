@@ -22,6 +22,44 @@ expect_line "point 27 at 864.000 m needs 16.9 mm to the left, and has 10.0"
 test "$(tail -n 2 dist/report.txt)" = "
 Doubtful elements: 0"
 
+# With a greatest shift, it steers.
+dist/realign 5500 300 200 0.02 0.02 < hosts/cpp/viaduct.csv > dist/report.txt
+expect_line "point element chainage (m) offset right (mm) shift right (mm)"
+expect_line "27 1 864.000 10.0 6.9"
+test "$(tail -n 8 dist/report.txt)" = "Supports beyond their adjustment: 1
+point 55 at 1760.000 m needs 21.4 mm to the right, and has 10.0
+
+Supports spared: 2
+point 27 at 864.000 m, where the line moved 6.9 mm to the right
+point 56 at 1792.000 m, where the line moved 4.1 mm to the left
+
+Doubtful elements: 0"
+
+# A held point is listed like any other.
+dist/realign 5500 300 200 0.02 0.02 27 < hosts/cpp/viaduct.csv > dist/report.txt
+test "$(awk '/ needs / { printf "%s ", $2 }' dist/report.txt)" = "27 55 "
+test "$(awk '/ moved / { printf "%s ", $2 }' dist/report.txt)" = "56 "
+
+# Takes the expected message, and the arguments after the limits.
+expect_steering_error() {
+  message=$1 status=0
+  shift
+  dist/realign 5500 300 200 0.02 "$@" < hosts/cpp/viaduct.csv > dist/report.txt 2> dist/error.txt ||
+    status=$?
+  test "$status" = 1
+  test ! -s dist/report.txt
+  test "$(cat dist/error.txt)" = "realign: $message"
+}
+
+for index in -1 2.5 +1 " 1" ""; do
+  expect_steering_error "$index isn't a point's index" 0.02 0 "$index"
+done
+for index in 101 9223372036854775808 18446744073709551616; do
+  expect_steering_error "each held index has to be that of a point" 0.02 "$index"
+done
+expect_steering_error "each limit has to be finite and above zero" 0 101
+expect_steering_error "2cm isn't a number" 2cm
+
 # The viaduct's transitions are within 1% of this limit.
 dist/realign 5500 540 200 0.02 < hosts/cpp/viaduct.csv > dist/report.txt
 test "$(tail -n 4 dist/report.txt)" = "

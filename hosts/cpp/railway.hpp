@@ -25,7 +25,13 @@ struct Alignment {
   std::vector<size_t> doubtful;
 };
 
-// The survey or the limits were refused.
+// It's all of the steered line, but for `doubtful`, which is the plain fit's.
+struct Steered : Alignment {
+  std::vector<double> shift;
+  std::vector<size_t> spared;
+};
+
+// The survey, the limits or the held points were refused.
 struct Refused : std::runtime_error {
   Refused(int kind, const char *why, std::optional<size_t> point = {})
       : std::runtime_error(point ? "point " + std::to_string(*point) + " " + why : why),
@@ -54,6 +60,8 @@ inline Refused refusal(const alignment_Problem &problem) {
       return {problem.kind, "no line that keeps the limits was found along the points"};
     case alignment_Problem_lone_end:
       return {problem.kind, "is an end point that's too far from the rest", problem.lone_end};
+    case alignment_Problem_bad_hold:
+      return {problem.kind, "each held index has to be that of a point"};
   }
   throw std::logic_error("the library gave a problem that this header doesn't know");
 }
@@ -63,6 +71,14 @@ struct Heap {
   alignment_Heap heap = {};
   ~Heap() { alignment_free_heap(&heap); }
 };
+
+inline Alignment copy_of(const alignment_Alignment &alignment) {
+  const auto &[elements, measurements, beyond, doubtful] = alignment;
+  return {{elements.data, elements.data + elements.size},
+          {measurements.data, measurements.data + measurements.size},
+          {beyond.data, beyond.data + beyond.size},
+          {doubtful.data, doubtful.data + doubtful.size}};
+}
 
 }  // namespace detail
 
@@ -76,12 +92,27 @@ inline Alignment fit(const std::vector<Point> &points, const Limits &limits) {
     throw std::runtime_error(alignment_stopped());
   }
   if (answer.kind == alignment_AlignmentOrProblem_failed) throw detail::refusal(answer.failed);
+  return detail::copy_of(answer.ok);
+}
 
-  const auto &[elements, measurements, beyond, doubtful] = answer.ok;
-  return {{elements.data, elements.data + elements.size},
-          {measurements.data, measurements.data + measurements.size},
-          {beyond.data, beyond.data + beyond.size},
-          {doubtful.data, doubtful.data + doubtful.size}};
+// Fits the points, and then moves the line by up to `max_shift` meters to spare the listed supports.
+// At a point whose index is in `held`, it moves by no more than 1 mm. This throws as `fit` does.
+inline Steered steer(const std::vector<Point> &points, const Limits &limits, double max_shift,
+                     const std::vector<size_t> &held = {}) {
+  // An index that's too large for these comes out negative, and is still refused.
+  std::vector<int64_t> indexes(held.begin(), held.end());
+  detail::Heap memory;
+  alignment_SteeredOrProblem answer;
+  if (alignment_try_steer(&memory.heap, {points.data(), points.size()}, &limits, max_shift,
+                          {indexes.data(), indexes.size()}, &answer) != alignment_RETURNED) {
+    throw std::runtime_error(alignment_stopped());
+  }
+  if (answer.kind == alignment_SteeredOrProblem_failed) throw detail::refusal(answer.failed);
+
+  const auto &[alignment, shift, spared] = answer.ok;
+  return {detail::copy_of(alignment),
+          {shift.data, shift.data + shift.size},
+          {spared.data, spared.data + spared.size}};
 }
 
 }  // namespace railway

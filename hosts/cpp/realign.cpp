@@ -1,9 +1,10 @@
 // A small caller. It reads a survey from standard input, one "north,east,left,right" line for each
 // point, and prints the elements, the points, the supports that can't reach the line, and the elements
-// that are doubtful.
+// that are doubtful. Given a greatest shift, and any points to hold, it steers the line.
 
 #include <cmath>
 #include <cstdio>
+#include <cstdlib>
 #include <iostream>
 
 #include "railway.hpp"
@@ -17,6 +18,14 @@ double parse_limit(const char *text) {
     throw std::runtime_error(std::string(text) + " isn't a number");
   }
   return meters;
+}
+
+// One that's too large comes out as the largest, which the library refuses.
+size_t parse_index(const std::string &text) {
+  if (text.empty() || text.find_first_not_of("0123456789") != std::string::npos) {
+    throw std::runtime_error(text + " isn't a point's index");
+  }
+  return std::strtoull(text.c_str(), nullptr, 10);
 }
 
 // Blank lines and those that begin with # are skipped.
@@ -43,7 +52,18 @@ const char *name_of(alignment_Kind kind) {
   return kind == alignment_Kind_arc ? "arc" : "clothoid";
 }
 
-void print(const railway::Alignment &alignment, const std::vector<railway::Point> &points) {
+void print_spared(const railway::Steered &steered) {
+  std::printf("\nSupports spared: %zu\n", steered.spared.size());
+  for (size_t i : steered.spared) {
+    std::printf("point %zu at %.3f m, where the line moved %.1f mm to the %s\n", i,
+                steered.measurements[i].chainage, std::abs(steered.shift[i]) * 1000,
+                steered.shift[i] > 0 ? "right" : "left");
+  }
+}
+
+// `steered` is the same answer, if it was steered.
+void print(const railway::Alignment &alignment, const std::vector<railway::Point> &points,
+           const railway::Steered *steered = nullptr) {
   std::puts("element  kind      from (m)  length (m)  radius (m)");
   for (size_t i = 0; i < alignment.elements.size(); i++) {
     const auto &element = alignment.elements[i];
@@ -56,11 +76,13 @@ void print(const railway::Alignment &alignment, const std::vector<railway::Point
     std::puts("");
   }
 
-  std::puts("\n  point  element  chainage (m)  offset right (mm)");
+  std::printf("\n  point  element  chainage (m)  offset right (mm)%s\n", steered ? "  shift right (mm)" : "");
   for (size_t i = 0; i < points.size(); i++) {
     const auto &measured = alignment.measurements[i];
-    std::printf("%7zu %8zu %13.3f %18.1f\n", i, size_t(measured.element), measured.chainage,
+    std::printf("%7zu %8zu %13.3f %18.1f", i, size_t(measured.element), measured.chainage,
                 measured.offset * 1000);
+    if (steered) std::printf(" %17.1f", steered->shift[i] * 1000);
+    std::puts("");
   }
 
   std::printf("\nSupports beyond their adjustment: %zu\n", alignment.beyond_adjustment.size());
@@ -72,6 +94,8 @@ void print(const railway::Alignment &alignment, const std::vector<railway::Point
                 (is_right ? points[i].adjustment_right : points[i].adjustment_left) * 1000);
   }
 
+  if (steered) print_spared(*steered);
+
   std::printf("\nDoubtful elements: %zu\n", alignment.doubtful.size());
   for (size_t i : alignment.doubtful) {
     const auto &element = alignment.elements[i];
@@ -82,8 +106,9 @@ void print(const railway::Alignment &alignment, const std::vector<railway::Point
 }  // namespace
 
 int main(int count, char **arguments) {
-  if (count != 5) {
-    std::cerr << "usage: realign MIN_RADIUS MIN_TRANSITION MIN_ARC_OR_STRAIGHT WANDER < survey.csv\n";
+  if (count < 5) {
+    std::cerr << "usage: realign MIN_RADIUS MIN_TRANSITION MIN_ARC_OR_STRAIGHT WANDER"
+                 " [MAX_SHIFT [HELD_POINT...]] < survey.csv\n";
     return 2;
   }
 
@@ -92,8 +117,17 @@ int main(int count, char **arguments) {
                            .min_transition_length = parse_limit(arguments[2]),
                            .min_arc_or_straight_length = parse_limit(arguments[3]),
                            .wander = parse_limit(arguments[4])};
-    auto points = read_points();
-    print(railway::fit(points, limits), points);
+    if (count == 5) {
+      auto points = read_points();
+      print(railway::fit(points, limits), points);
+    } else {
+      double max_shift = parse_limit(arguments[5]);
+      std::vector<size_t> held;
+      for (int i = 6; i < count; i++) held.push_back(parse_index(arguments[i]));
+      auto points = read_points();
+      auto steered = railway::steer(points, limits, max_shift, held);
+      print(steered, points, &steered);
+    }
     if (std::fflush(stdout) != 0 || std::ferror(stdout)) {
       throw std::runtime_error("the report couldn't be written");
     }
