@@ -9,7 +9,7 @@ import ./least_squares { Equation, Triangle, unknowns }
 import ./nearest { Wall, cell_of }
 import ./plan { Leg, sweep }
 import ./projection { Foot }
-import ./stage { Stage, north }
+import ./stage { Stage, length, north }
 
 pub type Leeway {
   pub readonly legs: List<Leg>,
@@ -48,32 +48,48 @@ pub fn Leeway.new(current: Fit, shifts: [F64], goal: Goal) -> Leeway {
   Leeway { responses: sweep(legs, holds), legs }
 }
 
-// The plan for a step that makes this move.
-pub fn Leeway.responses_to(self, move: [F64]) -> List<Triangle> {
-  claim result.size == @legs.size
-
-  var responses = @responses
-  for at, edit response in responses {
-    for i in 0..own_unknowns(at) {
-      response.rows[i].cells[unknowns] += cell_of(move, first_place(at) + i)
-    }
-  }
-
-  responses
-}
-
 // Each piece's unknowns after this move.
 pub fn Leeway.changes_by(self, move: [F64]) -> List<[F64; 6]> {
   claim result.size == @legs.size
 
   var changes = List<[F64; 6]>(), x = [0.0; 6]
-  for at, response in @responses_to(move) {
+  for at, leg in @legs {
+    var response = @responses[at]
+    for i in 0..own_unknowns(at) {
+      response.rows[i].cells[unknowns] += cell_of(move, first_place(at) + i)
+    }
+
     response.solve(edit x, 0, own_unknowns(at))
     changes.push(x)
-    x = @legs[at].stage.next_start(x)
+    x = leg.stage.next_start(x)
   }
 
   changes
+}
+
+// The plan for a step that makes this move. Each piece makes up for the model's errors before it,
+// but not with an unknown that the move leaves at a bound. That would be cut back, and along a
+// series of such pieces the errors would grow.
+pub fn Leeway.responses_to(self, move: [F64]) -> List<Triangle> {
+  claim result.size == @legs.size
+
+  changes = @changes_by(move)
+  var responses = sweep(@legs, List.filled_by(@legs.size, at => holds_near(@legs[at], changes[at])))
+  for at, edit response in responses {
+    for edit row in response.rows { row.cells[unknowns] = row.value_at(changes[at]) }
+  }
+
+  responses
+}
+
+// Holds each unknown that's at a bound, or as good as that.
+fn holds_near(leg: Leg, x: [F64; 6]) -> List<Equation> {
+  leg.bounds.filter_map(bound => {
+    room = min(x[bound.unknown] - bound.low, bound.high - x[bound.unknown])
+    (least_room, stiffness) = if bound.unknown == length { (1e-3, 1e4) } else { (1e-10, 1e14) }
+    if room > least_room { return none }
+    Equation.fixing(bound.unknown, 0.0) * stiffness
+  })
 }
 
 // Restates `factors . x >= target`, about one piece's unknowns, as a wall that a move has to pass.

@@ -6,6 +6,7 @@
 #include <cmath>
 #include <complex>
 #include <functional>
+#include <iterator>
 #include <set>
 #include <utility>
 
@@ -166,10 +167,9 @@ inline railway::Alignment fit_checking_ends(const std::vector<railway::Point> &p
   }
 }
 
-// Fits the points, and checks all that has to hold of any answer.
-inline railway::Alignment checked_fit(const std::vector<railway::Point> &points,
-                                      const railway::Limits &limits) {
-  auto alignment = fit_checking_ends(points, limits);
+// Checks all that has to hold of any line, plain or steered.
+inline void check_line(const railway::Alignment &alignment, const std::vector<railway::Point> &points,
+                       const railway::Limits &limits) {
   const auto &elements = alignment.elements;
   check_elements(elements, limits);
 
@@ -195,9 +195,51 @@ inline railway::Alignment checked_fit(const std::vector<railway::Point> &points,
   }
 
   CHECK(alignment.beyond_adjustment == beyond);
-  CHECK(alignment.doubtful == doubtful_of(alignment, limits));
   check_ends(alignment);
+}
+
+// Fits the points, and checks all that has to hold of any answer.
+inline railway::Alignment checked_fit(const std::vector<railway::Point> &points,
+                                      const railway::Limits &limits) {
+  auto alignment = fit_checking_ends(points, limits);
+  check_line(alignment, points, limits);
+  CHECK(alignment.doubtful == doubtful_of(alignment, limits));
   return alignment;
+}
+
+inline double first_chainage(const railway::Alignment &alignment) {
+  return std::ranges::min(alignment.measurements, {}, &railway::Measurement::chainage).chainage;
+}
+
+// Steers the points whose plain fit this is, and checks all that has to hold of any answer.
+inline railway::Steered checked_steer(const std::vector<railway::Point> &points,
+                                      const railway::Limits &limits, const railway::Alignment &plain,
+                                      double max_shift, const std::vector<size_t> &held = {}) {
+  auto steered = railway::steer(points, limits, max_shift, held);
+  check_line(steered, points, limits);
+  CHECK(std::abs(first_chainage(steered) - first_chainage(plain)) < 0.001);
+  CHECK(steered.doubtful == plain.doubtful);
+
+  const auto &before = plain.beyond_adjustment, &after = steered.beyond_adjustment;
+  std::vector<size_t> spared;
+  std::ranges::set_difference(before, after, std::back_inserter(spared));
+  CHECK(std::ranges::includes(before, after) && steered.spared == spared);
+
+  CHECK(steered.elements.size() == plain.elements.size());
+  for (size_t i = 0; i < plain.elements.size(); i++) {
+    const auto &now = steered.elements[i], &was = plain.elements[i];
+    CHECK(now.kind == was.kind);
+    CHECK(now.kind != alignment_Kind_arc || (now.start.curvature > 0) == (was.start.curvature > 0));
+    CHECK(!spared.empty() || (now.end_chainage == was.end_chainage && place_of(now.end) == place_of(was.end)));
+  }
+
+  CHECK(steered.shift.size() == points.size());
+  for (size_t i = 0; i < points.size(); i++) {
+    CHECK(steered.shift[i] == plain.measurements[i].offset - steered.measurements[i].offset);
+    CHECK(std::abs(steered.shift[i]) <= (spared.empty() ? 0 : max_shift));
+  }
+  for (size_t i : held) CHECK(std::abs(steered.shift[i]) <= 0.001);
+  return steered;
 }
 
 }  // namespace
