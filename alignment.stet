@@ -15,7 +15,8 @@ import ./report {
   Element, Measurement, are_rising_indexes, elements_of, feet_stay_within, is_in, measurements_of,
   stays_within,
 }
-import ./steering { Site, find_line }
+import ./site { Site }
+import ./steering { find_line }
 import ./strays { find_lone_end }
 
 // A surveyed point on the centerline, in meters on a plane grid.

@@ -134,3 +134,22 @@ test "a bad max_shift is refused first, then a bad hold, and then what the plain
   expect steer(lone, main_line, 0.02, []) fails :lone_end(0)
   expect steer(lone, main_line, 0.02, [5]) fails :bad_hold
 }
+
+// Each of the three is 0.002 mm inside its adjustment, and they're on alternate sides.
+test "supports that barely reach the line on one straight don't stop steering on another" {
+  line = northward_line(straight(1000.0) + curve(300.0, 300.0, 7000.0) + straight(1300.0))
+  var points = piers_beside(line, 0.01, i => match i {
+    10 | 12 => 5.0
+    11 => -5.0
+    90 => 12.0
+    else => 0.0
+  })
+
+  plain = fit(points, main_line)
+  for i in 10..=12 {
+    adjustment = plain.measurements[i].offset.abs() + 2e-6
+    points[i] = Point { ..points[i], adjustment_left: adjustment, adjustment_right: adjustment }
+  }
+
+  expect steer(points, main_line, 0.02, []).spared == [90]
+}
