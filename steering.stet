@@ -22,8 +22,9 @@ type Wish { site: Size, span: Span }
 // In meters. About how far the model may be out, over the first step of a round.
 const errors_allowed = [0.001, 0.016, 0.25]
 
-// The share of that which is left after each step.
+// What that's multiplied by after a step, and after a try at one that finds no way.
 const tightening = 0.36
+const loosening = 16.0
 
 const max_rounds = 4
 const max_steps = 20
@@ -82,7 +83,12 @@ fn Job.round_from(self, start: Fit, first_error: F64) -> Fit? {
   var current = start, wanted = @spared_by(start), error = first_error, found: Fit? = none
   for step in 0..max_steps {
     puzzle = @puzzle_at(current, error)
-    choice = (if step == 0 { choose(puzzle, wanted) } else { keep(puzzle, wanted) }) else break
+    choice = (if step == 0 { choose(puzzle, wanted) } else { keep(puzzle, wanted) }) else {
+      // The last step went so far astray that it takes a longer one to come back.
+      error *= loosening
+      continue
+    }
+
     wanted = choice.granted()
     next = follow(current.line, puzzle.leeway.responses_to(choice.move()), @goal) else break
     has_settled = are_near(next.feet, current.feet)

@@ -15,6 +15,9 @@ const shift_per_curvature = 1e7
 // An arc keeps this share of its curvature, and a clothoid of its change of curvature.
 const least_bend = 0.001
 
+// A clothoid whose curvature changes by less than this is trusted little further for that.
+const slight_easing = 1e-5
+
 // Asks for the shift at a foot to come within a span, from what it is now.
 pub fn shift_window(piece: Piece, foot: Foot, shift: F64, span: Span) -> Window {
   factors = rightward_movement(piece, foot)
@@ -41,16 +44,19 @@ pub fn bend_window(at: Size, piece: Piece, plain: Piece) -> Window? {
   Window { piece: at, factors: factors * scale, low, high: F64.infinity() }
 }
 
-// Keeps a change of length to where the model is out by no more than about `error` meters.
+// Keeps a change of length to where the model is out by no more than about `error` meters. What a
+// straight or an arc gains, it takes from the clothoids beside it.
 pub fn trust_window(line: [Piece], at: Size, error: F64) -> Window {
   require at < line.size
 
-  piece = line[at]
-  reach = min(
-    (24.0 * error / easing_of(piece).abs()).sqrt(),
-    (piece.length + 100.0) * (error * 60.0).sqrt(),
-  )
+  clothoids = line[max(at - 1, 0)..min(at + 2, line.size)].filter(piece => piece.kind == :clothoid)
+  reach = clothoids.map(piece => reach_of(piece, error)).max() else F64.infinity()
   bound_window(at, Bound { unknown: length, low: -reach, high: reach })
 }
 
 fn easing_of(piece: Piece) -> F64 { piece.end_curvature - piece.start.curvature }
+
+// A clothoid moves its arc inward by its length squared times its change of curvature, over 24.
+fn reach_of(clothoid: Piece, error: F64) -> F64 {
+  (24.0 * error / (easing_of(clothoid).abs() + slight_easing)).sqrt()
+}

@@ -540,6 +540,19 @@ void lost_causes_stop_no_others(Dice &dice) {
   CHECK(matches_a_known_line(any_drifted_viaduct(dice), 0.3, dice));
 }
 
+// Each turns by 20 seconds to half a degree, so a small shift can move its joins a long way.
+void slight_curves_are_steered(Dice &dice) {
+  std::vector<Shape> shapes{{dice.between(1000, 3000), 0, 0}};
+  for (int i = 0; i < 2; i++) {
+    double transition = dice.between(100, 300), arc = dice.between(100, 400);
+    double side = dice.chance(0.5) ? 1 : -1;
+    double bend = side * std::pow(10, dice.between(-4, -2)) / (transition + arc);
+    shapes.insert(shapes.end(), {{transition, 0, bend}, {arc, bend, bend}, {transition, bend, 0}});
+    shapes.push_back({dice.between(500, 3000), 0, 0});
+  }
+  CHECK(matches_a_known_line(drifted_viaduct(shapes, high_speed, dice), 0, dice));
+}
+
 void a_long_line_at_its_limits_is_steered(Dice &dice) {
   auto shapes = line_at_limits(dice, 40, high_speed, 0.5);
   CHECK(matches_a_known_line(drifted_viaduct(shapes, high_speed, dice), 0, dice));
@@ -613,6 +626,8 @@ int main() {
   // These were once lost, when a step made up for its errors with lengths that were at their limits.
   for (int seed : {548, 855, 866}) RUN_SEED(a_line_that_clears_all_is_found, seed);
   RUN(lost_causes_stop_no_others, 40);
+  RUN(slight_curves_are_steered, 20);
+  for (int seed : {198, 989}) RUN_SEED(slight_curves_are_steered, seed);  // These once had none spared.
   RUN(a_long_line_at_its_limits_is_steered, 1);
   return failures > 0;
 }
