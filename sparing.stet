@@ -10,9 +10,18 @@ import ./nearest { Blocker, Nearest }
 // Asks for `low <= factors . x <= high` of one piece's unknowns. It's scaled to be in meters.
 pub data Window { piece: Size, factors: Equation, low: F64, high: F64 }
 
-// The first windows are wishes, and the rest have to be met.
-pub data Puzzle { leeway: Leeway, windows: List<Window>, wishes: Size }
-  where wishes <= windows.size and windows.all(window => window.piece < leeway.legs.size)
+pub data Puzzle {
+  leeway: Leeway,
+  // The first of these are wishes, and the rest are firm.
+  windows: List<Window>,
+  wishes: Size,
+  // These are firm too, but few of them will matter. They're only looked over before a choice is
+  // settled on, and one that it misses is watched with the others from then on.
+  reserve: List<Window>,
+}
+  where wishes <= windows.size
+    and windows.all(window => window.piece < leeway.legs.size)
+    and reserve.all(window => window.piece < leeway.legs.size)
 
 pub type Choice { nearest: Nearest, pub readonly verdicts: List<Verdict> }
 
@@ -22,30 +31,38 @@ pub type Verdict = granted | untried | refused(List<Size>)
 // In meters. A window that's missed by less counts as met.
 const tolerance = 1e-8
 
+// Few windows are pressed more than once. Far more than that means that rounding has the search
+// going round in circles, and it gives up with nothing to blame.
+const presses_per_window = 4
+
 // An exchange has to spare more, or else cut the squared shifts by this share.
 const least_saving = 1e-3
 
 // The least move that meets the firm windows and these wishes, less any that are in the way.
 // Returns none if the firm ones can't be met.
-pub fn keep(puzzle: Puzzle, wanted: [Bool]) -> Choice? {
+pub fn keep(edit puzzle: Puzzle, wanted: [Bool]) -> Choice? {
   var choice = Choice {
     nearest: Nearest.new(),
     verdicts: wanted.map(is_wanted => if is_wanted { Verdict.granted } else { Verdict.untried }),
   }
 
-  if choice.make_way(puzzle, none) { choice } else { none }
+  loop {
+    if not choice.make_way(puzzle, none) { return none }
+    if not puzzle.watch_missed(choice) { return choice }
+  }
 }
 
 // The same, and then it grants as many more as it can.
-pub fn choose(puzzle: Puzzle, wanted: [Bool]) -> Choice? {
-  var best = try keep(puzzle, wanted), is_improving = true
+pub fn choose(edit puzzle: Puzzle, wanted: [Bool]) -> Choice? {
+  var best = try keep(edit puzzle, wanted)
   best.grant_more(puzzle)
+  if not best.confirm(edit puzzle) { return none }
+
+  var is_improving = true
   while is_improving {
     is_improving = false
     for wish in 0..puzzle.wishes {
-      if best.exchanged_for(wish, puzzle) is some(other) and other.is_better_than(best) {
-        (best, is_improving) = (other, true)
-      }
+      if best.exchange(wish, edit puzzle) { is_improving = true }
     }
   }
 
@@ -65,15 +82,47 @@ fn Choice.is_better_than(self, other: Choice) -> Bool {
   gain > 0 or (gain == 0 and is_nearer)
 }
 
-// Grants a wish that others were in the way of, and then any that can go with it.
-fn Choice.exchanged_for(self, wish: Size, puzzle: Puzzle) -> Choice? {
-  if not (@verdicts.get(wish) is some(:refused(rivals)) and not rivals.is_empty()) { return none }
+// Grants a wish in place of those in its way, if that makes a better choice.
+fn Choice.exchange(edit self, wish: Size, edit puzzle: Puzzle) -> Bool {
+  if not (@verdicts.get(wish) is some(:refused(rivals)) and not rivals.is_empty()) { return false }
 
-  var other = self
-  other.verdicts[wish] = :granted
-  if not other.make_way(puzzle, wish) { return none }
-  other.grant_more(puzzle)
-  other
+  loop {
+    var other = self
+    other.verdicts[wish] = :granted
+    if not other.make_way(puzzle, wish) {
+      @verdicts[wish] = :refused([])
+      return false
+    }
+
+    other.grant_more(puzzle)
+    if not other.is_better_than(self) { return false }
+    if not puzzle.watch_missed(other) {
+      self = other
+      return true
+    }
+  }
+}
+
+fn Choice.confirm(edit self, edit puzzle: Puzzle) -> Bool {
+  while puzzle.watch_missed(self) {
+    if not @make_way(puzzle, none) { return false }
+    @grant_more(puzzle)
+  }
+
+  true
+}
+
+// Watches the window in reserve that's missed most on each piece. Returns false if none is missed.
+fn Puzzle.watch_missed(edit self, choice: Choice) -> Bool {
+  changes = @leeway.changes_by(choice.move())
+  var missed = List<Window>()
+  for windows in @reserve.chunks_by(window => window.piece) {
+    worst = windows.max_by(window => window.miss(changes)) else continue
+    if worst.miss(changes) > tolerance { missed.push(worst) }
+  }
+
+  @windows.extend(missed)
+  not missed.is_empty()
 }
 
 // Tries each wish whose refusal doesn't stand, from the one that's nearest to being met.
@@ -122,7 +171,7 @@ fn Choice.refuse(edit self, wish: Size, blockers: [Blocker]) {
 
 // Moves until it meets the firm windows and the granted ones, or else returns those that clash.
 fn Choice.meet_windows(edit self, puzzle: Puzzle) -> List<Blocker>? {
-  loop {
+  for _ in 0..presses_per_window * puzzle.windows.size + 1 {
     changes = puzzle.leeway.changes_by(@nearest.point)
     var worst: Size? = none, widest = tolerance
     for id, window in puzzle.windows {
@@ -135,6 +184,8 @@ fn Choice.meet_windows(edit self, puzzle: Puzzle) -> List<Blocker>? {
     wall = puzzle.leeway.wall(id, window.piece, window.missed_side(changes))
     if @nearest.press(wall) is some(blockers) { return blockers }
   }
+
+  []
 }
 
 // It's negative if the window is met.

@@ -19,15 +19,17 @@ fn puzzle_of(wishes: [(Size, F64, F64)]) -> Puzzle {
       high,
     }),
     wishes: wishes.size,
+    reserve: [],
   }
 }
 
 // Which wishes are granted, and the shift at the middle point.
 fn outcome(wishes: [(Size, F64, F64)]) -> (List<Bool>, F64) {
-  puzzle = puzzle_of(wishes)
-  choice = choose(puzzle, wishes.map(_ => false)) else panic("there's no choice")
+  var puzzle = puzzle_of(wishes)
+  choice = choose(edit puzzle, wishes.map(_ => false)) else panic("there's no choice")
+  middle = puzzle_of([]).windows[5]
   changes = puzzle.leeway.changes_by(choice.move())
-  (choice.granted(), puzzle.windows[wishes.size + 5].factors.value_at(changes[0]).round_to(3))
+  (choice.granted(), middle.factors.value_at(changes[0]).round_to(3))
 }
 
 test "a wish that's out of reach doesn't pull the line" {
@@ -52,6 +54,6 @@ test "a wish that the line would overshoot isn't granted" {
 }
 
 test "keeping a choice drops a wish that can no longer be met, and adds none" {
-  puzzle = puzzle_of([(5, 11.0, 30.0), (5, 1.0, 30.0), (5, 2.0, 30.0)])
-  expect keep(puzzle, [true, true, false])?.granted() == [false, true, false]
+  var puzzle = puzzle_of([(5, 11.0, 30.0), (5, 1.0, 30.0), (5, 2.0, 30.0)])
+  expect keep(edit puzzle, [true, true, false])?.granted() == [false, true, false]
 }

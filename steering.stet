@@ -32,6 +32,9 @@ const max_steps = 20
 // In meters. A step that moves the line by less has settled.
 const settled = 1e-5
 
+// In meters. Points this far apart are enough to keep the search near the line that it ends with.
+const watch_spacing = 30.0
+
 // Returns none if it found no line that spares a support.
 pub fn find_line(plain: [Piece], points: [Position], sites: [Site], limits: Limits) -> Fit? {
   require limits.are_valid() and sites.size == points.size
@@ -82,8 +85,12 @@ fn Job.search(self, unsteered: Fit) -> Fit? {
 fn Job.round_from(self, start: Fit, first_error: F64) -> Fit? {
   var current = start, wanted = @spared_by(start), error = first_error, found: Fit? = none
   for step in 0..max_steps {
-    puzzle = @puzzle_at(current, error)
-    choice = (if step == 0 { choose(puzzle, wanted) } else { keep(puzzle, wanted) }) else {
+    var puzzle = @puzzle_at(current, error)
+    choice = (if step == 0 {
+      choose(edit puzzle, wanted)
+    } else {
+      keep(edit puzzle, wanted)
+    }) else {
       // The last step went so far astray that it takes a longer one to come back.
       error *= loosening
       continue
@@ -95,7 +102,7 @@ fn Job.round_from(self, start: Fit, first_error: F64) -> Fit? {
     current = next
     if @allows(current) {
       found = current
-      if has_settled and @spared_by(current) == wanted { break }
+      if has_settled and @spares_all(current, wanted) { break }
     }
 
     error *= tightening
@@ -119,6 +126,16 @@ fn Job.spared_by(self, fitted: Fit) -> List<Bool> {
   require fitted.feet.size == @sites.size
 
   @wishes.map(wish => @sites[wish.site].reaches(fitted.feet[wish.site].offset))
+}
+
+fn Job.spares_all(self, fitted: Fit, wanted: [Bool]) -> Bool {
+  require fitted.feet.size == @sites.size and wanted.size == @wishes.size
+
+  for i, is_spared in @spared_by(fitted) {
+    if wanted[i] and not is_spared { return false }
+  }
+
+  true
 }
 
 fn Job.shifts_of(self, fitted: Fit) -> List<F64> {
@@ -164,8 +181,15 @@ fn Job.puzzle_at(self, current: Fit, error: F64) -> Puzzle {
     windows.push(shift_window(line[feet[site].piece], feet[site], shifts[site], span))
   }
 
+  var reserve = List<Window>(), last_watched = F64.infinity()
   for i, foot in feet {
-    windows.push(shift_window(line[foot.piece], foot, shifts[i], @sites[i].allowed_span()))
+    window = shift_window(line[foot.piece], foot, shifts[i], @sites[i].allowed_span())
+    if foot.trace.distance.is_near(last_watched, watch_spacing) {
+      reserve.push(window)
+    } else {
+      windows.push(window)
+      last_watched = foot.trace.distance
+    }
   }
 
   for at, leg in leeway.legs {
@@ -177,5 +201,5 @@ fn Job.puzzle_at(self, current: Fit, error: F64) -> Puzzle {
     windows.push(trust_window(line, at, error))
   }
 
-  Puzzle { leeway, windows, wishes: @wishes.size }
+  Puzzle { leeway, windows, wishes: @wishes.size, reserve }
 }
