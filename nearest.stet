@@ -24,6 +24,10 @@ type Contact { id: Size, level: F64, force: F64, axis: List<F64>, parts: List<F6
 // A share of a normal that's smaller than this is put down to rounding.
 const least_share = 1e-8
 
+// The point only ever gets further from the origin. An answer that's this far out counts as none,
+// since on the way there rounding would swamp the walls.
+const too_far = 1e4
+
 pub fn Nearest.new() -> Nearest { Nearest {} }
 
 pub fn Nearest.squared_distance(self) -> F64 { dot(@point, @point) }
@@ -50,7 +54,7 @@ pub fn Nearest.press(edit self, wall: Wall) -> List<Blocker>? {
       }
     }
 
-    if not step.is_finite() { return @blockers_of(wall.id, shares) }
+    if not (step * freedom < too_far) { return @blockers_of(wall.id, shares) }
     if is_free { add_times(edit @point, rest, step) }
     for i, share in shares { @contacts[i].force -= step * share }
     force += step

@@ -171,21 +171,35 @@ fn Choice.refuse(edit self, wish: Size, blockers: [Blocker]) {
 
 // Moves until it meets the firm windows and the granted ones, or else returns those that clash.
 fn Choice.meet_windows(edit self, puzzle: Puzzle) -> List<Blocker>? {
+  var last_piece: Size? = none
   for _ in 0..presses_per_window * puzzle.windows.size + 1 {
     changes = puzzle.leeway.changes_by(@nearest.point)
-    var worst: Size? = none, widest = tolerance
-    for id, window in puzzle.windows {
-      miss = window.miss(changes)
-      if miss > widest and (id >= puzzle.wishes or @is_granted(id)) { (worst, widest) = (id, miss) }
-    }
-
-    id = try worst
+    id = try @next_to_meet(puzzle, changes, last_piece)
     window = puzzle.windows[id]
+    last_piece = window.piece
     wall = puzzle.leeway.wall(id, window.piece, window.missed_side(changes))
     if @nearest.press(wall) is some(blockers) { return blockers }
   }
 
   []
+}
+
+// The window that's missed most, on the piece that's nearest to the last. Two windows side by side
+// can tilt a piece wildly, until a third shows that they clash. If the worst of all came next, that
+// would chase the tilt along the line, and it would grow at each curve until it was all rounding.
+fn Choice.next_to_meet(self, puzzle: Puzzle, changes: [[F64; 6]], last_piece: Size?) -> Size? {
+  require changes.size == puzzle.leeway.legs.size
+
+  var next: Size? = none, first = (Int.max_value(), 0.0)
+  for id, window in puzzle.windows {
+    miss = window.miss(changes)
+    if miss > tolerance and (id >= puzzle.wishes or @is_granted(id)) {
+      order = ((window.piece - (last_piece else window.piece)).abs(), -miss)
+      if order < first { (next, first) = (id, order) }
+    }
+  }
+
+  next
 }
 
 // It's negative if the window is met.

@@ -558,6 +558,12 @@ void a_long_line_at_its_limits_is_steered(Dice &dice) {
   CHECK(matches_a_known_line(drifted_viaduct(shapes, high_speed, dice), 0, dice));
 }
 
+// It's 115 km long, and the search once spared two supports on one straight in place of five.
+void a_clash_is_settled_where_it_is(Dice &dice) {
+  auto [sample, limits, plain] = drifted_viaduct(random_line(dice, 25), high_speed, dice);
+  CHECK(checked_steer(sample.points, limits, plain, 0.02).spared.size() >= 99);
+}
+
 std::atomic<int> failures = 0;
 
 // The seeds are shared among four threads.
@@ -629,5 +635,6 @@ int main() {
   RUN(slight_curves_are_steered, 20);
   for (int seed : {198, 989}) RUN_SEED(slight_curves_are_steered, seed);  // These once had none spared.
   RUN(a_long_line_at_its_limits_is_steered, 1);
+  RUN_SEED(a_clash_is_settled_where_it_is, 3);
   return failures > 0;
 }
