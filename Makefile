@@ -1,18 +1,19 @@
 # Builds the library and its C++ caller in dist/.
 
-CXXFLAGS = -std=c++20 -O2 -Wall -Wextra -iquote dist/c
-LIBRARY = dist/alignment_rt.o dist/alignment_try.o dist/c/libalignment.a
+DIST = dist
+CXXFLAGS = -std=c++20 -O2 -Wall -Wextra -iquote $(DIST)/c
+LIBRARY = $(DIST)/alignment_rt.o $(DIST)/alignment_try.o $(DIST)/c/libalignment.a
 
-dist/realign:
+$(DIST)/realign:
 
-dist/c/libalignment.a: $(wildcard *.stet)
-	stet build --lib c alignment.stet -o dist/c
+$(DIST)/c/libalignment.a: $(wildcard *.stet)
+	stet build --lib c alignment.stet -o $(DIST)/c
 	touch $@
 
-dist/%.o: dist/c/libalignment.a
-	$(CC) -O2 -c dist/c/$*.c -o $@
+$(DIST)/%.o: $(DIST)/c/libalignment.a
+	$(CC) -O2 -c $(DIST)/c/$*.c -o $@
 
-dist/%: hosts/cpp/%.cpp $(wildcard hosts/cpp/*.hpp) $(LIBRARY)
+$(DIST)/%: hosts/cpp/%.cpp $(wildcard hosts/cpp/*.hpp) $(LIBRARY)
 	$(CXX) $(CXXFLAGS) $< $(LIBRARY) -pthread -o $@
 
 .SECONDARY:

@@ -1,82 +1,8 @@
 // Tests the library from C++, on random railways and at full size.
 
-#include <atomic>
-#include <cstdio>
-#include <random>
-#include <thread>
-
-#include "reference.hpp"
+#include "trials.hpp"
 
 namespace {
-
-// It uses no std distribution, since those differ from one standard library to another.
-struct Dice {
-  std::mt19937_64 bits;
-
-  explicit Dice(int seed) : bits(seed) {}
-  double between(double low, double high) { return low + (high - low) * (bits() >> 11) * 0x1p-53; }
-  bool chance(double probability) { return between(0, 1) < probability; }
-  double normal() {
-    double size = std::sqrt(-2 * std::log(1 - between(0, 1)));
-    return size * std::cos(between(0, 2 * M_PI));
-  }
-};
-
-const railway::Limits high_speed{
-    .min_radius = 3000, .min_transition_length = 100, .min_arc_or_straight_length = 100, .wander = 0.02};
-
-// Straights and curves of high-speed proportions, some of them compound.
-std::vector<Shape> random_line(Dice &dice, int curves) {
-  std::vector<Shape> shapes;
-  double curvature = 0;
-  auto hold = [&](double shortest, double longest) {
-    shapes.push_back({dice.between(shortest, longest), curvature, curvature});
-  };
-  auto ease_to = [&](double next) {
-    shapes.push_back({dice.between(200, 650), curvature, next});
-    curvature = next;
-  };
-
-  for (int i = 0; i < curves; i++) {
-    hold(200, dice.chance(0.3) ? 400 : 5000);
-    double side = dice.chance(0.5) ? 1 : -1;
-    ease_to(side / dice.between(3500, 12000));
-    hold(200, dice.chance(0.3) ? 400 : 3000);
-    if (dice.chance(0.15)) {
-      ease_to(curvature * dice.between(0.5, 0.75));
-      hold(400, 1500);
-    }
-    ease_to(0);
-  }
-  hold(400, 2000);
-  return shapes;
-}
-
-// Fasteners, slabs, hand measurements or piers.
-double random_spacing(Dice &dice) { return std::vector{0.65, 5.0, 10.0, 32.7}[dice.bits() % 4]; }
-
-// A survey, and how far each of its points really is from the design.
-struct Sample {
-  std::vector<railway::Point> points;
-  std::vector<double> errors;
-};
-
-// Up to 3 mm of noise. Rough track also has long waves in it, and one point in 100 is far out.
-Sample sample_of(const std::vector<Shape> &shapes, double spacing, bool is_rough, Dice &dice) {
-  double noise = dice.between(0.0005, 0.003);
-  std::vector<std::pair<double, double>> waves;
-  for (int i = 1; is_rough && i <= 4; i++) waves.push_back({dice.between(60, 400 * i), dice.between(0, 7)});
-
-  Sample sample;
-  sample.points = survey(shapes, spacing, [&](double at) {
-    double error = noise * dice.normal();
-    for (auto [length, phase] : waves) error += 0.002 * std::sin(2 * M_PI * at / length + phase);
-    if (is_rough && dice.chance(0.01)) error += dice.between(-0.3, 0.3);
-    sample.errors.push_back(error);
-    return error;
-  });
-  return sample;
-}
 
 void check_offsets(const railway::Alignment &alignment, const Sample &sample, double tolerance) {
   for (size_t i = 0; i < sample.errors.size(); i++) {
@@ -140,24 +66,6 @@ void tight_curves(Dice &dice) {
   auto alignment = checked_fit(sample.points, {300, 30, 30, 0.02});
   check_kinds(alignment, shapes);
   check_offsets(alignment, sample, 0.005);
-}
-
-// Curves in quick succession. Each radius and inner length is exactly at its limit with this
-// probability, and each curve usually turns the other way from the last.
-std::vector<Shape> line_at_limits(Dice &dice, int curves, const railway::Limits &limits, double probability) {
-  auto at_least = [&](double limit) { return dice.chance(probability) ? limit : limit * dice.between(1, 3); };
-  double transition = limits.min_transition_length, steady = limits.min_arc_or_straight_length;
-  double side = dice.chance(0.5) ? 1 : -1;
-  std::vector<Shape> shapes{{steady * dice.between(4, 10), 0, 0}};
-  for (int i = 1; i <= curves; i++) {
-    double bend = side / at_least(limits.min_radius);
-    shapes.push_back({at_least(transition), 0, bend});
-    shapes.push_back({at_least(steady), bend, bend});
-    shapes.push_back({at_least(transition), bend, 0});
-    shapes.push_back({i < curves ? at_least(steady) : steady * dice.between(4, 10), 0, 0});
-    if (dice.chance(0.8)) side = -side;
-  }
-  return shapes;
 }
 
 void check_line_at_limits(Dice &dice, int curves, double probability) {
@@ -441,153 +349,7 @@ void a_refusal_names_its_point(Dice &dice) {
   CHECK(!"it was refused");
 }
 
-// A survey with a pier every 32 m, of which some are out of reach of the plain fit.
-struct Viaduct {
-  Sample sample;
-  railway::Limits limits;
-  railway::Alignment plain;
-};
-
-// The track wanders off its design in long waves, and one pier in 80 starts a run that has drifted
-// 10 to 18 mm further. Each support can move 10 mm either way.
-Viaduct drifted_viaduct(const std::vector<Shape> &shapes, const railway::Limits &limits, Dice &dice) {
-  double height = dice.between(0, 0.004), length = dice.between(1000, 6000), drift = 0;
-  int piers_left = 0;
-  Sample sample;
-  sample.points = survey(shapes, 32, [&](double at) {
-    if (piers_left-- <= 0) {
-      bool is_run = dice.chance(1.0 / 80);
-      piers_left = is_run ? dice.bits() % 8 : 0;
-      drift = is_run ? (dice.chance(0.5) ? 1 : -1) * dice.between(0.010, 0.018) : 0;
-    }
-    double wave = height * std::sin(2 * M_PI * at / length);
-    return sample.errors.emplace_back(wave + drift + 0.001 * dice.normal());
-  });
-  for (auto &point : sample.points) point.adjustment_left = point.adjustment_right = 0.01;
-  return {sample, limits, checked_fit(sample.points, limits)};
-}
-
-// One of usual proportions, or else one whose curves are mostly at their limits.
-Viaduct any_drifted_viaduct(Dice &dice) {
-  int curves = 1 + dice.bits() % 4;
-  if (dice.chance(0.7)) return drifted_viaduct(random_line(dice, curves), high_speed, dice);
-  railway::Limits limits = dice.chance(0.5) ? high_speed : railway::Limits{5500, 300, 200, 0.02};
-  return drifted_viaduct(line_at_limits(dice, curves, limits, 0.7), limits, dice);
-}
-
-// The points' offsets from another line of the same elements. It's the plain fit of a survey that
-// waves about the first line by up to 12 mm. Returns none if that comes out with other elements.
-std::optional<std::vector<double>> offsets_from_a_line_near(const Viaduct &viaduct, Dice &dice) {
-  double height = dice.between(0.002, 0.012), length = dice.between(500, 8000), phase = dice.between(0, 7);
-  std::vector<Walker> walkers;
-  for (const auto &element : viaduct.plain.elements) walkers.push_back(walker_of(element));
-  std::vector<railway::Point> points;
-  std::vector<double> offsets;
-  for (const auto &measured : viaduct.plain.measurements) {
-    Walker &walker = walkers[measured.element];
-    walker.go_to(measured.chainage - viaduct.plain.elements[measured.element].start_chainage);
-    double wave = height * std::sin(2 * M_PI * measured.chainage / length + phase);
-    points.push_back({double(walker.beside(wave).real()), double(walker.beside(wave).imag()), 0, 0});
-    offsets.push_back(measured.offset - wave);
-  }
-
-  auto other = railway::fit(points, viaduct.limits);
-  auto kind = &railway::Element::kind;
-  if (!std::ranges::equal(other.elements, viaduct.plain.elements, {}, kind, kind)) return {};
-  for (size_t i = 0; i < offsets.size(); i++) offsets[i] += other.measurements[i].offset;
-  return offsets;
-}
-
-// Draws a line near the plain fit, and sets each adjustment and bound on shift to clear it by 0.5 mm
-// or not much more. Of the supports that it moves away from, the share `lost_causes` can't reach it.
-// Returns whether steering does as well as that line.
-bool matches_a_known_line(Viaduct viaduct, double lost_causes, Dice &dice) {
-  auto &[sample, limits, plain] = viaduct;
-  auto &points = sample.points;
-  std::optional<std::vector<double>> found;
-  for (int tries = 0; !(found = offsets_from_a_line_near(viaduct, dice)); tries++) CHECK(tries < 100);
-  const auto &known = *found;
-  double max_shift = 0, slack = dice.chance(0.5) ? 0.02 : 0.002, squares = 0;
-  size_t listed = 0;
-  std::vector<size_t> held;
-  for (size_t i = 0; i < points.size(); i++) {
-    double shift = std::abs(plain.measurements[i].offset - known[i]);
-    max_shift = std::max(max_shift, shift + 0.0005);
-    squares += shift * shift;
-    if (shift <= 0.0005 && dice.chance(0.1)) held.push_back(i);
-
-    points[i].adjustment_left = std::max(0.0, known[i] + 0.0005 + dice.between(0, slack));
-    points[i].adjustment_right = std::max(0.0, -known[i] + 0.0005 + dice.between(0, slack));
-    double plain_offset = plain.measurements[i].offset;
-    if (dice.chance(lost_causes) && std::abs(known[i]) > std::abs(plain_offset)) {
-      double &adjustment = plain_offset > 0 ? points[i].adjustment_left : points[i].adjustment_right;
-      adjustment = dice.between(0, std::abs(plain_offset));
-      listed += known[i] > points[i].adjustment_left || -known[i] > points[i].adjustment_right;
-    }
-  }
-
-  auto steered = checked_steer(points, limits, railway::fit(points, limits), max_shift, held);
-  for (double shift : steered.shift) squares -= shift * shift;
-  size_t left = steered.beyond_adjustment.size();
-  return left < listed || (left == listed && squares >= 0);
-}
-
-void a_line_that_clears_all_is_found(Dice &dice) {
-  CHECK(matches_a_known_line(any_drifted_viaduct(dice), 0, dice));
-}
-
-void lost_causes_stop_no_others(Dice &dice) {
-  CHECK(matches_a_known_line(any_drifted_viaduct(dice), 0.3, dice));
-}
-
-// Each turns by 20 seconds to half a degree, so a small shift can move its joins a long way.
-void slight_curves_are_steered(Dice &dice) {
-  std::vector<Shape> shapes{{dice.between(1000, 3000), 0, 0}};
-  for (int i = 0; i < 2; i++) {
-    double transition = dice.between(100, 300), arc = dice.between(100, 400);
-    double side = dice.chance(0.5) ? 1 : -1;
-    double bend = side * std::pow(10, dice.between(-4, -2)) / (transition + arc);
-    shapes.insert(shapes.end(), {{transition, 0, bend}, {arc, bend, bend}, {transition, bend, 0}});
-    shapes.push_back({dice.between(500, 3000), 0, 0});
-  }
-  CHECK(matches_a_known_line(drifted_viaduct(shapes, high_speed, dice), 0, dice));
-}
-
-void a_long_line_at_its_limits_is_steered(Dice &dice) {
-  auto shapes = line_at_limits(dice, 40, high_speed, 0.5);
-  CHECK(matches_a_known_line(drifted_viaduct(shapes, high_speed, dice), 0, dice));
-}
-
-// It's 115 km long, and the search once spared two supports on one straight in place of five.
-void a_clash_is_settled_where_it_is(Dice &dice) {
-  auto [sample, limits, plain] = drifted_viaduct(random_line(dice, 25), high_speed, dice);
-  CHECK(checked_steer(sample.points, limits, plain, 0.02).spared.size() >= 99);
-}
-
-std::atomic<int> failures = 0;
-
-// The seeds are shared among four threads.
-void run(const char *name, void (*test)(Dice &), int first_seed, int seeds) {
-  std::atomic<int> next = first_seed;
-  auto work = [&] {
-    for (int seed; (seed = next++) < first_seed + seeds;) {
-      try {
-        Dice dice(seed);
-        test(dice);
-      } catch (const std::exception &error) {
-        std::printf("%s failed with seed %d: %s\n", name, seed, error.what());
-        failures++;
-      }
-    }
-  };
-  std::jthread threads[4];
-  for (auto &thread : threads) thread = std::jthread(work);
-}
-
 }  // namespace
-
-#define RUN(test, seeds) run(#test, test, 0, seeds)
-#define RUN_SEED(test, seed) run(#test, test, seed, 1)
 
 int main() {
   RUN(smooth_track, 30);
@@ -628,13 +390,5 @@ int main() {
   RUN(the_longest_viaduct, 1);
   RUN(several_threads_at_once, 1);
   RUN(a_refusal_names_its_point, 1);
-  RUN(a_line_that_clears_all_is_found, 100);
-  // These were once lost, when a step made up for its errors with lengths that were at their limits.
-  for (int seed : {548, 855, 866}) RUN_SEED(a_line_that_clears_all_is_found, seed);
-  RUN(lost_causes_stop_no_others, 40);
-  RUN(slight_curves_are_steered, 20);
-  for (int seed : {198, 989}) RUN_SEED(slight_curves_are_steered, seed);  // These once had none spared.
-  RUN(a_long_line_at_its_limits_is_steered, 1);
-  RUN_SEED(a_clash_is_settled_where_it_is, 3);
   return failures > 0;
 }

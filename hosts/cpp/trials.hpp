@@ -1,0 +1,123 @@
+// Draws random railways, and runs a test with each of many seeds.
+#pragma once
+
+#include <atomic>
+#include <cstdio>
+#include <random>
+#include <thread>
+
+#include "reference.hpp"
+
+namespace {
+
+// It uses no std distribution, since those differ from one standard library to another.
+struct Dice {
+  std::mt19937_64 bits;
+
+  explicit Dice(int seed) : bits(seed) {}
+  double between(double low, double high) { return low + (high - low) * (bits() >> 11) * 0x1p-53; }
+  bool chance(double probability) { return between(0, 1) < probability; }
+  double normal() {
+    double size = std::sqrt(-2 * std::log(1 - between(0, 1)));
+    return size * std::cos(between(0, 2 * M_PI));
+  }
+};
+
+const railway::Limits high_speed{
+    .min_radius = 3000, .min_transition_length = 100, .min_arc_or_straight_length = 100, .wander = 0.02};
+
+// Straights and curves of high-speed proportions, some of them compound.
+inline std::vector<Shape> random_line(Dice &dice, int curves) {
+  std::vector<Shape> shapes;
+  double curvature = 0;
+  auto hold = [&](double shortest, double longest) {
+    shapes.push_back({dice.between(shortest, longest), curvature, curvature});
+  };
+  auto ease_to = [&](double next) {
+    shapes.push_back({dice.between(200, 650), curvature, next});
+    curvature = next;
+  };
+
+  for (int i = 0; i < curves; i++) {
+    hold(200, dice.chance(0.3) ? 400 : 5000);
+    double side = dice.chance(0.5) ? 1 : -1;
+    ease_to(side / dice.between(3500, 12000));
+    hold(200, dice.chance(0.3) ? 400 : 3000);
+    if (dice.chance(0.15)) {
+      ease_to(curvature * dice.between(0.5, 0.75));
+      hold(400, 1500);
+    }
+    ease_to(0);
+  }
+  hold(400, 2000);
+  return shapes;
+}
+
+// Fasteners, slabs, hand measurements or piers.
+inline double random_spacing(Dice &dice) { return std::vector{0.65, 5.0, 10.0, 32.7}[dice.bits() % 4]; }
+
+// A survey, and how far each of its points really is from the design.
+struct Sample {
+  std::vector<railway::Point> points;
+  std::vector<double> errors;
+};
+
+// Up to 3 mm of noise. Rough track also has long waves in it, and one point in 100 is far out.
+inline Sample sample_of(const std::vector<Shape> &shapes, double spacing, bool is_rough, Dice &dice) {
+  double noise = dice.between(0.0005, 0.003);
+  std::vector<std::pair<double, double>> waves;
+  for (int i = 1; is_rough && i <= 4; i++) waves.push_back({dice.between(60, 400 * i), dice.between(0, 7)});
+
+  Sample sample;
+  sample.points = survey(shapes, spacing, [&](double at) {
+    double error = noise * dice.normal();
+    for (auto [length, phase] : waves) error += 0.002 * std::sin(2 * M_PI * at / length + phase);
+    if (is_rough && dice.chance(0.01)) error += dice.between(-0.3, 0.3);
+    sample.errors.push_back(error);
+    return error;
+  });
+  return sample;
+}
+
+// Curves in quick succession. Each radius and inner length is exactly at its limit with this
+// probability, and each curve usually turns the other way from the last.
+inline std::vector<Shape> line_at_limits(Dice &dice, int curves, const railway::Limits &limits, double probability) {
+  auto at_least = [&](double limit) { return dice.chance(probability) ? limit : limit * dice.between(1, 3); };
+  double transition = limits.min_transition_length, steady = limits.min_arc_or_straight_length;
+  double side = dice.chance(0.5) ? 1 : -1;
+  std::vector<Shape> shapes{{steady * dice.between(4, 10), 0, 0}};
+  for (int i = 1; i <= curves; i++) {
+    double bend = side / at_least(limits.min_radius);
+    shapes.push_back({at_least(transition), 0, bend});
+    shapes.push_back({at_least(steady), bend, bend});
+    shapes.push_back({at_least(transition), bend, 0});
+    shapes.push_back({i < curves ? at_least(steady) : steady * dice.between(4, 10), 0, 0});
+    if (dice.chance(0.8)) side = -side;
+  }
+  return shapes;
+}
+
+std::atomic<int> failures = 0;
+
+// The seeds are shared among four threads.
+inline void run(const char *name, void (*test)(Dice &), int first_seed, int seeds) {
+  std::atomic<int> next = first_seed;
+  auto work = [&] {
+    for (int seed; (seed = next++) < first_seed + seeds;) {
+      try {
+        Dice dice(seed);
+        test(dice);
+      } catch (const std::exception &error) {
+        std::printf("%s failed with seed %d: %s\n", name, seed, error.what());
+        failures++;
+      }
+    }
+  };
+  std::jthread threads[4];
+  for (auto &thread : threads) thread = std::jthread(work);
+}
+
+}  // namespace
+
+#define RUN(test, seeds) run(#test, test, 0, seeds)
+#define RUN_SEED(test, seed) run(#test, test, seed, 1)
