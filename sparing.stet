@@ -35,6 +35,11 @@ const tolerance = 1e-8
 // going round in circles, and it gives up with nothing to blame.
 const presses_per_window = 4
 
+// Where every fastener is a support, thousands of wishes are refused, and those side by side lead
+// to much the same exchange. So a pass tries no more than this many, spread along the line.
+const exchanges_per_pass = 200
+const max_passes = 4
+
 // An exchange has to spare more, or else cut the squared shifts by this share.
 const least_saving = 1e-3
 
@@ -58,12 +63,15 @@ pub fn choose(edit puzzle: Puzzle, wanted: [Bool]) -> Choice? {
   best.grant_more(puzzle)
   if not best.confirm(edit puzzle) { return none }
 
-  var is_improving = true
-  while is_improving {
-    is_improving = false
-    for wish in 0..puzzle.wishes {
-      if best.exchange(wish, edit puzzle) { is_improving = true }
+  for pass in 0..max_passes {
+    contested = best.contested()
+    stride = max(contested.size.ceil_div(exchanges_per_pass), 1)
+    var has_improved = false
+    for i, wish in contested {
+      if (i + pass) % stride == 0 and best.exchange(wish, edit puzzle) { has_improved = true }
     }
+
+    if not has_improved { break }
   }
 
   best
@@ -75,6 +83,15 @@ pub fn Choice.granted(self) -> List<Bool> { @verdicts.map(verdict => verdict is 
 
 fn Choice.is_granted(self, id: Size) -> Bool { @verdicts.get(id) is some(:granted) }
 
+// The wishes that others are in the way of.
+fn Choice.contested(self) -> List<Size> {
+  List.filled_by(@verdicts.size, wish => Size(wish)).filter(wish => @is_contested(wish))
+}
+
+fn Choice.is_contested(self, wish: Size) -> Bool {
+  @verdicts.get(wish) is some(:refused(rivals)) and not rivals.is_empty()
+}
+
 fn Choice.is_better_than(self, other: Choice) -> Bool {
   gain =
     @granted().count(is_granted => is_granted) - other.granted().count(is_granted => is_granted)
@@ -84,7 +101,7 @@ fn Choice.is_better_than(self, other: Choice) -> Bool {
 
 // Grants a wish in place of those in its way, if that makes a better choice.
 fn Choice.exchange(edit self, wish: Size, edit puzzle: Puzzle) -> Bool {
-  if not (@verdicts.get(wish) is some(:refused(rivals)) and not rivals.is_empty()) { return false }
+  if not @is_contested(wish) { return false }
 
   loop {
     var other = self
@@ -192,8 +209,9 @@ fn Choice.next_to_meet(self, puzzle: Puzzle, changes: [[F64; 6]], last_piece: Si
 
   var next: Size? = none, first = (Int.max_value(), 0.0)
   for id, window in puzzle.windows {
+    if id < puzzle.wishes and not @is_granted(id) { continue }
     miss = window.miss(changes)
-    if miss > tolerance and (id >= puzzle.wishes or @is_granted(id)) {
+    if miss > tolerance {
       order = ((window.piece - (last_piece else window.piece)).abs(), -miss)
       if order < first { (next, first) = (id, order) }
     }

@@ -70,11 +70,11 @@ fn Job.search(self, unsteered: Fit) -> Fit? {
       found = @round_from(best else unsteered, error) else break
       spared = @spared_by(found).count(is_spared => is_spared)
       squares = @shifts_of(found).sum(shift => shift * shift)
-      if not (spared > most_spared or (spared == most_spared and squares < 0.99 * least_squares)) {
-        break
-      }
+      if not ((spared, -squares) > (most_spared, -least_squares)) { break }
 
+      has_spared_more = spared > most_spared
       (best, most_spared, least_squares) = (found, spared, squares)
+      if not has_spared_more { break }
     }
   }
 

@@ -1,5 +1,7 @@
 // Tests steering from C++, on random viaducts and at full size.
 
+#include <chrono>
+
 #include "trials.hpp"
 
 namespace {
@@ -127,6 +129,27 @@ void a_clash_is_settled_where_it_is(Dice &dice) {
   CHECK(checked_steer(sample.points, limits, plain, 0.02).spared.size() >= 99);
 }
 
+// Steers the points in under a minute, which is the most that a crew is to wait.
+railway::Steered timed_steer(const std::vector<railway::Point> &points, size_t least_listed) {
+  auto plain = checked_fit(points, high_speed);
+  CHECK(plain.beyond_adjustment.size() >= least_listed);
+  auto start = std::chrono::steady_clock::now();
+  auto steered = checked_steer(points, high_speed, plain, 0.02);
+  CHECK(std::chrono::steady_clock::now() - start < std::chrono::minutes(1));
+  return steered;
+}
+
+// With this seed it's 110 km long.
+void a_long_viaduct_is_steered_in_time(Dice &dice) {
+  auto viaduct = drifted_viaduct(random_line(dice, 25), high_speed, dice);
+  CHECK(timed_steer(viaduct.sample.points, 200).spared.size() >= 175);
+}
+
+// With this seed it's 11 km long, and every fastener is a support.
+void a_dense_survey_is_steered_in_time(Dice &dice) {
+  CHECK(timed_steer(sample_of(random_line(dice, 2), 0.65, true, dice).points, 700).spared.size() >= 180);
+}
+
 }  // namespace
 
 int main() {
@@ -138,5 +161,7 @@ int main() {
   for (int seed : {198, 989}) RUN_SEED(slight_curves_are_steered, seed);  // These once had none spared.
   RUN(a_long_line_at_its_limits_is_steered, 1);
   RUN_SEED(a_clash_is_settled_where_it_is, 3);
+  RUN_SEED(a_long_viaduct_is_steered_in_time, 0);
+  RUN_SEED(a_dense_survey_is_steered_in_time, 2);
   return failures > 0;
 }
