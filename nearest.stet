@@ -167,10 +167,17 @@ fn Nearest.remove(edit self, at: Size) {
 
 pub fn cell_of(vector: [F64], at: Int) -> F64 { vector.get(at) else 0.0 }
 
+// It keeps several sums, so that each addition needn't wait for the one before.
 fn dot(a: [F64], b: [F64]) -> F64 {
-  var sum = 0.0
-  for i in 0..min(a.size, b.size) { sum += a[i] * b[i] }
-  sum
+  size = min(a.size, b.size)
+  var sums = [0.0; 8], at = 0
+  while at + 8 <= size {
+    for i in 0..8 { sums[i] += a[at + i] * b[at + i] }
+    at += 8
+  }
+
+  for i in at..size { sums[0] += a[i] * b[i] }
+  sums.sum()
 }
 
 fn add_times(edit sum: List<F64>, vector: [F64], factor: F64) {
