@@ -14,7 +14,7 @@ import ./strays { find_strays }
 pub const max_overshoot = 0.001
 
 // In meters. A line that the limits hold far from its points may end this far past the last.
-const max_overrun = 1000.0
+pub const max_overrun = 1000.0
 
 // The share of its curvature that a tight curve keeps at each stage of being opened out.
 const easing = 0.85

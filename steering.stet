@@ -8,12 +8,12 @@ import ./geometry { Piece, Pose, Position, direction }
 import ./leeway { Leeway }
 import ./limits { Limits }
 import ./projection { Foot }
-import ./recovery { max_overshoot }
+import ./recovery { max_overrun, max_overshoot }
 import ./site { Site, Span }
 import ./sparing { Puzzle, Window, choose, keep }
 import ./windows { bend_window, bound_window, shift_window, trust_window }
 
-type Job { plain: [Piece], goal: Goal, sites: [Site], wishes: List<Wish> }
+type Job { plain: [Piece], goal: Goal, sites: [Site], wishes: List<Wish>, overruns: [F64; 2] }
   where sites.size == goal.points.size and wishes.all(wish => wish.site < sites.size)
 
 // A support to try for, and the shifts that would spare it.
@@ -51,7 +51,7 @@ pub fn find_line(plain: [Piece], points: [Position], sites: [Site], limits: Limi
   unsteered = measure(plain, goal)
   goal.from = level_with(start, try unsteered.feet.min_by(order_along))
   goal.to = level_with(end, try unsteered.feet.max_by(order_along))
-  Job { plain, goal, sites, wishes }.search(unsteered)
+  Job { plain, goal, sites, wishes, overruns: try overruns_of(unsteered) }.search(unsteered)
 }
 
 fn order_along(foot: Foot) -> (Size, F64) { (foot.piece, foot.trace.distance) }
@@ -61,6 +61,13 @@ fn order_along(foot: Foot) -> (Size, F64) { (foot.piece, foot.trace.distance) }
 fn level_with(end: Pose, outermost: Foot) -> Position {
   ahead = direction(end.heading)
   end.position + ahead * outermost.overshoot + ahead.turned_right() * outermost.offset
+}
+
+// How far a line runs past its points at each end, or none if the piece there has no point.
+fn overruns_of(fitted: Fit) -> [F64; 2]? {
+  (first, last) = (try fitted.feet.min_by(order_along), try fitted.feet.max_by(order_along))
+  if first.piece != 0 or last.piece != fitted.line.size - 1 { return none }
+  [first.trace.distance, fitted.line[last.piece].length - last.trace.distance]
 }
 
 fn Job.search(self, unsteered: Fit) -> Fit? {
@@ -156,8 +163,11 @@ fn Job.allows(self, fitted: Fit) -> Bool {
     if not is_like(piece, @plain[at]) { return false }
   }
 
-  fitted.feet.any(foot => foot.piece == 0)
-    and fitted.feet.any(foot => foot.piece == fitted.line.size - 1)
+  // An end that was abreast of a point has to stay so.
+  overruns = overruns_of(fitted) else return false
+  [0, 1].all(end => {
+    overruns[end] <= if @overruns[end] <= max_overshoot { max_overshoot } else { max_overrun }
+  })
 }
 
 // Whether a piece has come out as the same kind, and if it's an arc, turns the same way.

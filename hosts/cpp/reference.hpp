@@ -207,8 +207,10 @@ inline railway::Alignment checked_fit(const std::vector<railway::Point> &points,
   return alignment;
 }
 
-inline double first_chainage(const railway::Alignment &alignment) {
-  return std::ranges::min(alignment.measurements, {}, &railway::Measurement::chainage).chainage;
+// Whether the line begins within 1 mm of abreast of a point, and whether it ends so.
+inline std::pair<bool, bool> ends_are_abreast(const railway::Alignment &alignment) {
+  auto [first, last] = std::ranges::minmax(alignment.measurements, {}, &railway::Measurement::chainage);
+  return {first.chainage <= 0.001, alignment.elements.back().end_chainage - last.chainage <= 0.001};
 }
 
 // Steers the points whose plain fit this is, and checks all that has to hold of any answer.
@@ -217,7 +219,8 @@ inline railway::Steered checked_steer(const std::vector<railway::Point> &points,
                                       double max_shift, const std::vector<size_t> &held = {}) {
   auto steered = railway::steer(points, limits, max_shift, held);
   check_line(steered, points, limits);
-  CHECK(std::abs(first_chainage(steered) - first_chainage(plain)) < 0.001);
+  CHECK(ends_are_abreast(steered).first || !ends_are_abreast(plain).first);
+  CHECK(ends_are_abreast(steered).second || !ends_are_abreast(plain).second);
   CHECK(steered.doubtful == plain.doubtful);
 
   const auto &before = plain.beyond_adjustment, &after = steered.beyond_adjustment;

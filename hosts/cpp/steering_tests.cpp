@@ -123,6 +123,147 @@ void a_long_line_at_its_limits_is_steered(Dice &dice) {
   CHECK(matches_a_known_line(drifted_viaduct(shapes, high_speed, dice), 0, dice));
 }
 
+// It begins and ends in a curve, or just beyond one.
+void a_survey_that_stops_anywhere_is_steered(Dice &dice) {
+  auto shapes = random_line(dice, 2);
+  size_t skipped = dice.bits() % 3;
+  shapes = {shapes.begin() + skipped, shapes.end() - dice.bits() % 3};
+  for (auto *end : {&shapes.front(), &shapes.back()}) {
+    if (end->kind() != alignment_Kind_clothoid) end->length = dice.between(1, 200);
+  }
+  CHECK(matches_a_known_line(drifted_viaduct(shapes, high_speed, dice), 0, dice));
+}
+
+// The most supports that a move of a straight can spare, and then its least sum of squared shifts.
+// A move is a shift in the middle and a tilt. The best is where two bounds meet, or the nearest one
+// on a single bound, so this tries them all. It keeps 0.02 mm inside each.
+std::pair<size_t, double> best_for_a_straight(const std::vector<railway::Point> &points,
+                                              const railway::Alignment &plain, double max_shift) {
+  struct Range {
+    double along, low, high;
+    bool is_wish;
+  };
+  std::vector<Range> ranges;
+  double count = points.size(), middle = plain.elements[0].end_chainage / 2, spread = 0;
+  for (size_t i = 0; i < points.size(); i++) {
+    double along = plain.measurements[i].chainage - middle, offset = plain.measurements[i].offset;
+    double low = offset - points[i].adjustment_left, high = offset + points[i].adjustment_right;
+    ranges.push_back({along, low + 2e-5, high - 2e-5, low > 0 || high < 0});
+    if (i == 0 || i + 1 == points.size()) ranges.push_back({along, 2e-5 - max_shift, max_shift - 2e-5, false});
+    spread += along * along;
+  }
+
+  std::pair<size_t, double> best{0, 0};
+  auto consider = [&](double shift, double tilt) {
+    size_t spared = 0;
+    for (auto [along, low, high, is_wish] : ranges) {
+      bool is_met = low - 1e-12 <= shift + tilt * along && shift + tilt * along <= high + 1e-12;
+      if (!is_met && !is_wish) return;
+      spared += is_met && is_wish;
+    }
+    double squares = count * shift * shift + spread * tilt * tilt;
+    if (spared > best.first || (spared == best.first && squares < best.second)) best = {spared, squares};
+  };
+  for (const auto &one : ranges) {
+    for (double bound : {one.low, one.high}) {
+      double force = bound / (1 / count + one.along * one.along / spread);
+      consider(force / count, force * one.along / spread);
+      for (const auto &other : ranges) {
+        if (other.along <= one.along) continue;
+        for (double other_bound : {other.low, other.high}) {
+          double tilt = (other_bound - bound) / (other.along - one.along);
+          consider(bound - tilt * one.along, tilt);
+        }
+      }
+    }
+  }
+  return best;
+}
+
+// Runs of piers have drifted both ways, so they compete.
+void a_straight_is_steered_as_well_as_can_be(Dice &dice) {
+  auto points = survey({{3200, 0, 0}}, 32, [&, drift = 0.0](double) mutable {
+    if (dice.chance(drift == 0 ? 0.08 : 0.4)) drift = drift != 0 ? 0 : dice.chance(0.5) ? 0.014 : -0.014;
+    return 0.001 * dice.normal() + drift + (drift == 0 ? 0 : dice.between(-0.003, 0.004));
+  });
+  for (auto &point : points) point.adjustment_left = point.adjustment_right = 0.01;
+  railway::Limits limits{3000, 100, 100, 0.1};
+  auto plain = checked_fit(points, limits);
+  CHECK(plain.elements.size() == 1);
+
+  double max_shift = dice.between(0.002, 0.02), squares = 0;
+  auto steered = checked_steer(points, limits, plain, max_shift);
+  for (double shift : steered.shift) squares += shift * shift;
+  auto [most, least] = best_for_a_straight(points, plain, max_shift);
+  CHECK(steered.spared.size() >= most);
+  CHECK(steered.spared.size() > most || squares <= 1.002 * least);
+}
+
+// The limits may hold the line far from its points, or be very loose. The points may be very few, or
+// out of order, or end with a bad one.
+std::pair<std::vector<railway::Point>, railway::Limits> awkward_survey(Dice &dice) {
+  auto magnitude = [&](double low, double high) { return std::pow(10, dice.between(low, high)); };
+  railway::Limits limits = high_speed;
+  if (dice.chance(0.3)) limits = {dice.between(5000, 20000), dice.between(100, 700), 300, 0.02};
+  if (dice.chance(0.2)) limits = {3000, magnitude(-4, 2), magnitude(-4, 2), magnitude(-2.5, -1)};
+  auto points = sample_of(random_line(dice, 1), dice.between(8, 33), true, dice).points;
+  if (dice.chance(0.2)) points.resize(2 + dice.bits() % 8);
+  if (dice.chance(0.3)) points.back().east += dice.between(-3, 3);
+  if (dice.chance(0.3)) points.insert(points.begin() + 1, {points[0].north + 1, points[0].east + 1, 0, 0});
+  return {points, limits};
+}
+
+// The adjustments and bounds are of any size.
+void steering_keeps_the_rules_on_awkward_surveys(Dice &dice) {
+  auto magnitude = [&](double low, double high) { return std::pow(10, dice.between(low, high)); };
+  auto [points, limits] = awkward_survey(dice);
+  double usual = magnitude(-3, 0), free_share = dice.chance(0.5) ? 0 : dice.between(0.5, 1);
+  auto adjustment = [&] { return dice.chance(0.05) ? 0 : usual * dice.between(0.5, 1.5); };
+  std::vector<size_t> held;
+  for (size_t i = 0; i < points.size(); i++) {
+    bool is_free = dice.chance(free_share);
+    points[i].adjustment_left = is_free ? INFINITY : adjustment();
+    points[i].adjustment_right = is_free ? INFINITY : adjustment();
+    if (dice.chance(0.003)) held.push_back(i);
+  }
+
+  double max_shift = dice.chance(0.2) ? magnitude(-300, 308) : magnitude(-4, 1);
+  checked_steer(points, limits, checked_fit(points, limits), max_shift, held);
+}
+
+// There's just one support, and it's up to 2 mm short. Sliding the whole line over would do.
+void a_lone_support_is_spared_on_awkward_surveys(Dice &dice) {
+  auto [points, limits] = awkward_survey(dice);
+  for (auto &point : points) point.adjustment_left = point.adjustment_right = INFINITY;
+  size_t at = dice.bits() % points.size();
+  double offset = std::abs(railway::fit(points, limits).measurements[at].offset);
+  points[at].adjustment_left = points[at].adjustment_right = std::max(offset - 0.002, 0.0005);
+  CHECK(checked_steer(points, limits, checked_fit(points, limits), 0.003).beyond_adjustment.empty());
+}
+
+void steering_keeps_the_rules_on_nonsense(Dice &dice) {
+  auto [points, limits] = drunkards_walk(dice);
+  railway::Alignment plain;
+  try {
+    plain = railway::fit(points, limits);
+  } catch (const railway::Refused &) {
+    return;
+  }
+  checked_steer(points, limits, plain, std::pow(10, dice.between(-3, 4)));
+}
+
+void a_bad_hold_names_no_point(Dice &dice) {
+  auto points = sample_of(random_line(dice, 1), 32, false, dice).points;
+  for (size_t index : {points.size(), SIZE_MAX}) {
+    try {
+      railway::steer(points, high_speed, 0.02, {0, index});
+      CHECK(!"it was refused");
+    } catch (const railway::Refused &refused) {
+      CHECK(refused.kind == alignment_Problem_bad_hold && !refused.point);
+    }
+  }
+}
+
 // It's 115 km long, and the search once spared two supports on one straight in place of five.
 void a_clash_is_settled_where_it_is(Dice &dice) {
   auto [sample, limits, plain] = drifted_viaduct(random_line(dice, 25), high_speed, dice);
@@ -160,6 +301,14 @@ int main() {
   RUN(slight_curves_are_steered, 20);
   for (int seed : {198, 989}) RUN_SEED(slight_curves_are_steered, seed);  // These once had none spared.
   RUN(a_long_line_at_its_limits_is_steered, 1);
+  RUN(a_survey_that_stops_anywhere_is_steered, 40);
+  RUN(a_straight_is_steered_as_well_as_can_be, 300);
+  RUN(steering_keeps_the_rules_on_awkward_surveys, 100);
+  RUN(a_lone_support_is_spared_on_awkward_surveys, 100);
+  RUN(steering_keeps_the_rules_on_nonsense, 100);
+  // Each of these once ran on past an end point.
+  for (int seed : {642, 1561}) RUN_SEED(steering_keeps_the_rules_on_nonsense, seed);
+  RUN(a_bad_hold_names_no_point, 1);
   RUN_SEED(a_clash_is_settled_where_it_is, 3);
   RUN_SEED(a_long_viaduct_is_steered_in_time, 0);
   RUN_SEED(a_dense_survey_is_steered_in_time, 2);

@@ -279,24 +279,11 @@ void limits_that_the_line_breaks(Dice &dice) { check_broken_limits(dice, 2); }
 
 void limits_that_a_long_line_breaks(Dice &dice) { check_broken_limits(dice, 6); }
 
-// A drunkard's walk, with limits to match. It may be refused, but any answer has to keep the rules.
+// It may be refused, but any answer has to keep the rules.
 void nonsense(Dice &dice) {
-  auto magnitude = [&](double low, double high) { return std::pow(10, dice.between(low, high)); };
-  double stride = magnitude(-1, 2), swerve = magnitude(-5, 0), heading = dice.between(0, 7), turn = 0;
-  std::vector<railway::Point> points(2 + dice.bits() % (dice.chance(0.5) ? 8 : 80), {0, 0, 0.01, 0.01});
-  for (size_t i = 1; i < points.size(); i++) {
-    if (dice.chance(0.25)) turn = 0.3 * swerve * dice.normal();
-    heading += turn + (dice.chance(0.1) ? swerve * dice.normal() : 0);
-    double step = stride * (dice.chance(0.1) ? dice.between(0, 20) : dice.between(0.5, 1.5));
-    points[i].north = points[i - 1].north + step * std::cos(heading);
-    points[i].east = points[i - 1].east + step * std::sin(heading);
-  }
-
-  auto limit = [&](double low, double high) {
-    return dice.chance(0.05) ? magnitude(-300, 0) : magnitude(low, high);
-  };
+  auto [points, limits] = drunkards_walk(dice);
   try {
-    checked_fit(points, {limit(1, 4), limit(-1, 3), limit(-1, 3), limit(-3, 0)});
+    checked_fit(points, limits);
   } catch (const railway::Refused &refused) {
     if (lone_end_of(points)) return;  // checked_fit has checked that refusal.
     CHECK(refused.kind == alignment_Problem_doubles_back || refused.kind == alignment_Problem_no_fit);

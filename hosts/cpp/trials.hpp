@@ -97,6 +97,25 @@ inline std::vector<Shape> line_at_limits(Dice &dice, int curves, const railway::
   return shapes;
 }
 
+// A survey that makes no sense, with limits to match.
+inline std::pair<std::vector<railway::Point>, railway::Limits> drunkards_walk(Dice &dice) {
+  auto magnitude = [&](double low, double high) { return std::pow(10, dice.between(low, high)); };
+  double stride = magnitude(-1, 2), swerve = magnitude(-5, 0), heading = dice.between(0, 7), turn = 0;
+  std::vector<railway::Point> points(2 + dice.bits() % (dice.chance(0.5) ? 8 : 80), {0, 0, 0.01, 0.01});
+  for (size_t i = 1; i < points.size(); i++) {
+    if (dice.chance(0.25)) turn = 0.3 * swerve * dice.normal();
+    heading += turn + (dice.chance(0.1) ? swerve * dice.normal() : 0);
+    double step = stride * (dice.chance(0.1) ? dice.between(0, 20) : dice.between(0.5, 1.5));
+    points[i].north = points[i - 1].north + step * std::cos(heading);
+    points[i].east = points[i - 1].east + step * std::sin(heading);
+  }
+
+  auto limit = [&](double low, double high) {
+    return dice.chance(0.05) ? magnitude(-300, 0) : magnitude(low, high);
+  };
+  return {points, {limit(1, 4), limit(-1, 3), limit(-1, 3), limit(-3, 0)}};
+}
+
 std::atomic<int> failures = 0;
 
 // The seeds are shared among four threads.
