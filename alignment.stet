@@ -10,13 +10,13 @@ import ./geometry { Piece, Position }
 import ./limits { Limits }
 import ./problem { Problem }
 import ./projection { Foot }
-import ./recovery { recover }
+import ./recovery { is_finished, recover }
 import ./report {
   Element, Measurement, are_rising_indexes, elements_of, feet_stay_within, is_in, measurements_of,
   stays_within,
 }
 import ./site { Site }
-import ./steering { find_line }
+import ./steering { are_like, find_line }
 import ./strays { find_lone_end }
 
 // A surveyed point on the centerline, in meters on a plane grid.
@@ -44,24 +44,11 @@ pub data Alignment {
 
 // Fits one unbroken line to points that are in order along it, and measures each point against it.
 export fn fit(points: [Point], limits: Limits) -> Alignment fails Problem {
-  claim if succeeds { is_unbroken(result.elements) }
-  claim if succeeds { keeps_radius(result.elements, limits) }
-  claim if succeeds { starts_at_zero(result.elements) }
-  claim if succeeds { have_true_kinds(result.elements) }
-  claim if succeeds { clothoids_alternate(result.elements) }
-  claim if succeeds { are_long_enough(result.elements, limits) }
-  claim if succeeds { places_each_point(result, points) }
-  claim if succeeds { lists_exactly(result, points) }
-  claim if succeeds { unlisted_can_reach(result, points) }
+  claim if succeeds { keeps_rules(result, points, limits) }
 
   // Each measurement is of its own point, from a foot that's within 1 mm of being abreast of it.
   claim if succeeds {
-    feet = recover(positions_of(points), limits).feet
-    feet.size == points.size
-      and result.measurements.size == points.size
-      and every i in 0..points.size {
-        is_measured(points[i], feet[i], result.measurements[i], result.elements)
-      }
+    measures_from(result, points, recover(positions_of(points), limits).feet)
   }
 
   // An element is marked doubtful just when the rule says so, in order and with no repeats.
@@ -83,6 +70,7 @@ export fn fit(points: [Point], limits: Limits) -> Alignment fails Problem {
   claim (fails :lone_end(_)) == (is_valid and (first_is_out or last_is_out))
 
   // A refusal that blames the input is right to, and its index is of a point that was given.
+  claim never fails :bad_hold
   claim if fails :bad_limits { not are_lengths(limits) }
   claim if fails :bad_coordinate(i) { i < points.size and not has_place(points[i]) }
   claim if fails :bad_adjustment(i) { i < points.size and not has_adjustments(points[i]) }
@@ -112,6 +100,11 @@ export fn fit(points: [Point], limits: Limits) -> Alignment fails Problem {
 
 // All of the answer for a line, but for what's doubtful.
 fn alignment_of(fitted: Fit, points: [Point], limits: Limits) -> Alignment {
+  proved require limits.are_valid() and is_finished(fitted, positions_of(points), limits)
+  claim keeps_rules(result, points, limits) and measures_from(result, points, fitted.feet)
+  claim result.elements.size == fitted.line.size
+    and every i in 0..fitted.line.size { result.elements[i].describes(fitted.line[i]) }
+
   elements = elements_of(fitted.line)
   proof lengths_carry_over(fitted.line, elements, limits)
 
@@ -128,6 +121,19 @@ fn alignment_of(fitted: Fit, points: [Point], limits: Limits) -> Alignment {
 
 fn positions_of(points: [Point]) -> List<Position> {
   points.map(point => Position { north: point.north, east: point.east })
+}
+
+// What holds of any line that's returned, plain or steered.
+spec fn keeps_rules(alignment: Alignment, points: [Point], limits: Limits) -> Bool {
+  is_unbroken(alignment.elements)
+    and keeps_radius(alignment.elements, limits)
+    and starts_at_zero(alignment.elements)
+    and have_true_kinds(alignment.elements)
+    and clothoids_alternate(alignment.elements)
+    and are_long_enough(alignment.elements, limits)
+    and places_each_point(alignment, points)
+    and lists_exactly(alignment, points)
+    and unlisted_can_reach(alignment, points)
 }
 
 // The line has no break.
@@ -243,6 +249,14 @@ spec fn keeps_length(element: Element, limits: Limits) -> Bool {
   } else {
     element.end_chainage >= element.start_chainage + limits.min_arc_or_straight_length
   }
+}
+
+spec fn measures_from(alignment: Alignment, points: [Point], feet: [Foot]) -> Bool {
+  feet.size == points.size
+    and alignment.measurements.size == points.size
+    and every i in 0..points.size {
+      is_measured(points[i], feet[i], alignment.measurements[i], alignment.elements)
+    }
 }
 
 spec fn is_measured(point: Point, foot: Foot, measured: Measurement, elements: [Element]) -> Bool {

@@ -25,20 +25,7 @@ const max_final_fits = 8
 // The line has a foot for each point.
 pub fn recover(points: [Position], limits: Limits) -> Fit fails Problem {
   require limits.are_valid()
-  claim if succeeds {
-    are_feet_of(result.feet, points, result.line) and is_sound(result.line, limits.max_curvature())
-  }
-
-  claim if succeeds {
-    every foot in result.feet { foot.overshoot.abs() <= max_overshoot }
-  }
-
-  claim if succeeds {
-    keeps_lengths(result.line, limits)
-      and alternates(result.line)
-      and just_clothoids_ease(result.line)
-  }
-
+  claim if succeeds { is_finished(result, points, limits) }
   claim if fails :doubles_back(i) { i < points.size }
   claim never fails :bad_limits | :bad_coordinate(_) | :bad_adjustment(_) | :lone_end(_) | :bad_hold
 
@@ -60,6 +47,16 @@ pub fn recover(points: [Position], limits: Limits) -> Fit fails Problem {
   built = prune(rough, stations, limits)
   eased = ease(built, Goal { ..goal, points: stations }) else fail :no_fit
   fit_to_cover(eased, Goal { ..goal, strays }) else fail :no_fit
+}
+
+// Whether a line is fit to be an answer.
+pub spec fn is_finished(fitted: Fit, points: [Position], limits: Limits) -> Bool {
+  are_feet_of(fitted.feet, points, fitted.line)
+    and (every foot in fitted.feet { foot.overshoot.abs() <= max_overshoot })
+    and is_sound(fitted.line, limits.max_curvature())
+    and keeps_lengths(fitted.line, limits)
+    and alternates(fitted.line)
+    and just_clothoids_ease(fitted.line)
 }
 
 spec fn just_clothoids_ease(line: [Piece]) -> Bool {

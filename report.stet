@@ -48,7 +48,7 @@ pub spec fn are_chained(elements: [Element]) -> Bool {
   }
 }
 
-spec fn Element.describes(self, piece: Piece) -> Bool {
+pub spec fn Element.describes(self, piece: Piece) -> Bool {
   identical(@start, piece.start)
     and identical(@end, piece.end())
     and identical(@end.curvature, piece.end_curvature)

@@ -46,6 +46,9 @@ const least_saving = 1e-3
 // The least move that meets the firm windows and these wishes, less any that are in the way.
 // Returns none if the firm ones can't be met.
 pub fn keep(edit puzzle: Puzzle, wanted: [Bool]) -> Choice? {
+  require wanted.size == puzzle.wishes
+  claim if result is some(choice) { choice.verdicts.size == wanted.size }
+
   var choice = Choice {
     nearest: Nearest.new(),
     verdicts: wanted.map(is_wanted => if is_wanted { Verdict.granted } else { Verdict.untried }),
@@ -59,6 +62,9 @@ pub fn keep(edit puzzle: Puzzle, wanted: [Bool]) -> Choice? {
 
 // The same, and then it grants as many more as it can.
 pub fn choose(edit puzzle: Puzzle, wanted: [Bool]) -> Choice? {
+  require wanted.size == puzzle.wishes
+  claim if result is some(choice) { choice.verdicts.size == wanted.size }
+
   var best = try keep(edit puzzle, wanted)
   best.grant_more(puzzle)
   if not best.confirm(edit puzzle) { return none }
@@ -101,6 +107,9 @@ fn Choice.is_better_than(self, other: Choice) -> Bool {
 
 // Grants a wish in place of those in its way, if that makes a better choice.
 fn Choice.exchange(edit self, wish: Size, edit puzzle: Puzzle) -> Bool {
+  require @verdicts.size == puzzle.wishes
+  claim @verdicts.size == puzzle.wishes
+
   if not @is_contested(wish) { return false }
 
   loop {
@@ -120,7 +129,11 @@ fn Choice.exchange(edit self, wish: Size, edit puzzle: Puzzle) -> Bool {
   }
 }
 
+// Mends the choice until it meets the windows in reserve too. Returns false if that fails.
 fn Choice.confirm(edit self, edit puzzle: Puzzle) -> Bool {
+  require @verdicts.size == puzzle.wishes
+  claim @verdicts.size == puzzle.wishes
+
   while puzzle.watch_missed(self) {
     if not @make_way(puzzle, none) { return false }
     @grant_more(puzzle)
@@ -144,8 +157,11 @@ fn Puzzle.watch_missed(edit self, choice: Choice) -> Bool {
 
 // Tries each wish whose refusal doesn't stand, from the one that's nearest to being met.
 fn Choice.grant_more(edit self, puzzle: Puzzle) {
+  require @verdicts.size == puzzle.wishes
+  claim @verdicts.size == puzzle.wishes
+
   changes = puzzle.leeway.changes_by(@nearest.point)
-  var open = List<Size>()
+  var open = List<(F64, Size)>()
   for wish, verdict in @verdicts {
     is_open = match verdict {
       :granted => false
@@ -153,11 +169,10 @@ fn Choice.grant_more(edit self, puzzle: Puzzle) {
       :refused(rivals) => not rivals.all(rival => @is_granted(rival))
     }
 
-    if is_open { open.push(wish) }
+    if is_open { open.push((puzzle.windows[wish].miss(changes), wish)) }
   }
 
-  open.sort_by(wish => puzzle.windows[wish].miss(changes))
-  for wish in open {
+  for (_, wish) in open.sorted_by(((miss, _)) => miss) {
     before = @nearest
     @verdicts[wish] = :granted
     if @meet_windows(puzzle) is some(blockers) {

@@ -3,12 +3,12 @@
 // Each round chooses the supports to spare in a linear model, and then takes smaller and smaller
 // steps until the real line agrees with the model. A line is only kept once it's been measured.
 
-import ./fitting { Fit, Goal, follow, measure }
-import ./geometry { Piece, Pose, Position, direction }
+import ./fitting { Fit, Goal, follow, have_same_kinds, measure }
+import ./geometry { Piece, Pose, Position, alternates, direction }
 import ./leeway { Leeway }
 import ./limits { Limits }
 import ./projection { Foot }
-import ./recovery { max_overrun, max_overshoot }
+import ./recovery { is_finished, max_overrun, max_overshoot }
 import ./site { Site, Span }
 import ./sparing { Puzzle, Window, choose, keep }
 import ./windows { bend_window, bound_window, shift_window, trust_window }
@@ -38,6 +38,12 @@ const watch_spacing = 30.0
 // Returns none if it found no line that spares a support.
 pub fn find_line(plain: [Piece], points: [Position], sites: [Site], limits: Limits) -> Fit? {
   require limits.are_valid() and sites.size == points.size
+  proved require alternates(plain)
+  claim if result is some(found) {
+    is_finished(found, points, limits)
+      and are_like(found.line, plain)
+      and every i in 0..points.size { sites[i].allows(found.feet[i].offset) }
+  }
 
   var wishes = List<Wish>()
   for i, site in sites {
@@ -70,7 +76,24 @@ fn overruns_of(fitted: Fit) -> [F64; 2]? {
   [first.trace.distance, fitted.line[last.piece].length - last.trace.distance]
 }
 
+// Whether a step can be taken from a line.
+spec fn Job.can_steer(self, fitted: Fit) -> Bool {
+  fitted.has_line() and fitted.feet.size == @sites.size and have_same_kinds(fitted.line, @plain)
+}
+
+spec fn Job.is_done_by(self, fitted: Fit) -> Bool {
+  @can_steer(fitted)
+    and fitted.meets(@goal)
+    and are_like(fitted.line, @plain)
+    and every i, foot in fitted.feet {
+      foot.overshoot.abs() <= max_overshoot and @sites[i].allows(foot.offset)
+    }
+}
+
 fn Job.search(self, unsteered: Fit) -> Fit? {
+  proved require @can_steer(unsteered)
+  claim if result is some(found) { @is_done_by(found) }
+
   var best: Fit? = none, most_spared = 0, least_squares = 0.0
   for error in errors_allowed {
     for _ in 0..max_rounds {
@@ -90,8 +113,13 @@ fn Job.search(self, unsteered: Fit) -> Fit? {
 
 // The last line of the round that keeps the rules.
 fn Job.round_from(self, start: Fit, first_error: F64) -> Fit? {
+  proved require @can_steer(start)
+  claim if result is some(found) { @is_done_by(found) }
+
   var current = start, wanted = @spared_by(start), error = first_error, found: Fit? = none
   for step in 0..max_steps {
+    invariant wanted.size == @wishes.size
+
     var puzzle = @puzzle_at(current, error)
     choice = (if step == 0 {
       choose(edit puzzle, wanted)
@@ -153,6 +181,12 @@ fn Job.shifts_of(self, fitted: Fit) -> List<F64> {
 
 fn Job.allows(self, fitted: Fit) -> Bool {
   require fitted.feet.size == @sites.size and fitted.line.size == @plain.size
+  claim if result {
+    (every at in 0..@plain.size { is_like(fitted.line[at], @plain[at]) })
+      and every i, foot in fitted.feet {
+        foot.overshoot.abs() <= max_overshoot and @sites[i].allows(foot.offset)
+      }
+  }
 
   for i, foot in fitted.feet {
     is_abreast = foot.overshoot.abs() <= max_overshoot
@@ -170,8 +204,12 @@ fn Job.allows(self, fitted: Fit) -> Bool {
   })
 }
 
+pub spec fn are_like(line: [Piece], plain: [Piece]) -> Bool {
+  have_same_kinds(line, plain) and every at in 0..plain.size { is_like(line[at], plain[at]) }
+}
+
 // Whether a piece has come out as the same kind, and if it's an arc, turns the same way.
-pub fn is_like(piece: Piece, plain: Piece) -> Bool {
+fn is_like(piece: Piece, plain: Piece) -> Bool {
   (start, end) = (piece.start.curvature, piece.end_curvature)
   match plain.kind {
     :straight => start == 0.0 and end == 0.0
@@ -181,18 +219,24 @@ pub fn is_like(piece: Piece, plain: Piece) -> Bool {
 }
 
 fn Job.puzzle_at(self, current: Fit, error: F64) -> Puzzle {
-  require current.feet.size == @sites.size and current.line.size == @plain.size
+  proved require @can_steer(current)
+  claim result.wishes == @wishes.size and result.leeway.legs.size == current.line.size
 
   Fit { line, feet, .. } = current
   shifts = @shifts_of(current)
   leeway = Leeway.new(current, shifts, @goal)
   var windows = List<Window>()
   for Wish { site, span } in @wishes {
+    invariant windows.all(window => window.piece < line.size)
+
     windows.push(shift_window(line[feet[site].piece], feet[site], shifts[site], span))
   }
 
   var reserve = List<Window>(), last_watched = F64.infinity()
   for i, foot in feet {
+    invariant windows.all(window => window.piece < line.size)
+    invariant reserve.all(window => window.piece < line.size)
+
     window = shift_window(line[foot.piece], foot, shifts[i], @sites[i].allowed_span())
     if foot.trace.distance.is_near(last_watched, watch_spacing) {
       reserve.push(window)
@@ -203,7 +247,11 @@ fn Job.puzzle_at(self, current: Fit, error: F64) -> Puzzle {
   }
 
   for at, leg in leeway.legs {
+    invariant windows.all(window => window.piece < line.size)
+
     for bound in leg.bounds {
+      invariant windows.all(window => window.piece < line.size)
+
       if bound.low < bound.high { windows.push(bound_window(at, bound)) }
     }
 

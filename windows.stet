@@ -32,6 +32,8 @@ pub fn bound_window(at: Size, bound: Bound) -> Window {
 
 // Keeps an arc from straightening or turning the other way, and a clothoid from becoming an arc.
 pub fn bend_window(at: Size, piece: Piece, plain: Piece) -> Window? {
+  claim if result is some(window) { window.piece == at }
+
   (start, end) = (Equation.fixing(curvature, 0.0), Equation.fixing(end_curvature, 0.0))
   (factors, now, was) = match plain.kind {
     :straight => return none
@@ -48,6 +50,7 @@ pub fn bend_window(at: Size, piece: Piece, plain: Piece) -> Window? {
 // straight or an arc gains, it takes from the clothoids beside it.
 pub fn trust_window(line: [Piece], at: Size, error: F64) -> Window {
   require at < line.size
+  claim result.piece == at
 
   clothoids = line[max(at - 1, 0)..min(at + 2, line.size)].filter(piece => piece.kind == :clothoid)
   reach = clothoids.map(piece => reach_of(piece, error)).max() else F64.infinity()
