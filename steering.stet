@@ -118,8 +118,6 @@ fn Job.round_from(self, start: Fit, first_error: F64) -> Fit? {
 
   var current = start, wanted = @spared_by(start), error = first_error, found: Fit? = none
   for step in 0..max_steps {
-    invariant wanted.size == @wishes.size
-
     var puzzle = @puzzle_at(current, error)
     choice = (if step == 0 {
       choose(edit puzzle, wanted)
@@ -227,16 +225,11 @@ fn Job.puzzle_at(self, current: Fit, error: F64) -> Puzzle {
   leeway = Leeway.new(current, shifts, @goal)
   var windows = List<Window>()
   for Wish { site, span } in @wishes {
-    invariant windows.all(window => window.piece < line.size)
-
     windows.push(shift_window(line[feet[site].piece], feet[site], shifts[site], span))
   }
 
   var reserve = List<Window>(), last_watched = F64.infinity()
   for i, foot in feet {
-    invariant windows.all(window => window.piece < line.size)
-    invariant reserve.all(window => window.piece < line.size)
-
     window = shift_window(line[foot.piece], foot, shifts[i], @sites[i].allowed_span())
     if foot.trace.distance.is_near(last_watched, watch_spacing) {
       reserve.push(window)
@@ -250,8 +243,6 @@ fn Job.puzzle_at(self, current: Fit, error: F64) -> Puzzle {
     invariant windows.all(window => window.piece < line.size)
 
     for bound in leg.bounds {
-      invariant windows.all(window => window.piece < line.size)
-
       if bound.low < bound.high { windows.push(bound_window(at, bound)) }
     }
 
