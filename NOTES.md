@@ -34,4 +34,6 @@ None.
 - A steered line has the plain fit's kinds of element in the same order, and each arc turns the same way. It spares as many supports as the search can, and then has the least sum of squared shifts, over all the points. If it spares none, it's exactly the plain fit.
 - Steering refuses a bad `max_shift` first, then a bad held index, and then whatever the plain fit would. So `bad_hold` comes before a bad radius, length or `wander`.
 - A held point may shift by 1 mm or by `max_shift`, whichever is less.
-- Steering aims 0.01 mm inside each adjustment and each bound on shift, so that rounding can't break one. So a support with no adjustment either way isn't steered for.
+- Steering aims 0.01 mm inside each adjustment and each bound on shift, so that rounding can't break one. So it doesn't try for a support that has under 0.02 mm of room, such as one with no adjustment either way.
+- An end of the plain fit that's abreast of a point stays so when the line is steered, to 1 mm.
+- A steered clothoid between two arcs still tightens or opens out as it did.

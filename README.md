@@ -1,6 +1,6 @@
 # alignment
 
-A library for C++ that recovers a railway's curves from points surveyed along its centerline. It divides them into straights, arcs and clothoids, and fits those as one unbroken line within your design limits. It gives each point's chainage, offset and correction, and lists the supports that can't be adjusted that far. It also marks the elements that may be wrong.
+A library for C++ that recovers a railway's curves from points surveyed along its centerline. It divides them into straights, arcs and clothoids, and fits those as one unbroken line within your design limits. It gives each point's chainage, offset and correction, and lists the supports that can't be adjusted that far. It also marks the elements that may be wrong. A second call steers the line a little, so that fewer supports are listed.
 
 ## Try it
 You need Stet, make and a C++20 compiler.
@@ -72,23 +72,77 @@ Track that was built at its limits, or has really moved, is marked too. So if th
 
 An empty list is no guarantee, since a wrong line can have long elements and stay near its points. A survey with a gap of over 500 m is best fitted in two parts.
 
+## Steer the line
+A listed support means heavy work, and a line a few millimeters away may be within its reach. `steer` looks for one. Give the small caller `max_shift` in meters, and then the indexes of any points to hold:
+
+    dist/realign 5500 300 200 0.02 0.02 < hosts/cpp/viaduct.csv
+
+The table of points gains a column, `shift right (mm)`, and the report ends:
+
+    Supports beyond their adjustment: 1
+    point 55 at 1760.000 m needs 21.4 mm to the right, and has 10.0
+
+    Supports spared: 2
+    point 27 at 864.000 m, where the line moved 6.9 mm to the right
+    point 56 at 1792.000 m, where the line moved 4.1 mm to the left
+
+    Doubtful elements: 0
+
+From C++:
+
+```cpp
+// The line may shift by 20 mm, but only by 1 mm at the first and last points.
+auto steered = railway::steer(points, limits, 0.02, {0, points.size() - 1});
+for (size_t i : steered.spared) std::printf("%zu: the line moved %.4f m\n", i, steered.shift[i]);
+```
+
+The answer has all that `fit`'s has, for the steered line. `shift` is how far the line moved to the right at each point, which is its plain offset less its steered one. `spared` lists the supports that the plain fit lists and this answer doesn't. `doubtful` is the plain fit's list.
+
+The line keeps its kinds of element and your limits, while its place, lengths and radii may change. It spares as many supports as it can without listing another, and then moves as little as it can, by the sum of the squared shifts. If it can spare none, you get exactly the plain fit. A `max_shift` that isn't finite and above zero is refused as `bad_limits`, and a held index that isn't a point's as `bad_hold`.
+
+**Hold the points where the line has to stay:** turnouts, platforms, and both ends of the work, where it meets track that won't be moved. The line shifts by no more than 1 mm there, and can still swing about one held point. So hold every point along a turnout or a platform, and several at each end. A held point is listed like any other.
+
+**A spared support may still be a shifted pier.** Steering moves the line toward a fault, and doesn't mend it or say why it's there. So look into each spared support as you would a listed one. **It may also have no adjustment left,** since the line moves only just far enough, and the same goes for a support that the line moved away from. To keep some in hand, pass smaller adjustments. A support that stays listed may need a larger correction than before.
+
+The search isn't sure to find the best line. Here's how often it fell short on drawn viaducts with a pier every 32 m. The known line cleared its supports and each bound on shift by 0.5 mm.
+
+| The viaducts | Compared with | It fell short in |
+|-|-|-|
+| One to four curves, some at their limits | A known line that clears every support | 0 of 2,999 |
+| The same, with supports that compete | A known line that leaves some listed | 1 of 1,500 |
+| Two curves of 20 seconds to half a degree | A known line that clears every support | 15 of 1,444 |
+| A straight, with supports that compete | The best of all lines | 4 of 10,000, which spared as many but moved further |
+
+Where we looked into a miss on those slight curves, the known line had a join hundreds of meters or more from the plain fit's. The search only tries lines whose joins are near.
+
+Steering 110 km with 200 supports listed takes about 2 s, or about 15 s if it has 170 curves. 1.3 million points with 180 listed take 32 s and 750 MB. The time grows with the number listed: 11 km with 750 fasteners listed takes 2 s, and 110 km with 12,000 takes over 2 minutes. With thousands listed, the search tries fewer of the choices.
+
 ## What's proved
-For every fit that's returned:
+For every line that's returned, plain or steered:
 - Each element starts with exactly the position, heading, curvature and chainage that the one before it ends with.
 - At both ends of each element, the curvature is at most one over the minimum radius.
 - Each point's chainage lies in the element that it names, and in no other.
 - A support is listed exactly when its correction is more than its adjustment on that side. The list holds only points' indexes, in order and with no repeats.
-- An element is in `doubtful` exactly when the rule above says so, going by the lengths, chainages and offsets that are returned. The list holds only elements' indexes, in order and with no repeats. That a tiny `wander` counts as 0.1 mm is only tested.
+- In the plain fit, an element is in `doubtful` exactly when the rule above says so, going by the lengths, chainages and offsets that are returned. The list holds only elements' indexes, in order and with no repeats. That a tiny `wander` counts as 0.1 mm is only tested.
 - Each element's kind agrees with its curvatures. None is under 1 mm, and all but the first and last keep the limits on length.
 - Of any two elements that meet, exactly one is a clothoid.
 - Each measurement is worked out from its own point and that point's foot. That the foot is traced truly is only tested.
 
+For every steered answer, beside the plain fit of the same points and limits:
+- No support is listed unless the plain fit lists it. `spared` is exactly the difference, in order and with no repeats.
+- No shift is over `max_shift`, or over 1 mm at a held point. That's at the points, and says nothing of the line between them.
+- If none is spared, the answer is exactly the plain fit's, and every shift is zero. Otherwise each shift is the point's plain offset less its steered one.
+- It has the same kinds of element in the same order, each arc turns the same way, and `doubtful` is the same.
+
+The search measures each line that it finds, and passes over one that shifts too far, lists another support or changes an element's kind. So those rules are checked on every call, and the proof is that no line gets by the check. That it spares any support, or moves as little as it can, is only tested.
+
 For every call:
 - The library never panics, whatever numbers it's given. That doesn't cover running out of memory, when railway.hpp throws and the process carries on. That a call always ends isn't proved.
-- A bad limit, coordinate or adjustment is always refused, and is only blamed if it is bad. The index in a refusal is that of a point that you gave.
-- Otherwise a survey is refused as `lone_end` exactly when an end point is too far out. The refusal names that point, or the first if both are.
+- `fit` always refuses a bad limit, coordinate or adjustment, and only blames one that is bad. The index in a refusal is that of a point that you gave.
+- Otherwise it refuses a survey as `lone_end` exactly when an end point is too far out. The refusal names that point, or the first if both are.
+- `steer` refuses a bad `max_shift` as `bad_limits`, and otherwise a bad held index as `bad_hold`. With neither, it refuses just what `fit` does, and in the same way.
 
-One more rule is checked on every call: each point is within 1 mm of being abreast of its foot. A line that fails that is fitted again, or refused as `no_fit`.
+One more rule is checked on every call: each point is within 1 mm of being abreast of its foot. A line that fails that is fitted again, or refused as `no_fit`, and a steered one is passed over.
 
 ## What's only tested
 hosts/cpp/tests.cpp checks these on random railways, with geometry of its own:
@@ -102,12 +156,15 @@ hosts/cpp/tests.cpp checks these on random railways, with geometry of its own:
 
 The search is local, so it isn't sure to find the best line, and `doubtful` doesn't always show when it hasn't. It got all of 2,000 lines with six curves mostly at their limits right. But it lost 1 of 3,000 slight curves among others, by 51 mm. Within 300 m of a larger curve, a slight one was over 20 mm out in 56 of 300 trials, and by up to 0.1 m. A shifted pier beside a slight curve can hide it too. And a gap of 1 km in the points misled it in 2 of 300.
 
+hosts/cpp/steering_tests.cpp checks steered lines with the same geometry, on awkward surveys too. It checks that an end which was abreast of a point stays so, that a long viaduct takes under a minute, and a sample of each kind of trial in the table above.
+
 The Stet tests check when a survey has too few points or doubles back, and what `wander` does. test/hosts.sh checks the small caller. Nothing in C++ is proved.
 
 ## How it works
 | File | Its job |
 |-|-|
 | alignment.stet, report.stet | The exported `fit`, its claims and its results |
+| steer.stet | The exported `steer`, its claims and its results |
 | doubt.stet | Marks the doubtful elements |
 | recovery.stet | Runs the next five steps |
 | stations.stet | Thins the points to chords of about 10 m |
@@ -116,3 +173,7 @@ The Stet tests check when a survey has too few points or doubles back, and what 
 | pruning.stet | Merges those into real elements, and finds the straights |
 | fitting.stet | Fits lengths and curvatures, by way of plan.stet, stage.stet and least_squares.stet |
 | geometry.stet, projection.stet | Trace an element, and find where a point lies beside it |
+| steering.stet | Steps from the plain fit to a steered line, and checks it |
+| site.stet, windows.stet | State what the points and the limits allow of a step |
+| sparing.stet | Chooses the supports to spare |
+| leeway.stet, nearest.stet | Model how the line can move, and find the least move that does a job |
