@@ -23,14 +23,18 @@ test "a move shifts the real line as the model says, by no more than its length"
   var rng = random.new(seed)
   move = List.filled_by(first_place(current.line.size), _ => 0.0002 * rng.normal())
   changes = leeway.changes_by(move)
-  moved = follow(current.line, leeway.responses_to(move), goal) else panic("there's no step")
+  forth = follow(current.line, leeway.responses_to(move), goal) else panic("there's no step")
+  back = follow(current.line, leeway.responses_to(move.map(cell => -cell)), goal) else never
+
+  // A linear model leaves out the square of the move, which is the same both ways.
+  shifts = List.filled_by(points.size, i => (back.feet[i].offset - forth.feet[i].offset) / 2.0)
   for i, foot in current.feet {
-    shift = rightward_movement(current.line[foot.piece], foot).value_at(changes[foot.piece])
-    expect shift.is_near(-moved.feet[i].offset, 1e-5)
+    modeled = rightward_movement(current.line[foot.piece], foot).value_at(changes[foot.piece])
+    expect modeled.is_near(shifts[i], 1e-6)
   }
 
   // The rest goes on damping, and on unknowns that a piece of its kind doesn't use.
-  expect moved.feet.sum(foot => foot.offset.powi(2)) < 1.01 * move.sum(cell => cell * cell)
+  expect shifts.sum(shift => shift * shift) < 1.01 * move.sum(cell => cell * cell)
 }
 
 test "a wall says of a move what its equation says of a piece" (seed: u32) {
