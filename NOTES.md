@@ -1,7 +1,7 @@
 # Notes
 
 ## Open questions about the spec
-None.
+- Should `lone_end` go by the points that aren't left out? The ticket on leaving points out doesn't name rule 7, so it still goes by all the points. An end point that's too far out is refused even if it's left out. And a point isn't blamed for a gap that left-out points make, or for being the first or last of the others, though it would be if they were deleted.
 
 ## Rules that must always hold
 1. The line has no break: position, heading and curvature agree at every join.
@@ -15,10 +15,12 @@ None.
 9. Steering never lists a support that the plain fit doesn't, and `spared` is exactly the difference.
 10. The line never shifts further than I allowed, at a held point or any other.
 11. A steered line is unbroken, keeps my limits, and lists exactly the supports that can't reach it.
+12. A left-out point never pulls the plain fit. The other points' offsets are those that they'd have if it weren't in the survey, to 0.1 mm.
+13. With no point left out, every answer is exactly as it was before points could be left out.
 
 ## Other rules
 - There are three design limits: the minimum radius, a shortest transition, and a shortest arc or straight. Joins are exact, so the caller passes no tolerance.
-- Any point may be a support. The plain fit follows the points alone, and its adjustments only decide which supports are listed.
+- Any point may be a support. The plain fit follows the points that aren't left out, and adjustments only decide which supports are listed.
 - An element is dropped if that adds no more than `wander` to any point's offset, and several drops can add up. So a bend of up to about twice `wander` may still come back as corrections, and one that's spread over kilometers, up to about four times.
 - A fault that's larger than `wander`, and long enough to hold elements within the limits on length, can come back as a curve, since the points can't tell the two apart. Its supports then aren't listed. That's the exception to rule 6, and `doubtful` says where to look.
 - The first and last elements have no least length, since the survey may really stop just inside one. So a fault near an end can pass for a curve, and README.md asks for a margin of 100 m.
@@ -31,6 +33,9 @@ None.
 - A `wander` under 0.1 mm counts as 0.1 mm, and one over 10,000 km as that, both in the fit and in finding a long run.
 - No element is shorter than 1 mm, whatever the limits say. Whether one is doubtful goes by the limits as they were given.
 - Straights and arcs are always joined by a clothoid. Two arcs may share one, even if they turn opposite ways.
+- The points that aren't left out decide `doubles_back` and `too_few_points`. A left-out point is checked, measured, listed and steered like any other, counts toward a long run, and keeps its index.
+- Where a left-out point lies past an end of the others, the line is drawn on to reach it, so that rules 3 and 5 hold. That moves the zero of chainage if it's before the start, even when it's a mistyped point from the middle of the survey.
+- An end element is drawn on as it is. But a clothoid gives way to a straight where it runs out of curvature, or to an arc where it gets to the minimum radius, if it's then long enough to be an inner element. If it isn't, it carries on into a reverse curve in the first case, and in the second the survey is refused as `no_fit`, since no line could keep rule 12 and the limits.
 - A steered line has the plain fit's kinds of element in the same order, and each arc turns the same way. It spares as many supports as the search can, and then has the least sum of squared shifts, over all the points. If it spares none, it's exactly the plain fit.
 - Steering refuses a bad `max_shift` first, then a bad held index, and then whatever the plain fit would. So `bad_hold` comes before a bad radius, length or `wander`.
 - A held point may shift by 1 mm or by `max_shift`, whichever is less.
