@@ -7,6 +7,7 @@ part steer
 import ./doubt { find_doubtful, is_doubtful }
 import ./fitting { Fit, keeps_lengths }
 import ./geometry { Piece, Position }
+import ./left_out { recover_without }
 import ./limits { Limits }
 import ./problem { Problem }
 import ./projection { Foot }
@@ -27,6 +28,8 @@ pub data Point {
   // infinity for a point that isn't at a support.
   adjustment_left: F64,
   adjustment_right: F64,
+  // If it's set, the point has no say in the plain fit's shape. It's still measured and listed.
+  left_out: Bool = false,
 }
 
 pub data Alignment {
@@ -43,11 +46,18 @@ pub data Alignment {
 }
 
 // Fits one unbroken line to points that are in order along it, and measures each point against it.
+// The line takes its shape from those that aren't left out.
 export fn fit(points: [Point], limits: Limits) -> Alignment fails Problem {
   claim if succeeds { keeps_rules(result, points, limits) }
 
   // Each measurement is of its own point, from a foot that's within 1 mm of being abreast of it.
   claim if succeeds {
+    feet = recover_without(marks_of(points), positions_of(points), limits).feet
+    measures_from(result, points, feet)
+  }
+
+  // With no point left out, the line is simply that of all the points.
+  claim if succeeds and points.all(point => not point.left_out) {
     measures_from(result, points, recover(positions_of(points), limits).feet)
   }
 
@@ -91,7 +101,7 @@ export fn fit(points: [Point], limits: Limits) -> Alignment fails Problem {
   if find_lone_end(positions) is some(i) { fail :lone_end(i) }
   prove not first_is_out and not last_is_out
 
-  alignment = alignment_of(recover(positions, limits), points, limits)
+  alignment = alignment_of(recover_without(marks_of(points), positions, limits), points, limits)
   Alignment {
     ..alignment,
     doubtful: find_doubtful(alignment.elements, alignment.measurements, limits),
@@ -122,6 +132,8 @@ fn alignment_of(fitted: Fit, points: [Point], limits: Limits) -> Alignment {
 fn positions_of(points: [Point]) -> List<Position> {
   points.map(point => Position { north: point.north, east: point.east })
 }
+
+fn marks_of(points: [Point]) -> List<Bool> { points.map(point => point.left_out) }
 
 // What holds of any line that's returned, plain or steered.
 spec fn keeps_rules(alignment: Alignment, points: [Point], limits: Limits) -> Bool {

@@ -2,6 +2,7 @@
 // The generated alignment.h describes each field.
 #pragma once
 
+#include <cstddef>
 #include <optional>
 #include <stdexcept>
 #include <string>
@@ -13,7 +14,12 @@
 #pragma GCC visibility push(hidden)
 namespace railway {
 
-using Point = alignment_Point;
+// It's alignment_Point, but with `left_out` off unless it's set, however the point is made.
+struct Point {
+  double north, east, adjustment_left, adjustment_right;
+  bool left_out = false;
+};
+
 using Limits = alignment_Limits;
 using Element = alignment_Element;
 using Measurement = alignment_Measurement;
@@ -72,6 +78,17 @@ struct Heap {
   ~Heap() { alignment_free_heap(&heap); }
 };
 
+// The library reads the points where they lie.
+inline alignment_PointSlice slice_of(const std::vector<Point> &points) {
+  static_assert(sizeof(Point) == sizeof(alignment_Point) &&
+                offsetof(Point, north) == offsetof(alignment_Point, north) &&
+                offsetof(Point, east) == offsetof(alignment_Point, east) &&
+                offsetof(Point, adjustment_left) == offsetof(alignment_Point, adjustment_left) &&
+                offsetof(Point, adjustment_right) == offsetof(alignment_Point, adjustment_right) &&
+                offsetof(Point, left_out) == offsetof(alignment_Point, left_out));
+  return {reinterpret_cast<const alignment_Point *>(points.data()), points.size()};
+}
+
 inline Alignment copy_of(const alignment_Alignment &alignment) {
   const auto &[elements, measurements, beyond, doubtful] = alignment;
   return {{elements.data, elements.data + elements.size},
@@ -87,7 +104,7 @@ inline Alignment copy_of(const alignment_Alignment &alignment) {
 inline Alignment fit(const std::vector<Point> &points, const Limits &limits) {
   detail::Heap memory;
   alignment_AlignmentOrProblem answer;
-  if (alignment_try_fit(&memory.heap, {points.data(), points.size()}, &limits, &answer) !=
+  if (alignment_try_fit(&memory.heap, detail::slice_of(points), &limits, &answer) !=
       alignment_RETURNED) {
     throw std::runtime_error(alignment_stopped());
   }
@@ -103,7 +120,7 @@ inline Steered steer(const std::vector<Point> &points, const Limits &limits, dou
   std::vector<int64_t> indexes(held.begin(), held.end());
   detail::Heap memory;
   alignment_SteeredOrProblem answer;
-  if (alignment_try_steer(&memory.heap, {points.data(), points.size()}, &limits, max_shift,
+  if (alignment_try_steer(&memory.heap, detail::slice_of(points), &limits, max_shift,
                           {indexes.data(), indexes.size()}, &answer) != alignment_RETURNED) {
     throw std::runtime_error(alignment_stopped());
   }

@@ -336,6 +336,16 @@ void a_refusal_names_its_point(Dice &dice) {
   CHECK(!"it was refused");
 }
 
+// A caller from before there was a mark may fill in a point's four numbers one at a time.
+void a_point_is_in_the_fit_unless_it_is_marked(Dice &) {
+  constexpr railway::Point filled = [] {
+    railway::Point point;
+    point.north = point.east = point.adjustment_left = point.adjustment_right = 0;
+    return point;
+  }();
+  static_assert(!filled.left_out && !railway::Point{0, 0, 0.01, 0.01}.left_out);
+}
+
 }  // namespace
 
 int main() {
@@ -377,5 +387,6 @@ int main() {
   RUN(the_longest_viaduct, 1);
   RUN(several_threads_at_once, 1);
   RUN(a_refusal_names_its_point, 1);
+  RUN(a_point_is_in_the_fit_unless_it_is_marked, 1);
   return failures > 0;
 }

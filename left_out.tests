@@ -1,0 +1,117 @@
+import ./alignment { Alignment, Point, Steered, fit, steer }
+import ./geometry { Piece }
+import ./layouts { beside, curve, main_line, northward_line, straight }
+
+fn the_straight() -> List<Piece> { northward_line(straight(3200.0)) }
+
+fn the_bend() -> List<Piece> {
+  northward_line(straight(640.0) + curve(540.0, 900.0, 7000.0) + straight(580.0))
+}
+
+// Points 0 to 100, 32 m apart. Those in `shifted` are this many meters to the right of the line.
+fn piers(line: [Piece], shifted: [Size] = [], meters: F64 = 0.0) -> List<Point> {
+  List.filled_by(101, i => {
+    Position { north, east } =
+      beside(line, 32.0 * F64(i), if shifted.has(i) { meters } else { 0.0 })
+    Point { north, east, adjustment_left: 0.01, adjustment_right: 0.01 }
+  })
+}
+
+fn indexes(first: Size, last: Size) -> List<Size> {
+  List.filled_by(last - first + 1, i => first + i)
+}
+
+fn leaving_out(marked: [Size], take points: List<Point>) -> List<Point> {
+  for i in marked { points[i].left_out = true }
+  points
+}
+
+// Whether those in `shifted` have this offset and the rest have none, to 0.1 mm.
+fn has_offsets(alignment: Alignment, shifted: [Size] = [], meters: F64 = 0.0) -> Bool {
+  indexes(0, 100).all(i => {
+    alignment.measurements[i].offset.is_near(if shifted.has(i) { meters } else { 0.0 }, 1e-4)
+  })
+}
+
+// Whether it has the line's kinds of element, and their lengths and radii to 0.1 m.
+fn is_as_built(alignment: Alignment, line: [Piece]) -> Bool {
+  alignment.elements.size == line.size and indexes(0, line.size - 1).all(at => {
+    (element, piece) = (alignment.elements[at], line[at])
+    element.kind == piece.kind
+      and (element.end_chainage - element.start_chainage).is_near(piece.length, 0.1)
+      and (piece.kind != :arc
+        or (1.0 / element.end.curvature).is_near(1.0 / piece.end_curvature, 0.1))
+  })
+}
+
+test "left-out points don't pull the line, and are listed if they can't reach it" {
+  five = indexes(48, 52)
+  pulled = fit(piers(the_straight(), five, 0.014), main_line).measurements
+  expect pulled[50].offset.is_near(0.0137, 1e-4) and pulled[0].offset.is_near(-0.0003, 1e-4)
+
+  (meters, listed): (F64, List<Size>) = each((0.014, five), (0.008, []))
+  alignment = fit(leaving_out(five, piers(the_straight(), five, meters)), main_line)
+  expect has_offsets(alignment, five, meters) and alignment.beyond_adjustment == listed
+}
+
+test "nine shifted piers pass for a curve until they're left out" {
+  nine = indexes(40, 48)
+  points = piers(the_bend(), nine, 0.06)
+  misled = fit(points, main_line)
+  expect misled.elements.size == 7 and misled.beyond_adjustment == indexes(35, 39) + indexes(47, 53)
+
+  alignment = fit(leaving_out(nine, points), main_line)
+  expect is_as_built(alignment, the_bend()) and has_offsets(alignment, nine, 0.06)
+  expect alignment.beyond_adjustment == nine and alignment.doubtful == [2]
+}
+
+test "left-out points on both sides of a join are each in their own element" {
+  alignment = fit(leaving_out(indexes(34, 40), piers(the_bend(), [37], -0.02)), main_line)
+  expect is_as_built(alignment, the_bend())
+  (before, after) = (alignment.measurements[36], alignment.measurements[37])
+  expect before.element == 1 and before.chainage.is_near(1152.0, 0.001)
+  expect after.element == 2 and after.chainage.is_near(1184.0, 0.001)
+  expect alignment.beyond_adjustment == [37] and has_offsets(alignment, [37], -0.02)
+}
+
+test "steering spares a left-out point, or holds it, like any other" {
+  five = indexes(48, 52)
+  points = leaving_out(five, piers(the_straight(), five, 0.014))
+  Steered { alignment, shift, spared } = steer(points, main_line, 0.02, [])
+  expect spared == five and alignment.beyond_adjustment.is_empty()
+  expect shift.size == 101 and shift.all(meters => meters.is_near(0.004, 1e-4))
+  expect steer(points, main_line, 0.02, [50])
+    == Steered { alignment: fit(points, main_line), shift: points.map(_ => 0.0), spared: [] }
+}
+
+test "only the other points decide whether the survey doubles back" {
+  points = piers(the_straight(), [50], 100.0)
+  alignment = fit(leaving_out([50], points), main_line)
+  expect is_as_built(alignment, the_straight()) and alignment.beyond_adjustment == [50]
+  expect has_offsets(alignment, [50], 100.0)
+  expect alignment.measurements[50].chainage.is_near(1600.0, 0.001)
+  expect fit(leaving_out(each([], indexes(10, 12)), points), main_line) fails :doubles_back(50)
+}
+
+test "a left-out point's numbers are still checked" {
+  var points = leaving_out([50], piers(the_straight()))
+  points[50].adjustment_left = -0.01
+  expect fit(points, main_line) fails :bad_adjustment(50)
+  points[50].north = F64.nan()
+  expect fit(points, main_line) fails :bad_coordinate(50)
+}
+
+test "it takes two different points that aren't left out" {
+  var points = leaving_out(indexes(each(0, 1, 2), 100), piers(the_straight()))
+  points[1].north = points[0].north
+  expect fit(points, main_line) fails :too_few_points
+}
+
+test "whether an end is too far out goes by all the points, left out or not" {
+  gaps = leaving_out(indexes(1, 5) + indexes(95, 99), piers(the_bend()))
+  expect has_offsets(fit(gaps, main_line))
+
+  end = each(0, 100)
+  expect fit(leaving_out([end], piers(the_bend(), [end], 300.0)), main_line) fails :lone_end(i)
+    and i == end
+}
