@@ -60,6 +60,20 @@ done
 expect_steering_error "each limit has to be finite and above zero" 0 101
 expect_steering_error "2cm isn't a number" 2cm
 
+# Points 27, 55 and 56 are on these lines.
+sed '31s/$/,out/; 59s/$/,out/; 60s/$/, out/' hosts/cpp/viaduct.csv |
+  dist/realign 5500 300 200 0.02 > dist/report.txt
+test "$(awk '$2 == "arc" { print $5 }' dist/report.txt)" = 7000.0
+test "$(tail -n 6 dist/report.txt)" = "Supports beyond their adjustment: 3
+point 27 at 864.000 m needs 17.3 mm to the left, and has 10.0
+point 55 at 1760.000 m needs 26.2 mm to the right, and has 10.0
+point 56 at 1792.000 m needs 14.7 mm to the right, and has 10.0
+
+Doubtful elements: 0"
+
+printf '0,0,1,1\n32,5,1,1 ,\t out \r\n64,0,1,1\n' | dist/realign 5500 300 200 0.02 > dist/report.txt
+expect_line "1 0 32.000 5000.0"
+
 # The viaduct's transitions are within 1% of this limit.
 dist/realign 5500 540 200 0.02 < hosts/cpp/viaduct.csv > dist/report.txt
 test "$(tail -n 4 dist/report.txt)" = "
@@ -108,12 +122,18 @@ test "$(cat dist/error.txt)" = "realign: the survey couldn't be read"
 # Takes the expected message, the survey and the minimum radius.
 expect_refusal() {
   status=0
-  printf "$2" | dist/realign "$3" 300 200 0.02 2> dist/error.txt || status=$?
+  printf "$2" | dist/realign "$3" 300 200 0.02 > dist/report.txt 2> dist/error.txt || status=$?
   test "$status" = 1
+  test ! -s dist/report.txt
   test "$(cat dist/error.txt)" = "realign: $1"
 }
 
 expect_refusal "line 2 isn't north,east,left,right" '0,0,1,1\n5,5,1\n' 5500
+expect_refusal "line 2 isn't north,east,left,right" '0,0,1,1\n5,5,1,out\n9,9,1,1\n' 5500
+expect_refusal "line 2 isn't north,east,left,right" '0,0,1,1\n5,5,1,1 out\n9,9,1,1\n' 5500
+for ending in ,in ,OUT ,out,out , ', ' ,out, ,,out ,outer ',o ut' ',out out'; do
+  expect_refusal "line 2 isn't north,east,left,right,out" "0,0,1,1\n5,5,1,1$ending\n9,9,1,1\n" 5500
+done
 expect_refusal "point 1 has a coordinate that isn't finite" '0,0,1,1\nnan,5,1,1\n' 5500
 expect_refusal "point 0 has an adjustment that isn't zero or more" '0,0,-1,1\n5,5,1,1\n' 5500
 expect_refusal "point 1 is where the line doubles back" '0,0,1,1\n64,0,1,1\n32,0,1,1\n' 5500

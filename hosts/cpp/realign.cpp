@@ -1,6 +1,7 @@
 // A small caller. It reads a survey from standard input, one "north,east,left,right" line for each
 // point, and prints the elements, the points, the supports that can't reach the line, and the elements
 // that are doubtful. Given a greatest shift, and any points to hold, it steers the line.
+// A point whose line ends with ",out" is left out of the plain fit.
 
 #include <cmath>
 #include <cstdio>
@@ -28,6 +29,12 @@ size_t parse_index(const std::string &text) {
   return std::strtoull(text.c_str(), nullptr, 10);
 }
 
+// Whether it's just the word, with any spaces around it.
+bool says_out(const std::string &text) {
+  size_t first = text.find_first_not_of(" \t\r"), last = text.find_last_not_of(" \t\r");
+  return first != std::string::npos && text.substr(first, last + 1 - first) == "out";
+}
+
 // Blank lines and those that begin with # are skipped.
 std::vector<railway::Point> read_points() {
   std::vector<railway::Point> points;
@@ -36,8 +43,15 @@ std::vector<railway::Point> read_points() {
     if (line.find_first_not_of(" \t\r") == std::string::npos || line[0] == '#') continue;
     railway::Point point;
     char extra;
-    if (std::sscanf(line.c_str(), "%lf ,%lf ,%lf ,%lf %c", &point.north, &point.east,
-                    &point.adjustment_left, &point.adjustment_right, &extra) != 4) {
+    int used;
+    int fields = std::sscanf(line.c_str(), "%lf ,%lf ,%lf ,%lf %c%n", &point.north, &point.east,
+                             &point.adjustment_left, &point.adjustment_right, &extra, &used);
+    if (fields == 5 && extra == ',') {
+      point.left_out = true;
+      if (!says_out(line.substr(used))) {
+        throw std::runtime_error("line " + std::to_string(number) + " isn't north,east,left,right,out");
+      }
+    } else if (fields != 4) {
       throw std::runtime_error("line " + std::to_string(number) + " isn't north,east,left,right");
     }
     points.push_back(point);
