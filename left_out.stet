@@ -1,10 +1,14 @@
 // Fits a line to the points that aren't left out, and then measures all of them against it.
 
-import ./fitting { Fit, Goal, measure }
+import ./extension { extend }
+import ./fitting { Fit, Goal }
 import ./geometry { Position }
 import ./limits { Limits }
 import ./problem { Problem }
-import ./recovery { max_overshoot, recover }
+import ./recovery { recover }
+
+// In meters. How far a left-out point may change another's offset.
+const max_pull = 1e-4
 
 // The line has a foot for each point, whether or not it's left out.
 pub fn recover_without(left_out: [Bool], points: [Position], limits: Limits) -> Fit fails Problem {
@@ -25,8 +29,11 @@ pub fn recover_without(left_out: [Bool], points: [Position], limits: Limits) -> 
     max_curvature: limits.max_curvature(),
   }
 
-  whole = measure(shaped.line, goal)
-  if not whole.feet.all(foot => foot.overshoot.abs() <= max_overshoot) { fail :no_fit }
+  whole = extend(shaped.line, goal) else fail :no_fit
+  for at, i in kept {
+    if not ((whole.feet[i].offset - shaped.feet[at].offset).abs() <= max_pull) { fail :no_fit }
+  }
+
   whole
 }
 

@@ -1,6 +1,6 @@
 import ./alignment { Alignment, Point, Steered, fit, steer }
 import ./geometry { Piece }
-import ./layouts { beside, curve, main_line, northward_line, straight }
+import ./layouts { beside, curve, line_of, main_line, northward_line, straight }
 
 fn the_straight() -> List<Piece> { northward_line(straight(3200.0)) }
 
@@ -114,4 +114,63 @@ test "whether an end is too far out goes by all the points, left out or not" {
   end = each(0, 100)
   expect fit(leaving_out([end], piers(the_bend(), [end], 300.0)), main_line) fails :lone_end(i)
     and i == end
+}
+
+fn has_even_chainages(alignment: Alignment) -> Bool {
+  indexes(0, 100).all(i => alignment.measurements[i].chainage.is_near(32.0 * F64(i), 0.001))
+}
+
+test "the line is drawn on to reach points that are left out at its ends" {
+  line = each(
+    the_straight(),
+    the_bend(),
+    line_of(1.0 / 7000.0, [(3200.0, 1.0 / 7000.0)]),
+    line_of(-1.0 / 9000.0, [(1000.0, -1.0 / 6000.0), (1200.0, -1.0 / 6000.0), (1000.0, -1e-5)]),
+  )
+  ends: List<Size> = each([0], [100], indexes(0, 3) + indexes(97, 100))
+  points = leaving_out(ends, piers(line, ends, 0.014))
+  alignment = fit(points, main_line)
+  expect is_as_built(alignment, line) and has_offsets(alignment, ends, 0.014)
+  expect has_even_chainages(alignment) and alignment.beyond_adjustment == ends
+  expect alignment.elements[0].start.heading.is_near(line[0].start.heading, 1e-6)
+  expect steer(points, main_line, 0.02, []).spared == ends
+}
+
+// Point 20 is at the first join, and the limit of 540 m is the clothoids' own length.
+test "a clothoid that's drawn on until it runs out of curvature gives way to a straight" {
+  ends = indexes(0, each(19, 24)) + indexes(78, 100)
+  limits = Limits { ..main_line, min_transition_length: each(200.0, 540.0) }
+  alignment = fit(leaving_out(ends, piers(the_bend())), limits)
+  expect is_as_built(alignment, the_bend()) and has_offsets(alignment)
+  expect has_even_chainages(alignment)
+}
+
+// The survey ends 1,020 m into a curve, and the points in the fit stop 252 m into it.
+fn into_a_curve(transition: F64, radius: F64) -> List<Piece> {
+  northward_line(straight(2180.0) + curve(transition, 1020.0 - transition, radius)[..2])
+}
+
+test "a clothoid that's drawn on until it gets to the minimum radius gives way to an arc" {
+  line = into_a_curve(400.0, each(5000.0, -5000.0))
+  alignment = fit(leaving_out(indexes(77, 100), piers(line)), main_line)
+  expect is_as_built(alignment, line) and has_offsets(alignment)
+}
+
+test "a left-out last point may lie just where a clothoid gets to the minimum radius" {
+  line = northward_line(straight(2800.0) + [(each(399.9995, 400.0, 400.0005), 1.0 / 5000.0)])
+  expect has_offsets(fit(leaving_out(indexes(97, 100), piers(line)), main_line))
+}
+
+test "there's no fit if a clothoid would get to the minimum radius before it's long enough" {
+  points = leaving_out(indexes(77, 100), piers(into_a_curve(400.0, 5000.0)))
+  limits = Limits { ..main_line, min_transition_length: 500.0 }
+  expect fit(points[..81], limits).elements.size == 2
+  expect fit(points, limits) fails :no_fit
+}
+
+test "a clothoid that runs out of curvature before it's long enough carries on" {
+  line = line_of(1.0 / 7000.0, [(2600.0, 1.0 / 7000.0), (600.0, -1.0 / 7000.0)])
+  limits = Limits { ..main_line, min_transition_length: 400.0 }
+  alignment = fit(leaving_out(indexes(90, 100), piers(line)), limits)
+  expect is_as_built(alignment, line) and has_offsets(alignment)
 }
