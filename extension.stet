@@ -8,8 +8,12 @@ import ./limits { Limits, shortest_piece }
 import ./projection { along_circle }
 import ./recovery { max_overshoot }
 
-// A straight or an arc needs one, and a clothoid two or three.
-const max_tries = 20
+// In meters. An end grows by no more than this at a try, or than it has grown already. A clothoid
+// that went at once as far as a distant point seems to be would coil past it.
+const first_stride = 1000.0
+
+// Two or three are enough, except for a point that's many kilometers off.
+const max_tries = 40
 
 // In meters. An end clothoid may be bent this far, so that it can lead into another piece.
 const max_nudge = 5e-5
@@ -22,7 +26,7 @@ pub fn extend(line: [Piece], goal: Goal) -> Fit? {
   var fitted = measure(line, goal), before = 0.0, after = 0.0
   for _ in 0..max_tries {
     (behind, beyond) = try shortfalls_of(fitted)
-    (next_before, next_after) = (max(before + behind, 0.0), max(after + beyond, 0.0))
+    (next_before, next_after) = (grown(before, behind), grown(after, beyond))
     is_covered = fitted.feet.all(foot => foot.overshoot.abs() <= max_overshoot)
     if is_covered and max(before - next_before, after - next_after) <= max_overshoot {
       return fitted
@@ -36,6 +40,10 @@ pub fn extend(line: [Piece], goal: Goal) -> Fit? {
   }
 
   none
+}
+
+fn grown(extra: F64, shortfall: F64) -> F64 {
+  max(extra + min(shortfall, max(extra, first_stride)), 0.0)
 }
 
 // About how far short of the outermost point each end is. It's negative where the line runs past.

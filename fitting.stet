@@ -21,6 +21,9 @@ pub data Goal {
   cuts_last: Bool = true,
   // These points are measured, but have no say in the line's shape.
   strays: Strays = Strays {},
+  // For each point, whether it was left out of the plain fit, or empty if none was. It only bears
+  // on how their feet are found.
+  left_out: [Bool] = [],
 } where max_curvature >= 0.0
 
 // A line, with a foot for each of its goal's points.
@@ -174,7 +177,7 @@ pub fn measure(take line: List<Piece>, goal: Goal) -> Fit {
   require not line.is_empty()
   proved require line.all(piece => piece.is_traceable())
 
-  feet = find_feet(line, goal.points)
+  feet = find_feet(line, goal.points, goal.left_out)
   first = line[0].start
   last = line[line.size - 1].end()
   loss = goal.strays.left_out_of(feet).sum(foot => loss_of(foot.offset, goal.outlier_offset()))

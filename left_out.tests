@@ -174,3 +174,20 @@ test "a clothoid that runs out of curvature before it's long enough carries on" 
   alignment = fit(leaving_out(indexes(90, 100), piers(line)), limits)
   expect is_as_built(alignment, line) and has_offsets(alignment)
 }
+
+// Some of these are past the curve's center, and some are beyond an end of the line.
+test "a left-out point may be mistyped by any distance, and the others are still steered" {
+  var points = leaving_out([20, 50], piers(the_bend(), [20], 0.012))
+  points[50].north += each(-3e6, -9000.0, -2000.0, 0.0, 1000.0, 9000.0, 3e6)
+  points[50].east += each(-9000.0, 5000.0, 9000.0, 30_000.0)
+  Alignment { elements, measurements, beyond_adjustment, .. } = fit(points, main_line)
+  expect elements.size == 5 and beyond_adjustment == [20, 50]
+  expect (measurements[100].chainage - measurements[0].chainage).is_near(3200.0, 0.001)
+  expect steer(points, main_line, 0.02, []).spared == [20]
+}
+
+test "a left-out point may be mistyped far beyond a clothoid that ends the survey" {
+  var points = leaving_out([10], piers(the_bend())[..30])
+  points[10].north += each(3000.0, 3e6)
+  expect fit(points, main_line).beyond_adjustment == [10]
+}

@@ -37,46 +37,63 @@ const abreast = 1e-6
 // Newton's method needs two or three. It would never settle on a point in a gap.
 const max_steps = 12
 
+// Enough to close in by halves on the foot of a point that's many kilometers off.
+const max_left_out_steps = 100
+
 // Each point's search begins at the foot of the one before it, so a line that loops back near
-// itself can't capture the points of its other branch.
-pub fn find_feet(line: [Piece], points: [Position]) -> List<Foot> {
+// itself can't capture the points of its other branch. A point that's marked in `left_out` may lie
+// anywhere, so no search begins at its foot.
+pub fn find_feet(line: [Piece], points: [Position], left_out: [Bool] = []) -> List<Foot> {
   require not line.is_empty()
   proved require line.all(piece => piece.is_traceable())
   claim result.size == points.size
   claim are_feet_of(result, points, line)
 
   var feet = List<Foot>(), piece: Size = 0, trace = line[0].trace(0.0)
-  for point in points {
+  for i, point in points {
     invariant piece < line.size and 0.0 <= trace.distance <= line[piece].length
 
-    var foot = measure(point, line, piece, trace)
-    for _ in 0..max_steps {
-      invariant foot.is_on(line) and foot.piece == piece and identical(foot.trace, trace)
-      invariant foot.measures(point, line[piece].start.position)
+    is_left_out = left_out.get(i) == true
+    var foot = measure(point, line, piece, trace), reach = F64.infinity()
+    for _ in 0..if is_left_out { max_left_out_steps } else { max_steps } {
+      invariant foot.is_on(line) and foot.measures(point, line[foot.piece].start.position)
 
       if foot.overshoot.abs() <= abreast { break }
-      step = along_circle(line[piece].curvature_at(trace.distance), foot.overshoot, foot.offset)
-      (next, distance) = walk(line, piece, trace.distance + step)
-      if next == piece and distance == trace.distance { break }
-      proof can_follow_within(
-        line[next],
-        if next == piece { trace.distance } else { 0.0 },
-        distance,
-      )
-      trace = if next == piece {
-        line[piece].trace_on(trace, distance)
-      } else {
-        line[next].trace(distance)
-      }
+      curvature = line[foot.piece].curvature_at(foot.trace.distance)
+      var step = along_circle(curvature, foot.overshoot, foot.offset)
+      if step.abs() > reach { step = reach * step.sign() }
+      next = step_from(foot, step, point, line) else break
 
-      piece = next
-      foot = measure(point, line, piece, trace)
+      // Far from the line, Newton's method can jump back and forth over the foot.
+      if is_left_out and next.overshoot * foot.overshoot < 0.0 { reach = step.abs() / 2.0 }
+      foot = next
     }
 
+    if not is_left_out { (piece, trace) = (foot.piece, foot.trace) }
     feet.push(foot)
   }
 
   feet
+}
+
+// Moves a point's foot along the line. Returns none if it stays where it is, as at an end.
+fn step_from(foot: Foot, step: F64, point: Position, line: [Piece]) -> Foot? {
+  proved require foot.is_on(line) and line.all(piece => piece.is_traceable())
+  claim if result is some(next) {
+    next.is_on(line) and next.measures(point, line[next.piece].start.position)
+  }
+
+  Foot { piece, trace, .. } = foot
+  (next, distance) = walk(line, piece, trace.distance + step)
+  if next == piece and distance == trace.distance { return none }
+  proof can_follow_within(line[next], if next == piece { trace.distance } else { 0.0 }, distance)
+  moved = if next == piece {
+    line[piece].trace_on(trace, distance)
+  } else {
+    line[next].trace(distance)
+  }
+
+  measure(point, line, next, moved)
 }
 
 fn measure(point: Position, line: [Piece], piece: Size, trace: Trace) -> Foot {

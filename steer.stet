@@ -117,7 +117,7 @@ fn find_steered(
     points.size,
     i => site_of(points[i], plain.measurements[i], max_shift, is_held[i]),
   )
-  find_line(pieces_of(plain.elements), positions_of(points), sites, limits)
+  find_line(pieces_of(plain.elements), positions_of(points), marks_of(points), sites, limits)
 }
 
 fn find_spared(points: [Point], plain: Alignment, steered: Alignment) -> List<Size> {

@@ -36,7 +36,13 @@ const settled = 1e-5
 const watch_spacing = 30.0
 
 // Returns none if it found no line that spares a support.
-pub fn find_line(plain: [Piece], points: [Position], sites: [Site], limits: Limits) -> Fit? {
+pub fn find_line(
+  plain: [Piece],
+  points: [Position],
+  left_out: [Bool],
+  sites: [Site],
+  limits: Limits,
+) -> Fit? {
   require limits.are_valid() and sites.size == points.size
   proved require alternates(plain)
   claim if result is some(found) {
@@ -53,7 +59,15 @@ pub fn find_line(plain: [Piece], points: [Position], sites: [Site], limits: Limi
   if wishes.is_empty() or not plain.all(piece => piece.is_traceable()) { return none }
   (start, end) = ((try plain.first()).start, (try plain.last()).end())
   max_curvature = limits.max_curvature()
-  var goal = Goal { points, from: start.position, to: end.position, limits, max_curvature }
+  var goal = Goal {
+    points,
+    from: start.position,
+    to: end.position,
+    limits,
+    max_curvature,
+    left_out,
+  }
+
   unsteered = measure(plain, goal)
   goal.from = level_with(start, try unsteered.feet.min_by(order_along))
   goal.to = level_with(end, try unsteered.feet.max_by(order_along))

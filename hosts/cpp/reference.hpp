@@ -44,7 +44,9 @@ struct Walker {
 
   void go_to(long double target) {
     double peak = std::max(std::abs(shape.from_curvature), std::abs(shape.to_curvature));
-    int steps = 1 + int(std::abs(target - distance) * (0.5 + 1000 * peak));
+
+    // One step is exact on a straight, where millions would add up their roundings.
+    int steps = peak == 0 ? 1 : 1 + int(std::abs(target - distance) * (0.5 + 1000 * peak));
     long double step = (target - distance) / steps;
     for (int i = 0; i < steps; i++, distance += step) {
       place += (ahead(distance) + 4.0L * ahead(distance + step / 2) + ahead(distance + step)) * (step / 6);
