@@ -7,7 +7,7 @@ part steer
 import ./doubt { find_doubtful, is_doubtful }
 import ./fitting { Fit, keeps_lengths }
 import ./geometry { Piece, Position }
-import ./left_out { recover_without }
+import ./left_out { find_kept, pick, recover_without }
 import ./limits { Limits }
 import ./problem { Problem }
 import ./projection { Foot }
@@ -61,6 +61,15 @@ export fn fit(points: [Point], limits: Limits) -> Alignment fails Problem {
     measures_from(result, points, recover(positions_of(points), limits).feet)
   }
 
+  // Otherwise the other points' offsets are those from a line of their own, to 0.1 mm.
+  claim if succeeds and points.any(point => point.left_out) {
+    others = find_kept(marks_of(points))
+    feet = recover(pick(positions_of(points), others), limits).feet
+    every at, i in others {
+      (result.measurements[i].offset - feet[at].offset).abs() <= 0.0001
+    }
+  }
+
   // An element is marked doubtful just when the rule says so, in order and with no repeats.
   claim if succeeds {
     are_rising_indexes(result.doubtful, result.elements.size)
@@ -84,7 +93,7 @@ export fn fit(points: [Point], limits: Limits) -> Alignment fails Problem {
   claim if fails :bad_limits { not are_lengths(limits) }
   claim if fails :bad_coordinate(i) { i < points.size and not has_place(points[i]) }
   claim if fails :bad_adjustment(i) { i < points.size and not has_adjustments(points[i]) }
-  claim if fails :doubles_back(i) { i < points.size }
+  claim if fails :doubles_back(i) { i < points.size and not points[i].left_out }
   claim if fails :lone_end(i) {
     i < points.size and i == if first_is_out { 0 } else { points.size - 1 }
   }

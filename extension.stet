@@ -2,11 +2,11 @@
 
 import math { pi }
 import ./fitting { Fit, Goal, follow, measure }
-import ./geometry { Kind, Piece, Pose }
+import ./geometry { Kind, Piece, Pose, alternates }
 import ./least_squares { Triangle }
 import ./limits { Limits, shortest_piece }
-import ./projection { along_circle }
-import ./recovery { max_overshoot }
+import ./projection { along_circle, are_feet_of }
+import ./recovery { is_finished, is_finished_line, max_overshoot }
 
 // In meters. An end grows by no more than this at a try, or than it has grown already. A clothoid
 // that went at once as far as a distant point seems to be would coil past it.
@@ -20,11 +20,15 @@ const max_nudge = 5e-5
 
 // The line has a foot for each of the goal's points, and runs on no further than that takes.
 pub fn extend(line: [Piece], goal: Goal) -> Fit? {
-  require not line.is_empty()
-  proved require line.all(piece => piece.is_traceable())
+  proved require goal.max_curvature == goal.limits.max_curvature()
+  proved require is_finished_line(line, goal.limits)
+  claim if result is some(found) { is_finished(found, goal.points, goal.limits) }
 
   var fitted = measure(line, goal), before = 0.0, after = 0.0
   for _ in 0..max_tries {
+    invariant are_feet_of(fitted.feet, goal.points, fitted.line)
+    invariant is_finished_line(fitted.line, goal.limits)
+
     (behind, beyond) = try shortfalls_of(fitted)
     (next_before, next_after) = (grown(before, behind), grown(after, beyond))
     is_covered = fitted.feet.all(foot => foot.overshoot.abs() <= max_overshoot)
@@ -37,9 +41,14 @@ pub fn extend(line: [Piece], goal: Goal) -> Fit? {
     // A step that changes nothing lays the pieces end to end.
     longer = try lengthened(line, before, after, goal.limits)
     fitted = try follow(longer, List.filled(longer.size, Triangle {}), goal)
+    if fitted.line.any(is_flat_clothoid) { return none }
   }
 
   none
+}
+
+fn is_flat_clothoid(piece: Piece) -> Bool {
+  piece.kind == :clothoid and piece.start.curvature == piece.end_curvature
 }
 
 fn grown(extra: F64, shortfall: F64) -> F64 {
@@ -66,6 +75,9 @@ fn shortfalls_of(fitted: Fit) -> (F64, F64)? {
 
 // The line with this many meters more at each end. The pieces may miss each other by a rounding.
 fn lengthened(line: [Piece], before: F64, after: F64, limits: Limits) -> List<Piece>? {
+  proved require not line.is_empty() and alternates(line)
+  claim if result is some(drawn) { not drawn.is_empty() and alternates(drawn) }
+
   longer = try drawn_on(line, after, limits)
   if before == 0.0 { return longer }
   turned_round(try drawn_on(try turned_round(longer, pi), before, limits), -pi)
@@ -73,6 +85,9 @@ fn lengthened(line: [Piece], before: F64, after: F64, limits: Limits) -> List<Pi
 
 // The same line, from its other end. A half turn one way is undone by one the other way.
 fn turned_round(line: [Piece], half_turn: F64) -> List<Piece>? {
+  proved require alternates(line)
+  claim if result is some(turned) { turned.size == line.size and alternates(turned) }
+
   if not line.all(piece => piece.is_traceable()) { return none }
   line.reversed().map(piece => {
     Pose { position, heading, curvature } = piece.end()
@@ -86,6 +101,9 @@ fn turned_round(line: [Piece], half_turn: F64) -> List<Piece>? {
 // The line with this many meters more at its end. A clothoid there gives way to a straight where it
 // runs out of curvature, or to an arc where it gets to the limit, if it's long enough by then.
 fn drawn_on(line: [Piece], extra: F64, limits: Limits) -> List<Piece>? {
+  proved require alternates(line)
+  claim if result is some(drawn) { drawn.size >= line.size and alternates(drawn) }
+
   if extra == 0.0 { return line }
   last = try line.last()
   (earlier, length) = (line[..line.size - 1], last.length + extra)

@@ -53,10 +53,14 @@ pub fn recover(points: [Position], limits: Limits) -> Fit fails Problem {
 pub spec fn is_finished(fitted: Fit, points: [Position], limits: Limits) -> Bool {
   are_feet_of(fitted.feet, points, fitted.line)
     and (every foot in fitted.feet { foot.overshoot.abs() <= max_overshoot })
-    and is_sound(fitted.line, limits.max_curvature())
-    and keeps_lengths(fitted.line, limits)
-    and alternates(fitted.line)
-    and just_clothoids_ease(fitted.line)
+    and is_finished_line(fitted.line, limits)
+}
+
+pub spec fn is_finished_line(line: [Piece], limits: Limits) -> Bool {
+  is_sound(line, limits.max_curvature())
+    and keeps_lengths(line, limits)
+    and alternates(line)
+    and just_clothoids_ease(line)
 }
 
 spec fn just_clothoids_ease(line: [Piece]) -> Bool {
