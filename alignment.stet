@@ -117,6 +117,22 @@ export fn fit(points: [Point], limits: Limits) -> Alignment fails Problem {
   }
 }
 
+// The other points' offsets are those that they'd have if the left-out ones weren't in the survey.
+pub proof fn left_out_points_never_pull(points: [Point], others: [Point], limits: Limits) {
+  spec kept = find_kept(marks_of(points))
+
+  require points.any(point => point.left_out)
+  require others.size == kept.size and every at, i in kept { identical(others[at], points[i]) }
+  require fit(points, limits) succeeds and fit(others, limits) succeeds
+
+  claim every at, i in kept {
+    offset = fit(points, limits).measurements[i].offset
+    (offset - fit(others, limits).measurements[at].offset).abs() <= 0.0001
+  }
+
+  prove identical(positions_of(others), pick(positions_of(points), kept))
+}
+
 // All of the answer for a line, but for what's doubtful.
 fn alignment_of(fitted: Fit, points: [Point], limits: Limits) -> Alignment {
   proved require limits.are_valid() and is_finished(fitted, positions_of(points), limits)
