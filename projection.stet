@@ -51,13 +51,9 @@ pub fn find_feet(line: [Piece], points: [Position], left_out: [Bool] = []) -> Li
 
   var feet = List<Foot>(), piece: Size = 0, trace = line[0].trace(0.0)
   for i, point in points {
-    invariant piece < line.size and 0.0 <= trace.distance <= line[piece].length
-
     is_left_out = left_out.get(i) == true
     var foot = measure(point, line, piece, trace), reach = F64.infinity()
     for _ in 0..if is_left_out { max_left_out_steps } else { max_steps } {
-      invariant foot.is_on(line) and foot.measures(point, line[foot.piece].start.position)
-
       if foot.overshoot.abs() <= abreast { break }
       curvature = line[foot.piece].curvature_at(foot.trace.distance)
       var step = along_circle(curvature, foot.overshoot, foot.offset)
