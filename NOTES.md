@@ -26,7 +26,7 @@
 - The first and last elements have no least length, since the survey may really stop just inside one. So a fault near an end can pass for a curve, and README.md asks for a margin of 100 m.
 - Chainage is zero abreast of the first point, and the line ends abreast of the last, or of the outermost ones if the points there are out of order. Where the limits hold the line far from its points, it may run a little past them: the first and last elements still reach a point, and the last ends within 1 km of one.
 - A curve that was built tighter or shorter than the limits is fitted at the limits, and isn't refused. If that moves it by tens of meters, the straights beside it turn too.
-- The fit is least squares for offsets up to a quarter of `wander`. A point that's further off pulls no harder. A first or last point that's over 0.1 m off the course of those next to it, when they agree, doesn't pull at all. It's still measured and listed.
+- The fit is least squares for offsets up to a quarter of `wander`. A point that's further off pulls no harder. A first or last point of those in the fit that's over 0.1 m off the course of those next to it, when they agree, doesn't pull at all. It's still measured and listed.
 - Repeated points, and points that are out of order by less than 10 m, are measured where they lie. In a survey under 30 m long, a smaller step back may be refused. A turn of more than a right angle between chords is refused as `doubles_back`.
 - Bad limits, coordinates and adjustments are refused before `lone_end`, and it comes before `doubles_back` and `no_fit`. If both ends are too far out, it names the first.
 - `no_fit` means that no line within the limits was found abreast of every point. It's also the answer if one element would turn more than about 16 full circles.

@@ -1,6 +1,6 @@
 # alignment
 
-A library for C++ that recovers a railway's curves from points surveyed along its centerline. It divides them into straights, arcs and clothoids, and fits those as one unbroken line within your design limits. It gives each point's chainage, offset and correction, and lists the supports that can't be adjusted that far. It also marks the elements that may be wrong. A second call steers the line a little, so that fewer supports are listed.
+A library for C++ that recovers a railway's curves from points surveyed along its centerline. It divides them into straights, arcs and clothoids, and fits those as one unbroken line within your design limits. It gives each point's chainage, offset and correction, and lists the supports that can't be adjusted that far. It also marks the elements that may be wrong, and lets you leave shifted piers out of the fit. A second call steers the line a little, so that fewer supports are listed.
 
 ## Try it
 You need Stet, make and a C++20 compiler.
@@ -55,7 +55,7 @@ int main() {
 - Give a point that isn't at a support infinite adjustments.
 - `wander` is how far the track may stray from its design. A bend that moves the line by less is a fault to correct. A larger one may be given elements of its own, and from about four times that size it nearly always is, if the limits on length leave room for them. So pass the line's real limits, and look over the elements.
 - Survey at least 100 m and four points past the stretch that you'll correct. Near an end, an element can't be told from a fault. So sound points there may get large corrections, and a shifted pier may get too small a one.
-- In a survey of five points or more, an end point is too far out when it's over 50 m from the next point, and that's also over three times the longest of the three steps that follow inward. The survey is refused as `lone_end`, with that point's index. Mend the point if it's mistyped. If it's a true shot beyond a gap, leave it out or survey the gap.
+- In a survey of five points or more, an end point is too far out when it's over 50 m from the next point, and that's also over three times the longest of the three steps that follow inward. The survey is refused as `lone_end`, with that point's index. Mend the point if it's mistyped. If it's a true shot beyond a gap, delete it or survey the gap. Marking it `left_out` isn't enough, since this rule goes by all the points.
 
 A 10 km line takes about 0.1 s, and 110 km with 175,000 points takes 3 s. 1.3 million points take 25 s and 360 MB.
 
@@ -66,11 +66,41 @@ Shifted piers or several bad points in a row can pass for a curve, and a long ga
 
 Adjustments play no part in this, and the list changes no other result. The small caller ends its report with a line for each, such as `element 2 from 955.600 m to 1155.600 m`.
 
-**Don't move track on or beside a doubtful element until you've checked it.** Compare it with the design drawings, and survey that stretch again, filling any gap. If the drawings have no such element, look there for shifted piers or bad points, even if no support is listed.
+**Don't move track on or beside a doubtful element until you've checked it.** Compare it with the design drawings, and survey that stretch again, filling any gap. If the drawings have no such element, look there for shifted piers or bad points, even if no support is listed, and leave them out of the fit.
 
 Track that was built at its limits, or has really moved, is marked too. So if the element agrees with the drawings and the new points with the old, its corrections stand.
 
 An empty list is no guarantee, since a wrong line can have long elements and stay near its points. A survey with a gap of over 500 m is best fitted in two parts.
+
+## Leave points out
+When you've checked a doubtful element and found shifted piers, mark their points `left_out` and fit again. The line then takes its shape from the other points alone, and the marked ones get their corrections from it.
+
+```cpp
+// The drawings have one arc here, and piers 40 to 48 have moved.
+for (size_t i = 40; i <= 48; i++) points[i].left_out = true;
+auto line = railway::fit(points, limits);
+```
+
+For the small caller, add `,out` to a point's line. Any other fifth field is an error.
+
+    sed '31s/$/,out/; 59,60s/$/,out/' hosts/cpp/viaduct.csv | dist/realign 5500 300 200 0.02
+
+That leaves out the viaduct's three shifted piers. The radius comes back as 7000.0 m, and the report has:
+
+    point 27 at 864.000 m needs 17.3 mm to the left, and has 10.0
+    point 55 at 1760.000 m needs 26.2 mm to the right, and has 10.0
+    point 56 at 1792.000 m needs 14.7 mm to the right, and has 10.0
+
+- A left-out point keeps its index, and is checked, measured and listed like any other. It counts toward a long run too, so its element may stay doubtful.
+- The other points decide whether the survey doubles back, and it takes two different ones to make a line.
+- `steer` starts from this fit, and then treats a left-out point like any other.
+- The mark is off unless you set it. In C, which has no defaults, give each `alignment_Point` an initializer or set the field.
+
+**A long stretch of left-out points is a gap in the survey, as far as the fit can tell.** A gap can mislead the fit, and the corrections in it are only as good as the line across it. So leave out just the points that you've found to be wrong, and keep each stretch well under 500 m.
+
+**At an end of the survey, it's worse than a gap.** The line is only drawn on to reach the left-out points, so it can't know of a join among them or just before them, and 150 m on it may be out by a meter. So keep the margin of 100 m and four points in the fit, beyond the last one that you leave out. If a clothoid can't be drawn on that far within your limits, the survey is refused as `no_fit`.
+
+Mend a point that's badly mistyped, if you can. If it lands beyond an end, the line is drawn on to reach it too, and if that's the start, every chainage grows. One that's 10 km or more out may be refused as `no_fit`, as 6 of 4,000 mistyped points were in trials.
 
 ## Steer the line
 A listed support means heavy work, and a line a few millimeters away may be within its reach. `steer` looks for one. Give the small caller `max_shift` in meters, and then the indexes of any points to hold:
@@ -128,6 +158,10 @@ For every line that's returned, plain or steered:
 - Of any two elements that meet, exactly one is a clothoid.
 - Each measurement is worked out from its own point and that point's foot. That the foot is traced truly is only tested.
 
+For every plain fit:
+- With points left out, the other points' offsets are within 0.1 mm of those that they get when the left-out ones are deleted, if that survey isn't refused. The library compares them on every call, and refuses the survey as `no_fit` otherwise, so the proof is that no line gets by that check. That a line is found is only tested.
+- With none left out, the measurements come straight from the fit of all the points, and nothing is drawn on.
+
 For every steered answer, beside the plain fit of the same points and limits:
 - No support is listed unless the plain fit lists it. `spared` is exactly the difference, in order and with no repeats.
 - No shift is over `max_shift`, or over 1 mm at a held point. That's at the points, and says nothing of the line between them.
@@ -138,7 +172,7 @@ The search measures each line that it finds, and passes over one that shifts too
 
 For every call:
 - The library never panics, whatever numbers it's given. That doesn't cover running out of memory, when railway.hpp throws and the process carries on. That a call always ends isn't proved.
-- `fit` always refuses a bad limit, coordinate or adjustment, and only blames one that is bad. The index in a refusal is that of a point that you gave.
+- `fit` always refuses a bad limit, coordinate or adjustment, and only blames one that is bad. The index in a refusal is that of a point that you gave, and `doubles_back` never names a left-out one.
 - Otherwise it refuses a survey as `lone_end` exactly when an end point is too far out. The refusal names that point, or the first if both are.
 - `steer` refuses a bad `max_shift` as `bad_limits`, and otherwise a bad held index as `bad_hold`. With neither, it refuses just what `fit` does, and in the same way.
 
@@ -158,7 +192,9 @@ The search is local, so it isn't sure to find the best line, and `doubtful` does
 
 hosts/cpp/steering_tests.cpp checks steered lines with the same geometry, on awkward surveys too. It checks that an end which was abreast of a point stays so, that a long viaduct takes under a minute, and a sample of each kind of trial in the table above.
 
-The Stet tests check when a survey has too few points or doubles back, and what `wander` does. test/hosts.sh checks the small caller. Nothing in C++ is proved.
+hosts/cpp/left_out_tests.cpp compares surveys that have points left out with the same ones after deleting them, refusals included. It checks that shifted piers get their true corrections to 5 mm, that the line ends abreast of left-out points, and that a badly mistyped one doesn't stop steering.
+
+The Stet tests check when a survey has too few points or doubles back, what `wander` does, and how each kind of element is drawn on. test/hosts.sh checks the small caller. Nothing in C++ is proved.
 
 ## How it works
 | File | Its job |
@@ -166,6 +202,7 @@ The Stet tests check when a survey has too few points or doubles back, and what 
 | alignment.stet, report.stet | The exported `fit`, its claims and its results |
 | steer.stet | The exported `steer`, its claims and its results |
 | doubt.stet | Marks the doubtful elements |
+| left_out.stet, extension.stet | Fit the points that aren't left out, and draw the line on to reach the rest |
 | recovery.stet | Runs the next five steps |
 | stations.stet | Thins the points to chords of about 10 m |
 | strays.stet | Sets aside a bad first or last point, and finds one that's too far out |
