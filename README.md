@@ -148,19 +148,21 @@ Where we looked into a miss on those slight curves, the known line had a join hu
 Steering 110 km with 200 supports listed takes about 2 s, or about 15 s if it has 170 curves. 1.3 million points with 180 listed take 32 s and 750 MB. The time grows with the number listed: 11 km with 750 fasteners listed takes 2 s, and 110 km with 12,000 takes over 2 minutes. With thousands listed, the search tries fewer of the choices.
 
 ## What's proved
+These rules say that an answer keeps your limits and agrees with itself. **They don't say that a line is found, or that it's the one that was built, or even near your points.** That's only tested, and REVIEWS.md has surveys where it fails. It's also only tested that the chainages and offsets are true distances along the line and to its right.
+
 For every line that's returned, plain or steered:
 - Each element starts with exactly the position, heading, curvature and chainage that the one before it ends with.
 - At both ends of each element, the curvature is at most one over the minimum radius.
 - Each point's chainage lies in the element that it names, and in no other.
 - A support is listed exactly when its correction is more than its adjustment on that side. The list holds only points' indexes, in order and with no repeats.
-- In the plain fit, an element is in `doubtful` exactly when the rule above says so, going by the lengths, chainages and offsets that are returned. The list holds only elements' indexes, in order and with no repeats. That a tiny `wander` counts as 0.1 mm is only tested.
+- In the plain fit, an element is in `doubtful` exactly when the rule above says so, going by the lengths, chainages and offsets that are returned. The list holds only elements' indexes, in order and with no repeats. That a long run goes by the `wander` that you gave, or by 0.1 mm if that's more, is only tested.
 - Each element's kind agrees with its curvatures. None is under 1 mm, and all but the first and last keep the limits on length.
 - Of any two elements that meet, exactly one is a clothoid.
-- Each measurement is worked out from its own point and that point's foot. That the foot is traced truly is only tested.
+- Each point has a measurement of its own, in the order given. Its chainage and offset are taken at one place on the line, and its correction is the opposite of its offset.
 
 For every plain fit:
-- With points left out, the other points' offsets are within 0.1 mm of those that they get when the left-out ones are deleted, if that survey isn't refused. The library compares them on every call, and refuses the survey as `no_fit` otherwise, so the proof is that no line gets by that check. That a line is found is only tested.
-- With none left out, the measurements come straight from the fit of all the points, and nothing is drawn on.
+- Leaving points out gives the other points the same offsets as deleting them would, to 0.1 mm, if neither survey is refused. Their chainages may differ. This rule is checked on every call: the library compares the offsets, and refuses the survey as `no_fit` if they disagree.
+- With no point left out, the answer comes straight from the fit of all the points. That it's the same as in earlier versions isn't proved.
 
 For every steered answer, beside the plain fit of the same points and limits:
 - No support is listed unless the plain fit lists it. `spared` is exactly the difference, in order and with no repeats.
@@ -173,10 +175,10 @@ The search measures each line that it finds, and passes over one that shifts too
 For every call:
 - The library never panics, whatever numbers it's given. That doesn't cover running out of memory, when railway.hpp throws and the process carries on. That a call always ends isn't proved.
 - `fit` always refuses a bad limit, coordinate or adjustment, and only blames one that is bad. The index in a refusal is that of a point that you gave, and `doubles_back` never names a left-out one.
-- Otherwise it refuses a survey as `lone_end` exactly when an end point is too far out. The refusal names that point, or the first if both are.
+- If none of those is bad, it refuses a survey as `lone_end` exactly when an end point is too far out. The refusal names that point, or the first if both are.
 - `steer` refuses a bad `max_shift` as `bad_limits`, and otherwise a bad held index as `bad_hold`. With neither, it refuses just what `fit` does, and in the same way.
 
-One more rule is checked on every call: each point is within 1 mm of being abreast of its foot. A line that fails that is fitted again, or refused as `no_fit`, and a steered one is passed over.
+One more rule is checked on every call: each point is abreast of the place on the line where it's measured, to 1 mm. A line that fails that is fitted again, or refused as `no_fit`, and a steered one is passed over.
 
 ## What's only tested
 hosts/cpp/tests.cpp checks these on random railways, with geometry of its own:
