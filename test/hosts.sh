@@ -144,3 +144,16 @@ expect_refusal "each limit has to be finite and above zero" '0,0,1,1\n5,5,1,1\n'
 expect_refusal "no line that keeps the limits was found along the points" \
   '0,0,1,1\n1e300,0,1,1\n' 5500
 expect_refusal "7km isn't a number" '' 7km
+
+# Takes the line that the error has to name, and reads a survey that has a zero byte there.
+expect_zero_byte() {
+  status=0
+  dist/realign 5500 300 200 0.02 > dist/report.txt 2> dist/error.txt || status=$?
+  test "$status" = 1 || { echo "a zero byte in line $1 got status $status"; exit 1; }
+  test ! -s dist/report.txt
+  test "$(cat dist/error.txt)" = "realign: line $1 has a zero byte"
+}
+
+sed '58{N;N;s/\n/\x00/g}' hosts/cpp/viaduct.csv | expect_zero_byte 58
+sed '58s/$/\x00/' hosts/cpp/viaduct.csv | expect_zero_byte 58
+sed '3{N;s/\n/\x00/}' hosts/cpp/viaduct.csv | expect_zero_byte 3
