@@ -157,3 +157,29 @@ expect_zero_byte() {
 sed '58{N;N;s/\n/\x00/g}' hosts/cpp/viaduct.csv | expect_zero_byte 58
 sed '58s/$/\x00/' hosts/cpp/viaduct.csv | expect_zero_byte 58
 sed '3{N;s/\n/\x00/}' hosts/cpp/viaduct.csv | expect_zero_byte 3
+
+# Whichever byte of a survey is damaged, no point goes missing without an error. A zero byte is always
+# one. Other damage to a comment's newline, or a # at a line's start, just reads as a comment.
+survey='# piers\n0,0,1,1\n\n32,0,1,1 \r\n64,0,1,1,out\n96,0,1,1\n128,0,1,1'
+printf "$survey" > dist/sound.csv
+
+# Takes an offset, what to write there, and how many bytes that replaces.
+damaged() {
+  head -c "$1" dist/sound.csv
+  printf "$2"
+  tail -c "+$(($1 + $3 + 1))" dist/sound.csv
+}
+
+for at in $(seq 0 "$(wc -c < dist/sound.csv)"); do
+  line=$(($(head -c "$at" dist/sound.csv | wc -l) + 1))
+  for replaced in 0 1; do
+    damaged "$at" '\0' "$replaced" | expect_zero_byte "$line"
+    { damaged "$at" '\0' "$replaced"; printf '\n\0\n'; } | expect_zero_byte "$line"
+    test "$line" != 1 || continue
+    for byte in '\r' '\n' '\f' '\032' '\377' ' ' ,; do
+      damaged "$at" "$byte" "$replaced" > dist/damaged.csv
+      dist/realign 5500 300 200 0.02 < dist/damaged.csv > dist/report.txt 2> dist/error.txt || continue
+      test "$(grep -c '^ *[0-9]* *[0-9]* *[0-9.]* *-*[0-9.][0-9.]*$' dist/report.txt)" = 5
+    done
+  done
+done
