@@ -40,6 +40,10 @@ std::vector<railway::Point> read_points() {
   std::vector<railway::Point> points;
   std::string line;
   for (size_t number = 1; std::getline(std::cin, line); number++) {
+    // It may stand where a newline was, and sscanf wouldn't see the points after it.
+    if (line.find('\0') != std::string::npos) {
+      throw std::runtime_error("line " + std::to_string(number) + " has a zero byte");
+    }
     if (line.find_first_not_of(" \t\r") == std::string::npos || line[0] == '#') continue;
     railway::Point point;
     char extra;
