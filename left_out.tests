@@ -116,6 +116,54 @@ test "whether an end is too far out goes by all the points, left out or not" {
     and i == end
 }
 
+// Each is an index, and the meters that are added to that point's north.
+fn mistyping(slips: [(Size, F64)], take points: List<Point>) -> List<Point> {
+  for (i, meters) in slips { points[i].north += meters }
+  points
+}
+
+test "a mistyped point beside a left-out end is refused" {
+  part = leaving_out([0], mistyping([(1, -1000.0)], piers(the_bend())[25..]))
+  (points, end): (List<Point>, Size) = each(
+    (part, 1),
+    (part.reversed(), 74),
+    (leaving_out([0, 1], mistyping([(2, -1000.0)], piers(the_bend()))), 2),
+  )
+  expect fit(points, main_line) fails :lone_end(i) and i == end
+  expect steer(points, main_line, 0.02, []) fails :lone_end(i) and i == end
+}
+
+test "an end of the whole survey is blamed before one beside a left-out end" {
+  points = leaving_out([0], mistyping([(1, -1000.0)], piers(the_bend())))
+  expect fit(mistyping([(100, 1000.0)], points), main_line) fails :lone_end(100)
+  expect fit(leaving_out([100], mistyping([(99, 1000.0)], points)), main_line) fails :lone_end(1)
+}
+
+test "a point isn't blamed for a gap that left-out points make" {
+  marked: List<Size> = each([1, 2, 3], [0, 2, 3, 4])
+  alignment = fit(leaving_out(marked, piers(the_bend())), main_line)
+  expect is_as_built(alignment, the_bend()) and alignment.beyond_adjustment.is_empty()
+}
+
+fn after_a_left_out_point(norths: [F64]) -> List<Point> {
+  List.filled_by(norths.size, i => Point {
+    north: norths[i],
+    east: 0.0,
+    adjustment_left: 0.01,
+    adjustment_right: 0.01,
+    left_out: i == 0,
+  })
+}
+
+test "beside a left-out end, it takes a step of over 50 m and five points to be too far out" {
+  too_far = after_a_left_out_point([-20.0, 0.0, 51.0, 61.0, 71.0, 81.0])
+  expect fit(too_far, main_line) fails :lone_end(1)
+
+  norths: List<F64> = each([-20.0, 0.0, 50.0, 60.0, 70.0, 80.0], [-20.0, 0.0, 51.0, 61.0, 71.0])
+  elements = fit(after_a_left_out_point(norths), main_line).elements
+  expect elements.map(element => element.kind) == [:straight]
+}
+
 fn has_even_chainages(alignment: Alignment) -> Bool {
   indexes(0, 100).all(i => alignment.measurements[i].chainage.is_near(32.0 * F64(i), 0.001))
 }
