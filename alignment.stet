@@ -84,9 +84,8 @@ export fn fit(points: [Point], limits: Limits) -> Alignment fails Problem {
   claim if succeeds { is_valid }
 
   // An end point that's too far out is always refused, unless the input is bad in those ways too.
-  spec first_is_out = is_too_far_out(points, 0, 1)
-  spec last_is_out = is_too_far_out(points, points.size - 1, -1)
-  claim (fails :lone_end(_)) == (is_valid and (first_is_out or last_is_out))
+  spec lone_end = end_to_blame(points)
+  claim (fails :lone_end(_)) == (is_valid and lone_end is not none)
 
   // A refusal that blames the input is right to, and its index is of a point that was given.
   claim never fails :bad_hold
@@ -94,9 +93,7 @@ export fn fit(points: [Point], limits: Limits) -> Alignment fails Problem {
   claim if fails :bad_coordinate(i) { i < points.size and not has_place(points[i]) }
   claim if fails :bad_adjustment(i) { i < points.size and not has_adjustments(points[i]) }
   claim if fails :doubles_back(i) { i < points.size and not points[i].left_out }
-  claim if fails :lone_end(i) {
-    i < points.size and i == if first_is_out { 0 } else { points.size - 1 }
-  }
+  claim if fails :lone_end(i) { i < points.size and lone_end == i }
 
   if not limits.are_valid() { fail :bad_limits }
   for i, point in points {
@@ -108,7 +105,7 @@ export fn fit(points: [Point], limits: Limits) -> Alignment fails Problem {
 
   positions = positions_of(points)
   if find_lone_end(positions) is some(i) { fail :lone_end(i) }
-  prove not first_is_out and not last_is_out
+  prove lone_end is none
 
   alignment = alignment_of(recover_without(marks_of(points), positions, limits), points, limits)
   Alignment {
@@ -263,11 +260,26 @@ spec fn has_adjustments(point: Point) -> Bool {
   point.adjustment_left >= 0.0 and point.adjustment_right >= 0.0
 }
 
+// The ends of the whole survey come first, and then those of the points that aren't left out.
+spec fn end_to_blame(points: [Point]) -> Int? {
+  if end_too_far_out(points, 0, points.size - 1) is some(end) { return end }
+
+  first = try points.find_where(point => not point.left_out)
+  last = try points.find_last_where(point => not point.left_out)
+  end_too_far_out(points, first, last)
+}
+
+// Of the part of the survey from `first` to `last`.
+spec fn end_too_far_out(points: [Point], first: Int, last: Int) -> Int? {
+  if last - first + 1 < 5 { return none }
+  if is_too_far_out(points, first, 1) { return first }
+  if is_too_far_out(points, last, -1) { return last }
+  none
+}
+
 // `inward` is 1 at the first point, and -1 at the last.
 spec fn is_too_far_out(points: [Point], end: Int, inward: Int) -> Bool {
-  if points.size < 5 or not (0 <= end < points.size and 0 <= end + 4 * inward < points.size) {
-    return false
-  }
+  if not (0 <= end < points.size and 0 <= end + 4 * inward < points.size) { return false }
 
   gap = distance(points[end], points[end + inward])
   gap > 50.0

@@ -104,6 +104,20 @@ void mistyped_points_are_left_out(Dice &dice) {
   CHECK(checked_steer(points, high_speed, checked_fit(points, high_speed), 0.003).beyond_adjustment.empty());
 }
 
+// Up to five points are left out at each end, and the outermost of the others is out by 200 m or more.
+void a_mistyped_point_beside_a_left_out_end(Dice &dice) {
+  auto points = sample_of(random_line(dice, 1), dice.between(8, 33), false, dice).points;
+  size_t first = 1 + dice.bits() % 5, last = points.size() - 2 - dice.bits() % 5;
+  for (size_t i = 0; i < points.size(); i++) points[i].left_out = i < first || i > last;
+  size_t bad = dice.chance(0.5) ? first : last;
+  double size = 200 * std::pow(10, dice.between(0, 4)), heading = dice.between(0, 2 * M_PI);
+  points[bad].north += size * std::cos(heading);
+  points[bad].east += size * std::sin(heading);
+
+  auto refused = outcome_of(points, high_speed).refused;
+  CHECK(refused && refused->kind == alignment_Problem_lone_end && refused->point == bad);
+}
+
 // It may be refused, but any answer has to keep the rules.
 void points_are_left_out_of_nonsense(Dice &dice) {
   auto [points, limits] = drunkards_walk(dice);
@@ -120,6 +134,7 @@ int main() {
   RUN(shifted_piers_get_true_corrections, 40);
   RUN(long_ends_are_left_out, 100);
   RUN(mistyped_points_are_left_out, 100);
+  RUN(a_mistyped_point_beside_a_left_out_end, 100);
   RUN(points_are_left_out_of_nonsense, 300);
   return failures > 0;
 }

@@ -142,8 +142,8 @@ inline std::vector<size_t> doubtful_of(const railway::Alignment &alignment, cons
   return {found.begin(), found.end()};
 }
 
-// The end point that's too far out, if there's one.
-inline std::optional<size_t> lone_end_of(std::vector<railway::Point> points) {
+// The end point that's too far out, if there's one, going by all of these points.
+inline std::optional<size_t> end_too_far_out(std::vector<railway::Point> points) {
   if (points.size() < 5) return {};
   for (size_t end : {size_t(0), points.size() - 1}) {
     auto step = [&](size_t i) {
@@ -152,6 +152,16 @@ inline std::optional<size_t> lone_end_of(std::vector<railway::Point> points) {
     if (step(0) > 50 && step(0) > 3 * std::max({step(1), step(2), step(3)})) return end;
     std::ranges::reverse(points);
   }
+  return {};
+}
+
+// The same for a survey. If its own ends pass, the left-out points at each end are cut off.
+inline std::optional<size_t> lone_end_of(std::vector<railway::Point> points) {
+  if (auto end = end_too_far_out(points)) return end;
+  while (!points.empty() && points.back().left_out) points.pop_back();
+  size_t cut = 0;
+  while (cut < points.size() && points[cut].left_out) cut++;
+  if (auto end = end_too_far_out({points.begin() + cut, points.end()})) return cut + *end;
   return {};
 }
 
