@@ -1,7 +1,7 @@
 # Notes
 
 ## Open questions about the spec
-- Should `lone_end` go by the points that aren't left out? The ticket on leaving points out doesn't name rule 7, so it still goes by all the points. An end point that's too far out is refused even if it's left out. And a point isn't blamed for a gap that left-out points make, or for being the first or last of the others, though it would be if they were deleted.
+None.
 
 ## Rules that must always hold
 1. The line has no break: position, heading and curvature agree at every join.
@@ -10,13 +10,14 @@
 4. Every support that needs more than its available adjustment is listed, and no other is.
 5. Moving a point by its correction puts it on the line, at the distance that's reported for it.
 6. I get the curves that were built. A bad point, a shifted pier or track that wanders comes back as a correction, and not as an extra curve.
-7. An end point that's too far out is always refused, and no other point is blamed as one.
+7. An end point that's too far out, by either of README.md's tests, is always refused, and no other point is blamed as one.
 8. An element of the plain fit is marked doubtful exactly when README.md's rule says so. A steered line has the plain fit's list.
 9. Steering never lists a support that the plain fit doesn't, and `spared` is exactly the difference.
 10. The line never shifts further than I allowed, at a held point or any other.
 11. A steered line is unbroken, keeps my limits, and lists exactly the supports that can't reach it.
 12. A left-out point never pulls the plain fit. The other points' offsets are those that they'd have if it weren't in the survey, to 0.1 mm.
 13. With no point left out, every answer is exactly as it was before points could be left out.
+14. The small caller never drops a point without an error.
 
 ## Other rules
 - There are three design limits: the minimum radius, a shortest transition, and a shortest arc or straight. Joins are exact, so the caller passes no tolerance.
@@ -28,7 +29,7 @@
 - A curve that was built tighter or shorter than the limits is fitted at the limits, and isn't refused. If that moves it by tens of meters, the straights beside it turn too.
 - The fit is least squares for offsets up to a quarter of `wander`. A point that's further off pulls no harder. A first or last point of those in the fit that's over 0.1 m off the course of those next to it, when they agree, doesn't pull at all. It's still measured and listed.
 - Repeated points, and points that are out of order by less than 10 m, are measured where they lie. In a survey under 30 m long, a smaller step back may be refused. A turn of more than a right angle between chords is refused as `doubles_back`.
-- Bad limits, coordinates and adjustments are refused before `lone_end`, and it comes before `doubles_back` and `no_fit`. If both ends are too far out, it names the first.
+- Bad limits, coordinates and adjustments are refused before `lone_end`, and it comes before `doubles_back` and `no_fit`. If several ends are too far out, it names an end of the whole survey before one beside a left-out end, and otherwise the first.
 - `no_fit` means that no line within the limits was found abreast of every point. It's also the answer if one element would turn more than about 16 full circles.
 - A `wander` under 0.1 mm counts as 0.1 mm, and one over 10,000 km as that, both in the fit and in finding a long run.
 - No element is shorter than 1 mm, whatever the limits say. Whether one is doubtful goes by the limits as they were given.

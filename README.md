@@ -57,7 +57,9 @@ int main() {
 - Give a point that isn't at a support infinite adjustments.
 - `wander` is how far the track may stray from its design. A bend that moves the line by less is a fault to correct. A larger one may be given elements of its own, and from about four times that size it nearly always is, if the limits on length leave room for them. So pass the line's real limits, and look over the elements.
 - Survey at least 100 m and four points past the stretch that you'll correct. Near an end, an element can't be told from a fault. So sound points there may get large corrections, and a shifted pier may get too small a one.
-- In a survey of five points or more, an end point is too far out when it's over 50 m from the next point, and that's also over three times the longest of the three steps that follow inward. The survey is refused as `lone_end`, with that point's index. Mend the point if it's mistyped. If it's a true shot beyond a gap, delete it or survey the gap. Marking it `left_out` isn't enough, since this rule goes by all the points.
+- In a survey of five points or more, an end point is too far out when it's over 50 m from the next point, and that's also over three times the longest of the three steps that follow inward. The survey is refused as `lone_end`, with that point's index. Mend the point if it's mistyped. If it's a true shot beyond a gap, delete it or survey the gap. Marking it `left_out` isn't enough, since this test goes by all the points.
+- If that finds no end too far out, the same test is made on the part of the survey from the first point that isn't left out to the last that isn't. Left-out points within that part still count, and the index is the one in the whole survey.
+- **Neither test catches two mistyped points together at an end,** since the step between those two is short. The line is then bent to reach them, so check the last few points at each end yourself.
 
 A 10 km line takes about 0.1 s, and 110 km with 175,000 points takes 3 s. 1.3 million points take 25 s and 360 MB.
 
@@ -177,7 +179,7 @@ The search measures each line that it finds, and passes over one that shifts too
 For every call:
 - The library never panics, whatever numbers it's given. That doesn't cover running out of memory, when railway.hpp throws and the process carries on. That a call always ends isn't proved.
 - `fit` always refuses a bad limit, coordinate or adjustment, and only blames one that is bad. The index in a refusal is that of a point that you gave, and `doubles_back` never names a left-out one.
-- If none of those is bad, it refuses a survey as `lone_end` exactly when an end point is too far out. The refusal names that point, or the first if both are.
+- If none of those is bad, it refuses a survey as `lone_end` exactly when an end point is too far out, by either test. The refusal names that point. If there are several, it goes by the first test before the second, and names the first end before the last.
 - `steer` refuses a bad `max_shift` as `bad_limits`, and otherwise a bad held index as `bad_hold`. With neither, it refuses just what `fit` does, and in the same way.
 
 One more rule is checked on every call: each point is abreast of the place on the line where it's measured, to 1 mm. A line that fails that is fitted again, or refused as `no_fit`, and a steered one is passed over.

@@ -103,11 +103,11 @@ export fn fit(points: [Point], limits: Limits) -> Alignment fails Problem {
     }
   }
 
-  positions = positions_of(points)
-  if find_lone_end(positions) is some(i) { fail :lone_end(i) }
+  (positions, marks) = (positions_of(points), marks_of(points))
+  if find_lone_end(positions, marks) is some(i) { fail :lone_end(i) }
   prove lone_end is none
 
-  alignment = alignment_of(recover_without(marks_of(points), positions, limits), points, limits)
+  alignment = alignment_of(recover_without(marks, positions, limits), points, limits)
   Alignment {
     ..alignment,
     doubtful: find_doubtful(alignment.elements, alignment.measurements, limits),
