@@ -22,6 +22,13 @@ expect_line "point 27 at 864.000 m needs 16.9 mm to the left, and has 10.0"
 test "$(tail -n 2 dist/report.txt)" = "
 Doubtful elements: 0"
 
+# Where the survey stops doesn't get sound supports listed, or a shifted pier sent the wrong way.
+head -n 30 hosts/cpp/viaduct.csv | dist/realign 5500 500 200 0.02 > dist/report.txt
+test "$(grep -o 'straight\|arc\|clothoid' dist/report.txt | tr '\n' ' ')" = "straight clothoid "
+expect_line "Supports beyond their adjustment: 0"
+head -n 43 hosts/cpp/viaduct.csv | dist/realign 7000 300 200 0.02 > dist/report.txt
+test "$(awk '/ needs / { print $2, ($7 >= 15 && $7 <= 19), $11 }' dist/report.txt)" = "27 1 left,"
+
 # With a greatest shift, it steers.
 dist/realign 5500 300 200 0.02 0.02 < hosts/cpp/viaduct.csv > dist/report.txt
 expect_line "point element chainage (m) offset right (mm) shift right (mm)"
