@@ -1,0 +1,134 @@
+// Tests that where a survey starts and stops doesn't change its corrections. It counts the misses
+// among stretches that are cut from known lines. An argument gives the number of each sort.
+
+#include "trials.hpp"
+
+namespace {
+
+struct Line {
+  railway::Limits limits;
+  std::vector<Shape> shapes;
+  std::vector<double> starts;  // The chainage of each shape, and then of the line's end.
+};
+
+// Each length, and each radius over the minimum, is exactly at its limit or up to this many times it.
+Line line_near_limits(Dice &dice, int curves, double widest) {
+  const railway::Limits codes[] = {high_speed,             {5000, 200, 200, 0.02}, {5500, 300, 200, 0.02},
+                                   {5500, 450, 300, 0.02}, {5500, 500, 200, 0.02}, {7000, 200, 200, 0.02},
+                                   {7000, 540, 280, 0.02}};
+  Line line{codes[dice.bits() % std::size(codes)], {{dice.between(600, 1500), 0, 0}}, {0}};
+  auto near = [&](double limit, double most) { return dice.chance(0.2) ? limit : limit * dice.between(1, most); };
+  double side = dice.chance(0.5) ? 1 : -1, steady = line.limits.min_arc_or_straight_length;
+  for (int i = 1; i <= curves; i++) {
+    double bend = side / near(line.limits.min_radius, widest);
+    double transition = near(line.limits.min_transition_length, 1.6), arc = near(steady, 3);
+    double straight = i < curves ? near(steady, 2.5) : dice.between(600, 1500);
+    line.shapes.insert(line.shapes.end(),
+                       {{transition, 0, bend}, {arc, bend, bend}, {transition, bend, 0}, {straight, 0, 0}});
+    if (dice.chance(0.7)) side = -side;
+  }
+  for (const auto &shape : line.shapes) line.starts.push_back(line.starts.back() + shape.length);
+  return line;
+}
+
+// The worst error in an offset inside README.md's margin, for a survey between two chainages. It runs
+// in either direction, and has up to 1 mm of noise beside the track's own faults.
+double worst_error(Dice &dice, const Line &line, double from, double to,
+                   const std::function<double(double)> &fault = [](double) { return 0; }) {
+  double spacing = dice.chance(0.7) ? 32 : dice.between(5, 33), noise = dice.between(0, 0.001);
+  std::vector<double> errors;
+  auto whole = survey(line.shapes, spacing,
+                      [&](double at) { return errors.emplace_back(noise * dice.normal() + fault(at)); });
+  Sample cut;
+  for (size_t i = 0; i < whole.size(); i++) {
+    if (i * spacing < from || i * spacing > to) continue;
+    cut.points.push_back(whole[i]);
+    cut.errors.push_back(errors[i]);
+  }
+  if (dice.chance(0.5)) {
+    std::ranges::reverse(cut.points);
+    std::ranges::reverse(cut.errors);
+    for (double &error : cut.errors) error = -error;
+  }
+
+  auto alignment = checked_fit(cut.points, line.limits);
+  size_t margin = std::max(4.0, std::ceil(100 / spacing));
+  double worst = 0;
+  for (size_t i = margin; i + margin < cut.points.size(); i++) {
+    worst = std::max(worst, std::abs(alignment.measurements[i].offset - cut.errors[i]));
+  }
+  return worst;
+}
+
+// It covers an arc or the straight between two curves, and reaches 100 to 700 m past each end of that.
+double a_short_survey_across_joins(Dice &dice) {
+  auto line = line_near_limits(dice, 2, 2);
+  size_t middle = dice.chance(0.7) ? 4 : 2;
+  double from = line.starts[middle] - dice.between(100, 700);
+  return worst_error(dice, line, from, line.starts[middle + 1] + dice.between(100, 700));
+}
+
+double a_survey_that_ends_in_a_tight_arc(Dice &dice) {
+  auto line = line_near_limits(dice, 2, 1.1);
+  double to = line.starts[dice.chance(0.5) ? 2 : 6] + dice.between(0, 150);
+  return worst_error(dice, line, dice.between(0, to - 400), to);
+}
+
+double a_long_survey_that_ends_in_a_straight(Dice &dice) {
+  auto line = line_near_limits(dice, 2, 2);
+  double from = dice.between(0, line.starts[3]);
+  return worst_error(dice, line, from, line.starts[8] + dice.between(0, 600));
+}
+
+double a_stretch_from_anywhere(Dice &dice) {
+  auto line = line_near_limits(dice, 3, 2);
+  double from = dice.between(0, line.starts.back() - 400);
+  return worst_error(dice, line, from, from + dice.between(400, 4000));
+}
+
+// The pier has moved by up to 60 mm, and is at least 200 m from each end.
+double a_tight_arc_and_a_shifted_pier(Dice &dice) {
+  auto line = line_near_limits(dice, 2, 1.1);
+  double to = line.starts[dice.chance(0.5) ? 2 : 6] + dice.between(0, 150), from = dice.between(0, to - 600);
+  double pier = dice.between(from + 200, to - 200), shift = dice.between(-0.06, 0.06);
+  return worst_error(dice, line, from, to,
+                     [&](double at) { return shift * std::max(0.0, 1 - std::abs(at - pier) / 32); });
+}
+
+// Piers have moved by up to 150 mm over 60 to 400 m, near an end of a stretch. The points often can't
+// tell that from the design, so many of these are misses.
+double a_long_fault_near_an_end(Dice &dice) {
+  auto line = line_near_limits(dice, 2, 2);
+  double from = dice.between(0, line.starts.back() - 1000);
+  double to = std::min(from + dice.between(1000, 3000), line.starts.back());
+  double middle = to - dice.between(0, 500), reach = dice.between(30, 200), shift = dice.between(0.03, 0.15);
+  return worst_error(dice, line, from, to,
+                     [&](double at) { return shift * std::max(0.0, 1 - std::abs(at - middle) / reach); });
+}
+
+std::atomic<int> misses;
+
+template <double (*draw)(Dice &)>
+void count_misses(const char *name, int seeds, int most_in_1000) {
+  misses = 0;
+  run(name, [](Dice &dice) { misses += draw(dice) > 0.025; }, 0, seeds);
+  std::printf("%s: %d of %d are over 25 mm out\n", name, misses.load(), seeds);
+  failures += misses * 1000LL > most_in_1000 * 1LL * seeds;
+}
+
+}  // namespace
+
+#define COUNT(draw, seeds, most_in_1000) count_misses<draw>(#draw, seeds, most_in_1000)
+
+int main(int count, char **arguments) {
+  int seeds = count > 1 ? std::stoi(arguments[1]) : 2000;
+  COUNT(a_short_survey_across_joins, seeds, 1);
+  COUNT(a_survey_that_ends_in_a_tight_arc, seeds, 1);
+  COUNT(a_long_survey_that_ends_in_a_straight, seeds, 1);
+  COUNT(a_stretch_from_anywhere, seeds, 1);
+  COUNT(a_tight_arc_and_a_shifted_pier, seeds / 2, 2);
+
+  // A search that's keener to find elements near an end mustn't hide more faults there.
+  COUNT(a_long_fault_near_an_end, 1000, 401);
+  return failures > 0;
+}
