@@ -16,7 +16,7 @@ None.
 10. The line never shifts further than I allowed, at a held point or any other.
 11. A steered line is unbroken, keeps my limits, and lists exactly the supports that can't reach it.
 12. A left-out point never pulls the plain fit. The other points' offsets are those that they'd have if it weren't in the survey, to 0.1 mm.
-13. With no point left out, every answer is exactly as it was before points could be left out.
+13. Sound track that keeps my limits gets its true corrections inside README.md's margin, wherever the survey starts or stops. At most 1 stretch in 1,000 may be over 25 mm out.
 14. The small caller never drops a point without an error.
 
 ## Other rules
@@ -25,6 +25,7 @@ None.
 - An element is dropped if that adds no more than `wander` to any point's offset, and several drops can add up. So a bend of up to about twice `wander` may still come back as corrections, and one that's spread over kilometers, up to about four times.
 - A fault that's larger than `wander`, and long enough to hold elements within the limits on length, can come back as a curve, since the points can't tell the two apart. Its supports then aren't listed. That's the exception to rule 6, and `doubtful` says where to look.
 - The first and last elements have no least length, since the survey may really stop just inside one. So a fault near an end can pass for a curve, and README.md asks for a margin of 100 m.
+- An element that the first search misses near an end is only added if the line then stays within a quarter of `wander` of the points there, but for stretches of up to 70 m, and each of its clothoids shifts its curve by `wander` or more. So beside a longer fault, or on rough track, it may stay lost.
 - Chainage is zero abreast of the first point, and the line ends abreast of the last, or of the outermost ones if the points there are out of order. Where the limits hold the line far from its points, it may run a little past them: the first and last elements still reach a point, and the last ends within 1 km of one.
 - A curve that was built tighter or shorter than the limits is fitted at the limits, and isn't refused. If that moves it by tens of meters, the straights beside it turn too.
 - The fit is least squares for offsets up to a quarter of `wander`. A point that's further off pulls no harder. A first or last point of those in the fit that's over 0.1 m off the course of those next to it, when they agree, doesn't pull at all. It's still measured and listed.

@@ -166,7 +166,7 @@ For every line that's returned, plain or steered:
 
 For every plain fit:
 - Leaving points out gives the other points the same offsets as deleting them would, to 0.1 mm, if neither survey is refused. Their chainages may differ. This rule is checked on every call: the library compares the offsets, and refuses the survey as `no_fit` if they disagree.
-- With no point left out, the answer comes straight from the fit of all the points. That it's the same as in earlier versions isn't proved.
+- With no point left out, the answer comes straight from the fit of all the points.
 
 For every steered answer, beside the plain fit of the same points and limits:
 - No support is listed unless the plain fit lists it. `spared` is exactly the difference, in order and with no repeats.
@@ -214,6 +214,7 @@ The Stet tests check when a survey has too few points or doubles back, what `wan
 | strays.stet | Sets aside a bad first or last point, and finds one that's too far out |
 | reading.stet | Divides the chords into runs of steady curvature |
 | pruning.stet | Merges those into real elements, and finds the straights |
+| mending.stet | As pruning's last step, puts back elements that are missing near an end |
 | fitting.stet | Fits lengths and curvatures, by way of plan.stet, stage.stet and least_squares.stet |
 | geometry.stet, projection.stet | Trace an element, and find where a point lies beside it |
 | steering.stet | Steps from the plain fit to a steered line, and checks it |

@@ -2,6 +2,8 @@
 //
 // Each simplification is tried by fitting the pieces around it both with and without it.
 
+part mending
+
 import ./fitting { Fit, Goal, fit }
 import ./geometry { Kind, Piece, Pose, Position, alternates, can_follow_within, peak_curvature }
 import ./limits { Limits }
@@ -70,7 +72,7 @@ pub fn prune(sketch: [Piece], stations: [Position], limits: Limits) -> List<Piec
 
   first_stations = first_stations_of(find_feet(sketch, stations), sketch.size) + [stations.size]
 
-  // The limit on radius comes later, so that it can't hide what was built. This one only keeps a
+  // The limit on radius comes last, so that it can't hide what was built. This one only keeps a
   // piece that shrinks to nothing from becoming a kink.
   max_curvature = max(4.0 * peak_curvature(sketch), limits.max_curvature())
   var draft = Draft {
@@ -86,8 +88,8 @@ pub fn prune(sketch: [Piece], stations: [Position], limits: Limits) -> List<Piec
 
   // The ends come second. While a transition is still a staircase, a clothoid that ran on to the
   // end of the survey could fit better than the straight that's really there.
-  draft.absorb_all(keeps_ends: true)
-  draft.absorb_all(keeps_ends: false)
+  draft.absorb_all(but_first: 1, but_last: 1)
+  draft.absorb_all()
   for end in End.all {
     // A survey can reach through a short transition, and just into what follows.
     if draft.attempt_stub(end) { _ = draft.attempt_stub(end) }
@@ -99,16 +101,24 @@ pub fn prune(sketch: [Piece], stations: [Position], limits: Limits) -> List<Piec
   loop {
     count = draft.line.size
     draft.refit()
-    draft.absorb_all(keeps_ends: false)
+    draft.absorb_all()
     draft.smooth_staircases()
     if draft.line.size == count { break }
   }
 
-  for i in 0..draft.line.size {
-    if draft.straightening(i) is some(change) { _ = draft.attempt(change) }
-  }
+  draft.straighten_all()
+
+  // Only the real limit on radius shows that a clothoid has run on into an arc.
+  draft.max_curvature = limits.max_curvature()
+  for end in End.all { draft.mend(end) }
 
   draft.line
+}
+
+fn Draft.straighten_all(edit self, but_first: Size = 0, but_last: Size = 0) {
+  for i in but_first..@line.size - but_last {
+    if @straightening(i) is some(change) { _ = @attempt(change) }
+  }
 }
 
 // Fits the whole line at once. A part can't move its own ends, so if its pieces are all as short as
@@ -117,12 +127,12 @@ fn Draft.refit(edit self) {
   if fit(@line, @goal_for(0, @line.size)) is some(whole) { @splice(0, @line.size, whole) }
 }
 
-fn Draft.absorb_all(edit self, keeps_ends: Bool) {
-  var at = 0
-  while at < @line.size {
-    is_kept = keeps_ends and (at == 0 or at == @line.size - 1)
-    if not is_kept and @absorption(at) is some(change) and @attempt(change) {
-      at = max(at - 3, 0)  // The pieces just before it may be ready to go now.
+// Tries to do without each piece, but for this many at each end.
+fn Draft.absorb_all(edit self, but_first: Size = 0, but_last: Size = 0) {
+  var at = but_first
+  while at < @line.size - but_last {
+    if @absorption(at) is some(change) and @attempt(change) {
+      at = max(at - 3, but_first)  // The pieces just before it may be ready to go now.
     } else {
       at += 1
     }
@@ -269,15 +279,15 @@ fn Draft.attempt_stub(edit self, end: End) -> Bool {
   (from, to) = if end == :first { (0, reach) } else { (@line.size - reach, @line.size) }
   goal = @goal_for(from, to)
   without = fit(@line[from..to], goal) else return false
-  with_stub = fit(with_stub_at(end, without.line), goal) else return false
+  with_stub = fit(with_stub_at(end, without.line, first_stub_length), goal) else return false
   if is_as_good(without, with_stub, @limits.working_wander()) { return false }
   @splice(from, to, with_stub)
   true
 }
 
-fn with_stub_at(end: End, line: [Piece]) -> List<Piece> {
+fn with_stub_at(end: End, line: [Piece], longest: F64) -> List<Piece> {
   require not line.is_empty()
-  proved require line.all(piece => piece.is_traceable())
+  proved require line.all(piece => piece.is_traceable()) and 1.0 <= longest <= 1000.0
   claim result.size == line.size + 1 and if alternates(line) { alternates(result) }
   claim if end == :first {
     result[line.size].kind == line[line.size - 1].kind
@@ -286,7 +296,7 @@ fn with_stub_at(end: End, line: [Piece]) -> List<Piece> {
   }
 
   piece = if end == :first { line[0] } else { line[line.size - 1] }
-  stub = min(piece.length / 3.0, first_stub_length)
+  stub = min(piece.length / 3.0, longest)
   distance = if end == :first { stub } else { piece.length - stub }
   proof can_follow_within(piece, 0.0, distance)
   cut = piece.pose_at(distance)
