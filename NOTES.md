@@ -1,7 +1,7 @@
 # Notes
 
 ## Open questions about the spec
-None.
+- Should the small caller refuse a comment that looks like it holds a point? Rule 14 can't see damage that only makes a comment: a `#` at the start of a point's line, or a comment's newline that becomes some byte other than zero. Such a line is skipped, since a crew may comment a point out on purpose.
 
 ## Rules that must always hold
 1. The line has no break: position, heading and curvature agree at every join.

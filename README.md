@@ -56,7 +56,7 @@ int main() {
 - Lengths are in meters. Headings are in radians, clockwise from north. Offsets, corrections and curvatures are positive to the right, as seen facing the later points.
 - Give a point that isn't at a support infinite adjustments.
 - `wander` is how far the track may stray from its design. A bend that moves the line by less is a fault to correct. A larger one may be given elements of its own, and from about four times that size it nearly always is, if the limits on length leave room for them. So pass the line's real limits, and look over the elements.
-- Survey at least 100 m and four points past the stretch that you'll correct. Near an end, an element can't be told from a fault. So sound points there may get large corrections, and a shifted pier may get too small a one.
+- Survey at least 100 m and four points past the stretch that you'll correct. Near an end, an element can't be told from a fault. So sound points there may get large corrections, and a shifted pier may get too small a one. Inside that margin, up to about 1 stretch of sound track in 10,000 is still over 25 mm out (see "What's only tested").
 - In a survey of five points or more, an end point is too far out when it's over 50 m from the next point, and that's also over three times the longest of the three steps that follow inward. The survey is refused as `lone_end`, with that point's index. Mend the point if it's mistyped. If it's a true shot beyond a gap, delete it or survey the gap. Marking it `left_out` isn't enough, since this test goes by all the points.
 - If that finds no end too far out, the same test is made on the part of the survey from the first point that isn't left out to the last that isn't. Left-out points within that part still count, and the index is the one in the whole survey.
 - **Neither test catches two mistyped points together at an end,** since the step between those two is short. The line is then bent to reach them, so check the last few points at each end yourself.
@@ -196,11 +196,24 @@ hosts/cpp/tests.cpp checks these on random railways, with geometry of its own:
 
 The search is local, so it isn't sure to find the best line, and `doubtful` doesn't always show when it hasn't. It got all of 2,000 lines with six curves mostly at their limits right. But it lost 1 of 3,000 slight curves among others, by 51 mm. Within 300 m of a larger curve, a slight one was over 20 mm out in 56 of 300 trials, and by up to 0.1 m. A shifted pier beside a slight curve can hide it too. And a gap of 1 km in the points misled it in 2 of 300.
 
+hosts/cpp/stretch_tests.cpp cuts stretches from lines whose radii and lengths are at or near their limits. They have up to 1 mm of noise and a point every 5 to 33 m, and run in either direction. It counts those with an offset that's over 25 mm out, inside the margin of 100 m and four points. After test/stretches.sh, `dist/stretches/stretch_tests 20000` gives these:
+
+| The stretch | Over 25 mm out |
+|-|-|
+| Short, across an arc or a straight and the joins at its ends | 0 of 20,000 |
+| Ending up to 150 m into an arc at or near the minimum radius | 2 of 20,000 |
+| Long, and ending up to 600 m into a straight | 0 of 20,000 |
+| Cut from anywhere | 0 of 20,000 |
+| Ending in such an arc, with one pier shifted by up to 60 mm | 8 of 10,000 |
+| With piers shifted by up to 150 mm over 60 to 400 m, near an end | 399 of 1,000 |
+
+The last is the fault that the points often can't tell from the design. Rough track does worse than sound track too, since an element that's missing at an end is only put back if the line then follows the points closely. With waves of 6 mm and 2 mm of noise, about 1 in 9 of those that ended in such an arc was over 25 mm out. So stop a survey in a straight, or well inside an arc, if you can.
+
 hosts/cpp/steering_tests.cpp checks steered lines with the same geometry, on awkward surveys too. It checks that an end which was abreast of a point stays so, that a long viaduct takes under a minute, and a sample of each kind of trial in the table above.
 
 hosts/cpp/left_out_tests.cpp compares surveys that have points left out with the same ones after deleting them, refusals included. It checks that shifted piers get their true corrections to 5 mm, that the line ends abreast of left-out points, and that a badly mistyped one doesn't stop steering.
 
-The Stet tests check when a survey has too few points or doubles back, what `wander` does, and how each kind of element is drawn on. test/hosts.sh checks the small caller. Nothing in C++ is proved.
+The Stet tests check when a survey has too few points or doubles back, what `wander` does, and how each kind of element is drawn on. test/hosts.sh checks the small caller, and damages each byte of a survey to see that no point is dropped without an error. Nothing in C++ is proved.
 
 ## How it works
 | File | Its job |
