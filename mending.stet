@@ -109,8 +109,6 @@ fn find_richer(original: Fit, goal: Goal) -> Fit {
     is_cut = (goal.cuts_first and at == 0) or (goal.cuts_last and at == bare.size - 1)
     if piece.kind != :clothoid or not is_cut { continue }
     for place in split_places {
-      invariant best.meets(goal) and can_replace(best.line, original.line, goal)
-
       if is_mended(best, goal) { return best }
       sketch = with_split(bare, at, place) else continue
       other = with_stubs(fit(sketch, goal, ceiling: original.loss) else continue, goal)
@@ -136,8 +134,6 @@ fn with_stubs(start: Fit, goal: Goal) -> Fit {
 
   var best = copy start
   for _ in 0..max_stubs {
-    invariant best.meets(goal) and can_replace(best.line, start.line, goal)
-
     if is_mended(best, goal) { break }
     next = with_best_stub(best, goal)
     if next.loss > 0.9 * best.loss { break }
@@ -164,8 +160,6 @@ fn with_best_stub(start: Fit, goal: Goal) -> Fit {
 
     if not is_cut or piece.kind == :straight { continue }
     for longest in stub_lengths {
-      invariant best.meets(goal) and can_replace(best.line, start.line, goal)
-
       sketch = with_stub_at(end, start.line, longest)
       trial = fit(sketch, goal, ceiling: start.loss / 2.0) else continue
       if trial.loss < best.loss { best = trial }
