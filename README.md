@@ -28,7 +28,7 @@ The numbers are the four limits below. Here's how the report begins and ends:
 
     Doubtful elements: 0
 
-Blank lines and lines that begin with `#` are skipped. A line that can't be read as a point is an error, and so is any line with a zero byte in it, even a comment. The error names the first bad line, no report is printed, and the exit status is 1.
+Blank lines are skipped. A line that begins with `#` is a comment, whatever follows. So a point in it is skipped without an error, and the index of each later point falls by one. A line that can't be read as a point is an error, and so is any line with a zero byte in it, even a comment. The error names the first bad line, no report is printed, and the exit status is 1.
 
 ## Call it
 Include hosts/cpp/railway.hpp, and compile and link as the Makefile does. To ship, build the library with `stet release --lib c alignment.stet -o dist/c`. The generated dist/c/alignment.h describes every field, and C can use it directly.
