@@ -1,17 +1,9 @@
 import math { tau }
 import ./layouts {
-  beside, curve, high_speed, line_of, main_line, northward_line, simple_curve, straight, survey_of,
+  beside, curve, high_speed, line_of, main_line, northward_line, shifted_survey, simple_curve,
+  straight, survey_of,
 }
-
-// Unless told otherwise, each support can move 10 mm to the left and 4 mm to the right.
-fn supports(positions: [Position], left: F64 = 0.01, right: F64 = 0.004) -> List<Point> {
-  positions.map(at => Point {
-    north: at.north,
-    east: at.east,
-    adjustment_left: left,
-    adjustment_right: right,
-  })
-}
+import ./surveys { indexes, northward, piers, shifted, supports }
 
 test "recovers a curve, and lists the supports that can't reach it" {
   built = simple_curve(7000.0)
@@ -19,7 +11,7 @@ test "recovers a curve, and lists the supports that can't reach it" {
   faults = [(0, 0.05), (30, 0.007), (80, -0.007), (140, 0.3), (141, 0.3), (280, -0.04)]
   for (i, offset) in faults { positions[i] = beside(built, F64(i) * 10.0, offset) }
 
-  alignment = fit(supports(positions), high_speed)
+  alignment = fit(supports(positions, right: 0.004), high_speed)
   expect alignment.elements.map(element => element.kind) == built.map(piece => piece.kind)
   expect (1.0 / alignment.elements[2].start.curvature).is_near(7000.0, 2.0)
   expect alignment.beyond_adjustment == [0, 80, 140, 141, 280]
@@ -39,7 +31,7 @@ test "a bad last point doesn't bend the short straight that it's on" {
   last = positions.size - 1
   positions[last] = beside(built, F64(last) * 32.7, 0.68)
 
-  alignment = fit(supports(positions), high_speed)
+  alignment = fit(supports(positions, right: 0.004), high_speed)
   expect alignment.elements.map(element => element.kind) == built.map(piece => piece.kind)
   expect alignment.beyond_adjustment == [last]
   expect alignment.measurements[last].correction.is_near(-0.68, 0.005)
@@ -48,17 +40,13 @@ test "a bad last point doesn't bend the short straight that it's on" {
 test "a mistyped first point is refused, and doesn't spoil the line" {
   built = northward_line(straight(100.0) + curve(590.0, 1000.0, 8000.0) + straight(500.0))
   var positions = survey_of(built, 10.0)
-  sound = fit(supports(positions, right: 0.01), main_line)
+  sound = fit(supports(positions), main_line)
   expect sound.elements.size == 5 and sound.beyond_adjustment.is_empty()
   expect sound.doubtful.is_empty()
 
   positions[0] = Position { north: -300.0, east: -3.0 }
   expect fit(supports(positions), main_line) fails :lone_end(0)
   expect fit(supports(positions.reversed()), main_line) fails :lone_end(278)
-}
-
-fn northward(norths: [F64]) -> List<Point> {
-  supports(norths.map(north => Position { north, east: 0.0 }))
 }
 
 test "an end point may be 50 m out, or three times the longest of the next three steps" {
@@ -101,7 +89,8 @@ test "a curve that was built too tight is opened out, and its supports are liste
   radius = each(6900.0, 3000.0)
   bend = 1.0 / radius
   built = line_of(0.0, [(3000.0, 0.0), (400.0, bend), (800.0, bend), (400.0, 0.0), (3000.0, 0.0)])
-  alignment = fit(supports(survey_of(built, 50.0)), Limits { ..high_speed, min_radius: 7000.0 })
+  points = supports(survey_of(built, 50.0), right: 0.004)
+  alignment = fit(points, Limits { ..high_speed, min_radius: 7000.0 })
   expect alignment.elements.map(element => element.kind) == built.map(piece => piece.kind)
   expect 7000.0 <= 1.0 / alignment.elements[2].start.curvature < 7000.001
   expect alignment.beyond_adjustment.any(i => 68 <= i <= 84)
@@ -153,18 +142,10 @@ test "a slight curve beside another curve is found" {
   })
 
   limits = Limits { ..main_line, min_transition_length: 20.0, min_arc_or_straight_length: 20.0 }
-  alignment = fit(supports(positions, right: 0.01), limits)
+  alignment = fit(supports(positions), limits)
   expect alignment.elements.map(element => element.kind) == built.map(piece => piece.kind)
   expect alignment.measurements.all(measured => measured.offset.abs() < 0.005)
   expect alignment.beyond_adjustment.is_empty()
-}
-
-// Points at even steps along a line, each as far to the right as `offset_at` says for its chainage.
-fn shifted_survey(line: [Piece], spacing: F64, offset_at: fn(F64) -> F64) -> List<Position> {
-  List.filled_by(survey_of(line, spacing).size, i => {
-    chainage = F64(i) * spacing
-    beside(line, chainage, offset_at(chainage))
-  })
 }
 
 // The next three lines are wrong, and the points can't show it. A fit that got them right would do
@@ -184,8 +165,7 @@ test "five bad points that pass for a curve make it doubtful" {
       + curve(590.0, 1100.0, 8000.0)
       + straight(1300.0)
   )
-  positions = shifted_survey(built, 32.0, at => if 218.0 <= at / 32.0 <= 222.0 { 0.5 } else { 0.0 })
-  alignment = fit(supports(positions), main_line)
+  alignment = fit(piers(built, shifted(indexes(218, 222), 0.5)), main_line)
   expect alignment.elements.size == 11 and alignment.doubtful == [7, 8, 9]
 }
 
@@ -224,19 +204,19 @@ test "a straight is doubtful if 100 m of it is off to one side, whatever its adj
 test "an arc that was built within 1% of its limit is doubtful, though no support is listed" {
   (arc, doubtful): (F64, List<Size>) = each((201.0, [2]), (205.0, []))
   built = northward_line(straight(1000.0) + curve(540.0, arc, 7000.0) + straight(1000.0))
-  alignment = fit(supports(survey_of(built, 10.0)), main_line)
+  alignment = fit(supports(survey_of(built, 10.0), right: 0.004), main_line)
   expect alignment.beyond_adjustment.is_empty() and alignment.doubtful == doubtful
 }
 
 test "a correction that takes exactly the adjustment isn't listed" {
-  point = supports([Position { north: 0.0, east: 0.0 }])[0]
+  point = supports([Position { north: 0.0, east: 0.0 }], right: 0.004)[0]
   expect point.can_move(0.004) and point.can_move(-0.01)
   expect not point.can_move(0.0040001) and not point.can_move(-0.0100001)
 }
 
 test "a point that isn't at a support is never listed" {
   built = line_of(0.0, [(1000.0, 0.0)])
-  var points = supports(survey_of(built, 20.0))
+  var points = supports(survey_of(built, 20.0), right: 0.004)
   far = beside(built, 500.0, 1.0)
   points[25] = Point {
     north: far.north,

@@ -64,6 +64,13 @@ pub fn simple_curve(radius: F64) -> List<Piece> {
   line_of(0.0, [(600.0, 0.0), (400.0, bend), (800.0, bend), (400.0, 0.0), (600.0, 0.0)])
 }
 
+// These two are 3,200 m long, so they have piers 0 to 100.
+pub fn the_straight() -> List<Piece> { northward_line(straight(3200.0)) }
+
+pub fn the_bend() -> List<Piece> {
+  northward_line(straight(640.0) + curve(540.0, 900.0, 7000.0) + straight(580.0))
+}
+
 // The point that's `offset` to the right of a line, at a distance from its start.
 pub fn beside(line: [Piece], chainage: F64, offset: F64) -> Position {
   var at = 0, left = chainage
@@ -76,13 +83,20 @@ pub fn beside(line: [Piece], chainage: F64, offset: F64) -> Position {
   line[at].start.position + trace.travel + trace.ahead.turned_right() * offset
 }
 
-// Points at even steps along a line, whose sideways errors have `noise` as their deviation.
-pub fn survey_of(line: [Piece], spacing: F64, noise: F64 = 0.0, seed: Int = 1) -> List<Position> {
-  var rng = random.new(seed), points = List<Position>()
+// Points at even steps along a line, each as far to the right as `offset_at` says for its chainage.
+pub fn shifted_survey(line: [Piece], spacing: F64, offset_at: fn(F64) -> F64) -> List<Position> {
+  var points = List<Position>()
   length = line.sum(piece => piece.length)
   while F64(points.size) * spacing <= length {
-    points.push(beside(line, F64(points.size) * spacing, noise * rng.normal()))
+    chainage = F64(points.size) * spacing
+    points.push(beside(line, chainage, offset_at(chainage)))
   }
 
   points
+}
+
+// The same, with sideways errors that have `noise` as their deviation.
+pub fn survey_of(line: [Piece], spacing: F64, noise: F64 = 0.0, seed: Int = 1) -> List<Position> {
+  var rng = random.new(seed)
+  shifted_survey(line, spacing, _ => noise * rng.normal())
 }

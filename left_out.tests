@@ -1,35 +1,14 @@
 import ./alignment { Alignment, Point, Steered, fit, steer }
 import ./geometry { Piece }
-import ./layouts { beside, curve, line_of, main_line, northward_line, straight }
-
-fn the_straight() -> List<Piece> { northward_line(straight(3200.0)) }
-
-fn the_bend() -> List<Piece> {
-  northward_line(straight(640.0) + curve(540.0, 900.0, 7000.0) + straight(580.0))
+import ./layouts {
+  beside, curve, line_of, main_line, northward_line, straight, the_bend, the_straight,
 }
+import ./surveys { indexes, leaving_out, mistyping, northward, piers, shifted, supports }
 
-// Points 0 to 100, 32 m apart. Those in `shifted` are this many meters to the right of the line.
-fn piers(line: [Piece], shifted: [Size] = [], meters: F64 = 0.0) -> List<Point> {
-  List.filled_by(101, i => {
-    Position { north, east } =
-      beside(line, 32.0 * F64(i), if shifted.has(i) { meters } else { 0.0 })
-    Point { north, east, adjustment_left: 0.01, adjustment_right: 0.01 }
-  })
-}
-
-fn indexes(first: Size, last: Size) -> List<Size> {
-  List.filled_by(last - first + 1, i => first + i)
-}
-
-fn leaving_out(marked: [Size], take points: List<Point>) -> List<Point> {
-  for i in marked { points[i].left_out = true }
-  points
-}
-
-// Whether those in `shifted` have this offset and the rest have none, to 0.1 mm.
-fn has_offsets(alignment: Alignment, shifted: [Size] = [], meters: F64 = 0.0) -> Bool {
+// Whether those in `moved` have this offset and the rest have none, to 0.1 mm.
+fn has_offsets(alignment: Alignment, moved: [Size] = [], meters: F64 = 0.0) -> Bool {
   indexes(0, 100).all(i => {
-    alignment.measurements[i].offset.is_near(if shifted.has(i) { meters } else { 0.0 }, 1e-4)
+    alignment.measurements[i].offset.is_near(if moved.has(i) { meters } else { 0.0 }, 1e-4)
   })
 }
 
@@ -46,17 +25,17 @@ fn is_as_built(alignment: Alignment, line: [Piece]) -> Bool {
 
 test "left-out points don't pull the line, and are listed if they can't reach it" {
   five = indexes(48, 52)
-  pulled = fit(piers(the_straight(), five, 0.014), main_line).measurements
+  pulled = fit(piers(the_straight(), shifted(five, 0.014)), main_line).measurements
   expect pulled[50].offset.is_near(0.0137, 1e-4) and pulled[0].offset.is_near(-0.0003, 1e-4)
 
   (meters, listed): (F64, List<Size>) = each((0.014, five), (0.008, []))
-  alignment = fit(leaving_out(five, piers(the_straight(), five, meters)), main_line)
+  alignment = fit(leaving_out(five, piers(the_straight(), shifted(five, meters))), main_line)
   expect has_offsets(alignment, five, meters) and alignment.beyond_adjustment == listed
 }
 
 test "nine shifted piers pass for a curve until they're left out" {
   nine = indexes(40, 48)
-  points = piers(the_bend(), nine, 0.06)
+  points = piers(the_bend(), shifted(nine, 0.06))
   misled = fit(points, main_line)
   expect misled.elements.size == 7 and misled.beyond_adjustment == indexes(35, 39) + indexes(47, 53)
 
@@ -66,7 +45,7 @@ test "nine shifted piers pass for a curve until they're left out" {
 }
 
 test "left-out points on both sides of a join are each in their own element" {
-  alignment = fit(leaving_out(indexes(34, 40), piers(the_bend(), [37], -0.02)), main_line)
+  alignment = fit(leaving_out(indexes(34, 40), piers(the_bend(), [(37, -0.02)])), main_line)
   expect is_as_built(alignment, the_bend())
   (before, after) = (alignment.measurements[36], alignment.measurements[37])
   expect before.element == 1 and before.chainage.is_near(1152.0, 0.001)
@@ -76,7 +55,7 @@ test "left-out points on both sides of a join are each in their own element" {
 
 test "steering spares a left-out point, or holds it, like any other" {
   five = indexes(48, 52)
-  points = leaving_out(five, piers(the_straight(), five, 0.014))
+  points = leaving_out(five, piers(the_straight(), shifted(five, 0.014)))
   Steered { alignment, shift, spared } = steer(points, main_line, 0.02, [])
   expect spared == five and alignment.beyond_adjustment.is_empty()
   expect shift.size == 101 and shift.all(meters => meters.is_near(0.004, 1e-4))
@@ -85,7 +64,7 @@ test "steering spares a left-out point, or holds it, like any other" {
 }
 
 test "only the other points decide whether the survey doubles back" {
-  points = piers(the_straight(), [50], 100.0)
+  points = piers(the_straight(), [(50, 100.0)])
   alignment = fit(leaving_out([50], points), main_line)
   expect is_as_built(alignment, the_straight()) and alignment.beyond_adjustment == [50]
   expect has_offsets(alignment, [50], 100.0)
@@ -112,14 +91,8 @@ test "whether an end is too far out goes by all the points, left out or not" {
   expect has_offsets(fit(gaps, main_line))
 
   end = each(0, 100)
-  expect fit(leaving_out([end], piers(the_bend(), [end], 300.0)), main_line) fails :lone_end(i)
+  expect fit(leaving_out([end], piers(the_bend(), [(end, 300.0)])), main_line) fails :lone_end(i)
     and i == end
-}
-
-// Each is an index, and the meters that are added to that point's north.
-fn mistyping(slips: [(Size, F64)], take points: List<Point>) -> List<Point> {
-  for (i, meters) in slips { points[i].north += meters }
-  points
 }
 
 test "a mistyped point beside a left-out end is refused" {
@@ -145,22 +118,12 @@ test "a point isn't blamed for a gap that left-out points make" {
   expect is_as_built(alignment, the_bend()) and alignment.beyond_adjustment.is_empty()
 }
 
-fn after_a_left_out_point(norths: [F64]) -> List<Point> {
-  List.filled_by(norths.size, i => Point {
-    north: norths[i],
-    east: 0.0,
-    adjustment_left: 0.01,
-    adjustment_right: 0.01,
-    left_out: i == 0,
-  })
-}
-
 test "beside a left-out end, it takes a step of over 50 m and five points to be too far out" {
-  too_far = after_a_left_out_point([-20.0, 0.0, 51.0, 61.0, 71.0, 81.0])
+  too_far = leaving_out([0], northward([-20.0, 0.0, 51.0, 61.0, 71.0, 81.0]))
   expect fit(too_far, main_line) fails :lone_end(1)
 
   norths: List<F64> = each([-20.0, 0.0, 50.0, 60.0, 70.0, 80.0], [-20.0, 0.0, 51.0, 61.0, 71.0])
-  elements = fit(after_a_left_out_point(norths), main_line).elements
+  elements = fit(leaving_out([0], northward(norths)), main_line).elements
   expect elements.map(element => element.kind) == [:straight]
 }
 
@@ -176,7 +139,7 @@ test "the line is drawn on to reach points that are left out at its ends" {
     line_of(-1.0 / 9000.0, [(1000.0, -1.0 / 6000.0), (1200.0, -1.0 / 6000.0), (1000.0, -1e-5)]),
   )
   ends: List<Size> = each([0], [100], indexes(0, 3) + indexes(97, 100))
-  points = leaving_out(ends, piers(line, ends, 0.014))
+  points = leaving_out(ends, piers(line, shifted(ends, 0.014)))
   alignment = fit(points, main_line)
   expect is_as_built(alignment, line) and has_offsets(alignment, ends, 0.014)
   expect has_even_chainages(alignment) and alignment.beyond_adjustment == ends
@@ -206,7 +169,10 @@ test "a clothoid that's drawn on until it gets to the minimum radius gives way t
 
 test "a left-out last point may lie just where a clothoid gets to the minimum radius" {
   line = northward_line(straight(2800.0) + [(each(399.9995, 400.0, 400.0005), 1.0 / 5000.0)])
-  expect has_offsets(fit(leaving_out(indexes(97, 100), piers(line)), main_line))
+
+  // The shortest line stops just before its last pier, where `piers` would put none.
+  points = supports(List.filled_by(101, i => beside(line, 32.0 * F64(i), 0.0)))
+  expect has_offsets(fit(leaving_out(indexes(97, 100), points), main_line))
 }
 
 test "there's no fit if a clothoid would get to the minimum radius before it's long enough" {
@@ -225,7 +191,7 @@ test "a clothoid that runs out of curvature before it's long enough carries on" 
 
 // Some of these are past the curve's center, and some are beyond an end of the line.
 test "a left-out point may be mistyped by any distance, and the others are still steered" {
-  var points = leaving_out([20, 50], piers(the_bend(), [20], 0.012))
+  var points = leaving_out([20, 50], piers(the_bend(), [(20, 0.012)]))
   points[50].north += each(-3e6, -9000.0, -2000.0, 0.0, 1000.0, 9000.0, 3e6)
   points[50].east += each(-9000.0, 5000.0, 9000.0, 30_000.0)
   Alignment { elements, measurements, beyond_adjustment, .. } = fit(points, main_line)

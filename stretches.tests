@@ -2,19 +2,16 @@
 
 import ./alignment { Point, fit }
 import ./geometry { Kind, Piece }
-import ./layouts { beside, curve, northward_line, straight }
+import ./layouts { curve, northward_line, straight, the_bend }
 import ./limits { Limits }
+import ./surveys { piers }
 
-// Of the points that are every 32 m along a line, with their coordinates rounded to 0.1 mm.
-fn piers(line: [Piece], first: Size, last: Size) -> List<Point> {
-  List.filled_by(last - first + 1, i => {
-    at = beside(line, 32.0 * F64(first + i), 0.0)
-    Point {
-      north: (at.north * 1e4).round() / 1e4,
-      east: (at.east * 1e4).round() / 1e4,
-      adjustment_left: 0.01,
-      adjustment_right: 0.01,
-    }
+// A line's piers from `first` to `last`, with their coordinates rounded to 0.1 mm.
+fn stretch(line: [Piece], first: Size, last: Size) -> List<Point> {
+  piers(line)[first..=last].map(pier => Point {
+    ..pier,
+    north: (pier.north * 1e4).round() / 1e4,
+    east: (pier.east * 1e4).round() / 1e4,
   })
 }
 
@@ -48,25 +45,24 @@ fn reverse_curve(right: List<(F64, F64)>, between: F64, left: List<(F64, F64)>) 
 test "a short survey keeps the straight between two clothoids" {
   line = reverse_curve(curve(360.0, 460.0, 9000.0), 290.0, curve(360.0, 360.0, -7000.0))
   built: List<(Kind, F64)> = [(:clothoid, 308.0), (:straight, 290.0), (:clothoid, 330.0)]
-  expect_elements(piers(line, 46, 75), limits_of(5500.0, 300.0, 200.0), built)
+  expect_elements(stretch(line, 46, 75), limits_of(5500.0, 300.0, 200.0), built)
 }
 
 test "a short survey keeps the straight between two gentle clothoids" {
   line = reverse_curve(curve(370.0, 320.0, 12_000.0), 420.0, curve(340.0, 400.0, -12_000.0))
   built: List<(Kind, F64)> = [(:clothoid, 220.0), (:straight, 420.0), (:clothoid, 224.0)]
-  expect_elements(piers(line, 45, 72), limits_of(5500.0, 300.0, 200.0), built)
+  expect_elements(stretch(line, 45, 72), limits_of(5500.0, 300.0, 200.0), built)
 }
 
 test "a survey may end just inside an arc at the minimum radius" {
-  line = northward_line(straight(640.0) + curve(540.0, 900.0, 7000.0) + straight(580.0))
   built: List<(Kind, F64)> = [(:straight, 640.0), (:clothoid, 540.0), (:arc, 68.0)]
-  expect_elements(piers(line, 0, 39), limits_of(7000.0, 200.0, 200.0), built)
+  expect_elements(stretch(the_bend(), 0, 39), limits_of(7000.0, 200.0, 200.0), built)
 }
 
 test "a survey may have just its last point in an arc at the minimum radius" {
   line = northward_line(straight(700.0) + curve(300.0, 400.0, 5500.0) + straight(600.0))
   built: List<(Kind, F64)> = [(:straight, 700.0), (:clothoid, 300.0), (:arc, 24.0)]
-  expect_elements(piers(line, 0, 32), limits_of(5500.0, 300.0, 200.0), built)
+  expect_elements(stretch(line, 0, 32), limits_of(5500.0, 300.0, 200.0), built)
 }
 
 test "a long survey keeps its last straight" {
@@ -82,12 +78,12 @@ test "a long survey keeps its last straight" {
 
   (points, limits, built): (List<Point>, Limits, List<(Kind, F64)>) = each(
     (
-      piers(line, 32, 154),
+      stretch(line, 32, 154),
       limits_of(5500.0, 450.0, 300.0),
       [(Kind.clothoid, 156.0)] + middle + [(Kind.straight, 418.0)],
     ),
     (
-      piers(line, 0, 148),
+      stretch(line, 0, 148),
       limits_of(5500.0, 500.0, 200.0),
       [(Kind.straight, 600.0), (Kind.clothoid, 580.0)] + middle + [(Kind.straight, 226.0)],
     ),
