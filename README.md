@@ -220,11 +220,12 @@ The Stet tests check when a survey has too few points or doubles back, what `wan
 |-|-|
 | alignment.stet, report.stet | The exported `fit`, its claims and its results |
 | steer.stet | The exported `steer`, its claims and its results |
+| lone_ends.stet | Finds an end point that's too far out |
 | doubt.stet | Marks the doubtful elements |
 | left_out.stet, extension.stet | Fit the points that aren't left out, and draw the line on to reach the rest |
 | recovery.stet | Runs the next five steps |
 | stations.stet | Thins the points to chords of about 10 m |
-| strays.stet | Sets aside a bad first or last point, and finds one that's too far out |
+| strays.stet | Sets aside a bad first or last point |
 | reading.stet | Divides the chords into runs of steady curvature |
 | pruning.stet | Merges those into real elements, and finds the straights |
 | mending.stet | As pruning's last step, puts back elements that are missing near an end |

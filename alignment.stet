@@ -9,6 +9,7 @@ import ./fitting { Fit, keeps_lengths }
 import ./geometry { Piece, Position }
 import ./left_out { find_kept, pick, recover_without }
 import ./limits { Limits }
+import ./lone_ends { find_lone_end }
 import ./problem { Problem }
 import ./projection { Foot }
 import ./recovery { is_finished, recover }
@@ -18,7 +19,6 @@ import ./report {
 }
 import ./site { Site }
 import ./steering { are_like, find_line }
-import ./strays { find_lone_end }
 
 // A surveyed point on the centerline, in meters on a plane grid.
 pub data Point {

@@ -3,7 +3,7 @@ import ./layouts {
   beside, curve, high_speed, line_of, main_line, northward_line, shifted_survey, simple_curve,
   straight, survey_of,
 }
-import ./surveys { indexes, northward, piers, shifted, supports }
+import ./surveys { indexes, piers, shifted, supports }
 
 test "recovers a curve, and lists the supports that can't reach it" {
   built = simple_curve(7000.0)
@@ -35,54 +35,6 @@ test "a bad last point doesn't bend the short straight that it's on" {
   expect alignment.elements.map(element => element.kind) == built.map(piece => piece.kind)
   expect alignment.beyond_adjustment == [last]
   expect alignment.measurements[last].correction.is_near(-0.68, 0.005)
-}
-
-test "a mistyped first point is refused, and doesn't spoil the line" {
-  built = northward_line(straight(100.0) + curve(590.0, 1000.0, 8000.0) + straight(500.0))
-  var positions = survey_of(built, 10.0)
-  sound = fit(supports(positions), main_line)
-  expect sound.elements.size == 5 and sound.beyond_adjustment.is_empty()
-  expect sound.doubtful.is_empty()
-
-  positions[0] = Position { north: -300.0, east: -3.0 }
-  expect fit(supports(positions), main_line) fails :lone_end(0)
-  expect fit(supports(positions.reversed()), main_line) fails :lone_end(278)
-}
-
-test "an end point may be 50 m out, or three times the longest of the next three steps" {
-  norths: List<F64> = each(
-    [0.0, 50.0, 60.0, 70.0, 80.0],
-    [0.0, 96.0, 128.0, 160.0, 192.0],
-    [0.0, 200.0, 400.0, 600.0, 800.0],
-    [0.0, 300.0, 310.0, 320.0],
-    [0.0, 90.0, 120.0, 130.0, 140.0],
-    [0.0, 90.0, 100.0, 130.0, 140.0],
-    [0.0, 90.0, 100.0, 110.0, 140.0],
-  )
-  points = each(northward(norths), northward(norths.reversed()))
-  expect fit(points, main_line).elements.map(element => element.kind) == [:straight]
-}
-
-test "an end point that's any further out is refused, and the first if both are" {
-  (norths, end): (List<F64>, Size) = each(
-    ([0.0, 51.0, 61.0, 71.0, 81.0], 0),
-    ([0.0, 97.0, 129.0, 161.0, 193.0], 0),
-    ([0.0, 100.0, 110.0, 120.0, 130.0, 230.0], 0),
-    ([0.0, 10.0, 20.0, 30.0, 81.0], 4),
-    ([0.0, 90.0, 100.0, 110.0, 120.0, 170.0], 0),
-    ([0.0, 0.0, 0.0, 0.0, 51.0], 4),
-  )
-  expect fit(northward(norths), main_line) fails :lone_end(i) and i == end
-}
-
-test "a lone end is refused after bad input, and before a line that doubles back or has no fit" {
-  var points = northward(each([100.0, 0.0, 10.0, 20.0, 30.0], [-1e300, 0.0, 1e200, 2e200, 3e200]))
-  expect fit(points, main_line) fails :lone_end(0)
-  expect fit(points, Limits { ..main_line, wander: 0.0 }) fails :bad_limits
-  points[4].adjustment_left = -1.0
-  expect fit(points, main_line) fails :bad_adjustment(4)
-  points[4].east = F64.nan()
-  expect fit(points, main_line) fails :bad_coordinate(4)
 }
 
 test "a curve that was built too tight is opened out, and its supports are listed" {

@@ -3,25 +3,7 @@ import ./geometry { Piece }
 import ./layouts {
   beside, curve, line_of, main_line, northward_line, straight, the_bend, the_straight,
 }
-import ./surveys { indexes, leaving_out, mistyping, northward, piers, shifted, supports }
-
-// Whether those in `moved` have this offset and the rest have none, to 0.1 mm.
-fn has_offsets(alignment: Alignment, moved: [Size] = [], meters: F64 = 0.0) -> Bool {
-  indexes(0, 100).all(i => {
-    alignment.measurements[i].offset.is_near(if moved.has(i) { meters } else { 0.0 }, 1e-4)
-  })
-}
-
-// Whether it has the line's kinds of element, and their lengths and radii to 0.1 m.
-fn is_as_built(alignment: Alignment, line: [Piece]) -> Bool {
-  alignment.elements.size == line.size and indexes(0, line.size - 1).all(at => {
-    (element, piece) = (alignment.elements[at], line[at])
-    element.kind == piece.kind
-      and (element.end_chainage - element.start_chainage).is_near(piece.length, 0.1)
-      and (piece.kind != :arc
-        or (1.0 / element.end.curvature).is_near(1.0 / piece.end_curvature, 0.1))
-  })
-}
+import ./surveys { has_offsets, indexes, is_as_built, leaving_out, piers, shifted, supports }
 
 test "left-out points don't pull the line, and are listed if they can't reach it" {
   five = indexes(48, 52)
@@ -84,47 +66,6 @@ test "it takes two different points that aren't left out" {
   var points = leaving_out(indexes(each(0, 1, 2), 100), piers(the_straight()))
   points[1].north = points[0].north
   expect fit(points, main_line) fails :too_few_points
-}
-
-test "whether an end is too far out goes by all the points, left out or not" {
-  gaps = leaving_out(indexes(1, 5) + indexes(95, 99), piers(the_bend()))
-  expect has_offsets(fit(gaps, main_line))
-
-  end = each(0, 100)
-  expect fit(leaving_out([end], piers(the_bend(), [(end, 300.0)])), main_line) fails :lone_end(i)
-    and i == end
-}
-
-test "a mistyped point beside a left-out end is refused" {
-  part = leaving_out([0], mistyping([(1, -1000.0)], piers(the_bend())[25..]))
-  (points, end): (List<Point>, Size) = each(
-    (part, 1),
-    (part.reversed(), 74),
-    (leaving_out([0, 1], mistyping([(2, -1000.0)], piers(the_bend()))), 2),
-  )
-  expect fit(points, main_line) fails :lone_end(i) and i == end
-  expect steer(points, main_line, 0.02, []) fails :lone_end(i) and i == end
-}
-
-test "an end of the whole survey is blamed before one beside a left-out end" {
-  points = leaving_out([0], mistyping([(1, -1000.0)], piers(the_bend())))
-  expect fit(mistyping([(100, 1000.0)], points), main_line) fails :lone_end(100)
-  expect fit(leaving_out([100], mistyping([(99, 1000.0)], points)), main_line) fails :lone_end(1)
-}
-
-test "a point isn't blamed for a gap that left-out points make" {
-  marked: List<Size> = each([1, 2, 3], [0, 2, 3, 4])
-  alignment = fit(leaving_out(marked, piers(the_bend())), main_line)
-  expect is_as_built(alignment, the_bend()) and alignment.beyond_adjustment.is_empty()
-}
-
-test "beside a left-out end, it takes a step of over 50 m and five points to be too far out" {
-  too_far = leaving_out([0], northward([-20.0, 0.0, 51.0, 61.0, 71.0, 81.0]))
-  expect fit(too_far, main_line) fails :lone_end(1)
-
-  norths: List<F64> = each([-20.0, 0.0, 50.0, 60.0, 70.0, 80.0], [-20.0, 0.0, 51.0, 61.0, 71.0])
-  elements = fit(leaving_out([0], northward(norths)), main_line).elements
-  expect elements.map(element => element.kind) == [:straight]
 }
 
 fn has_even_chainages(alignment: Alignment) -> Bool {

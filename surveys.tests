@@ -1,6 +1,7 @@
-// Turns known lines into the points that a caller would pass, for the tests of `fit` and `steer`.
+// For the tests of `fit` and `steer`. It turns known lines into the points that a caller would
+// pass, and compares the answers with those lines.
 
-import ./alignment { Point }
+import ./alignment { Alignment, Point }
 import ./geometry { Piece, Position }
 import ./layouts { shifted_survey }
 
@@ -51,4 +52,22 @@ pub fn leaving_out(marked: [Size], take points: List<Point>) -> List<Point> {
 pub fn mistyping(slips: [(Size, F64)], take points: List<Point>) -> List<Point> {
   for (i, meters) in slips { points[i].north += meters }
   points
+}
+
+// Whether, of piers 0 to 100, those in `moved` have this offset and the rest have none, to 0.1 mm.
+pub fn has_offsets(alignment: Alignment, moved: [Size] = [], meters: F64 = 0.0) -> Bool {
+  indexes(0, 100).all(i => {
+    alignment.measurements[i].offset.is_near(if moved.has(i) { meters } else { 0.0 }, 1e-4)
+  })
+}
+
+// Whether it has the line's kinds of element, and their lengths and radii to 0.1 m.
+pub fn is_as_built(alignment: Alignment, line: [Piece]) -> Bool {
+  alignment.elements.size == line.size and indexes(0, line.size - 1).all(at => {
+    (element, piece) = (alignment.elements[at], line[at])
+    element.kind == piece.kind
+      and (element.end_chainage - element.start_chainage).is_near(piece.length, 0.1)
+      and (piece.kind != :arc
+        or (1.0 / element.end.curvature).is_near(1.0 / piece.end_curvature, 0.1))
+  })
 }
