@@ -3,7 +3,7 @@ import ./layouts {
   beside, curve, high_speed, line_of, main_line, northward_line, shifted_survey, simple_curve,
   straight, survey_of,
 }
-import ./surveys { indexes, piers, shifted, supports }
+import ./surveys { indexes, is_as_built, piers, shifted, supports }
 
 test "recovers a curve, and lists the supports that can't reach it" {
   built = simple_curve(7000.0)
@@ -22,6 +22,14 @@ test "recovers a curve, and lists the supports that can't reach it" {
   for i, measured in alignment.measurements {
     expect measured.chainage.is_near(F64(i) * 10.0, 0.002)
   }
+}
+
+test "two arcs that turn opposite ways may share one clothoid" {
+  (right, left) = (1.0 / 7000.0, -1.0 / 9000.0)
+  built = northward_line([(800.0, right), (900.0, left), (1500.0, left)], first_curvature: right)
+  alignment = fit(piers(built), main_line)
+  expect is_as_built(alignment, built, 1.0)
+  expect alignment.beyond_adjustment.is_empty() and alignment.doubtful.is_empty()
 }
 
 test "a bad last point doesn't bend the short straight that it's on" {

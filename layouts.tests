@@ -27,9 +27,9 @@ pub fn line_of(first_curvature: F64, shapes: [(F64, F64)]) -> List<Piece> {
 }
 
 // The same, from north 0 and east 0, heading north.
-pub fn northward_line(shapes: [(F64, F64)]) -> List<Piece> {
+pub fn northward_line(shapes: [(F64, F64)], first_curvature: F64 = 0.0) -> List<Piece> {
   zero = Position { north: 0.0, east: 0.0 }
-  line_from(Pose { position: zero, heading: 0.0, curvature: 0.0 }, shapes)
+  line_from(Pose { position: zero, heading: 0.0, curvature: first_curvature }, shapes)
 }
 
 pub fn straight(length: F64) -> List<(F64, F64)> { [(length, 0.0)] }

@@ -1,9 +1,11 @@
 import ./alignment { Alignment, Point, Steered, fit, steer }
 import ./geometry { Piece }
 import ./layouts {
-  beside, curve, line_of, main_line, northward_line, straight, the_bend, the_straight,
+  beside, curve, high_speed, line_of, main_line, northward_line, straight, the_bend, the_straight,
 }
-import ./surveys { has_offsets, indexes, is_as_built, leaving_out, piers, shifted, supports }
+import ./surveys {
+  has_offsets, indexes, is_as_built, leaving_out, mistyping, piers, shifted, supports,
+}
 
 test "left-out points don't pull the line, and are listed if they can't reach it" {
   five = indexes(48, 52)
@@ -24,6 +26,17 @@ test "nine shifted piers pass for a curve until they're left out" {
   alignment = fit(leaving_out(nine, points), main_line)
   expect is_as_built(alignment, the_bend()) and has_offsets(alignment, nine, 0.06)
   expect alignment.beyond_adjustment == nine and alignment.doubtful == [2]
+}
+
+test "two bad points on a short curve get their true corrections when they're left out" {
+  built = northward_line(straight(1000.0) + curve(260.0, 110.0, 6000.0) + straight(700.0))
+  points = leaving_out([41, 42], piers(built, shifted([41, 42], -5.0)))
+  alignment = fit(points, Limits { ..high_speed, min_radius: 3000.0 })
+  expect alignment.elements.map(element => element.kind) == built.map(piece => piece.kind)
+  expect alignment.beyond_adjustment == [41, 42]
+  for i in [41, 42] {
+    expect alignment.measurements[i].correction.is_near(5.0, 0.001)
+  }
 }
 
 test "left-out points on both sides of a join are each in their own element" {
@@ -128,6 +141,15 @@ test "a clothoid that runs out of curvature before it's long enough carries on" 
   limits = Limits { ..main_line, min_transition_length: 400.0 }
   alignment = fit(leaving_out(indexes(90, 100), piers(line)), limits)
   expect is_as_built(alignment, line) and has_offsets(alignment)
+}
+
+test "a left-out point that's mistyped to before the start moves the zero of chainage" {
+  points = leaving_out([50], mistyping([(50, -10_000.0)], piers(the_bend())))
+  Alignment { measurements, beyond_adjustment, .. } = fit(points, main_line)
+  expect beyond_adjustment == [50] and measurements[50].offset.is_near(35.715, 0.001)
+  for (i, chainage) in [(50, 0.0), (0, 8401.13), (100, 11_601.13)] {
+    expect measurements[i].chainage.is_near(chainage, 0.001)
+  }
 }
 
 // Some of these are past the curve's center, and some are beyond an end of the line.

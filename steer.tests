@@ -44,6 +44,17 @@ test "supports that can only move one way are spared" {
   expect steered.spared == five and steered.shift.all(meters => is_about(meters, 0.0038))
 }
 
+test "a support with no adjustment isn't spared, but one with 0.1 mm each way is" {
+  var points = piers(the_straight(), [(50, 0.004)])
+  points[50] = Point { ..points[50], adjustment_left: 0.0, adjustment_right: 0.0 }
+  expect fit(points, main_line).beyond_adjustment == [50] and is_left_alone(points, 0.02, [])
+
+  points[50] = Point { ..points[50], adjustment_left: 0.0001, adjustment_right: 0.0001 }
+  Steered { alignment, shift, spared } = steer(points, main_line, 0.02, [])
+  expect spared == [50] and alignment.beyond_adjustment.is_empty()
+  expect shift.size == 101 and shift.all(meters => 0.0038 <= meters <= 0.0039)
+}
+
 test "supports that can't be spared don't pull the line" {
   points = piers(the_straight(), shifted([20, 80], -0.06) + shifted(five, 0.014))
   Steered { alignment, spared, .. } = steer(points, main_line, 0.02, [])

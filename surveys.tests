@@ -61,13 +61,13 @@ pub fn has_offsets(alignment: Alignment, moved: [Size] = [], meters: F64 = 0.0) 
   })
 }
 
-// Whether it has the line's kinds of element, and their lengths and radii to 0.1 m.
-pub fn is_as_built(alignment: Alignment, line: [Piece]) -> Bool {
+// Whether it has the line's kinds of element, and their lengths and radii to within `meters`.
+pub fn is_as_built(alignment: Alignment, line: [Piece], meters: F64 = 0.1) -> Bool {
   alignment.elements.size == line.size and indexes(0, line.size - 1).all(at => {
     (element, piece) = (alignment.elements[at], line[at])
     element.kind == piece.kind
-      and (element.end_chainage - element.start_chainage).is_near(piece.length, 0.1)
+      and (element.end_chainage - element.start_chainage).is_near(piece.length, meters)
       and (piece.kind != :arc
-        or (1.0 / element.end.curvature).is_near(1.0 / piece.end_curvature, 0.1))
+        or (1.0 / element.end.curvature).is_near(1.0 / piece.end_curvature, meters))
   })
 }
