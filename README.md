@@ -213,7 +213,7 @@ hosts/cpp/steering_tests.cpp checks steered lines with the same geometry, on awk
 
 hosts/cpp/left_out_tests.cpp compares surveys that have points left out with the same ones after deleting them, refusals included. It checks that shifted piers get their true corrections to 5 mm, that the line ends abreast of left-out points, and that a badly mistyped one doesn't stop steering.
 
-The Stet tests check when a survey has too few points or doubles back, what `wander` does, and how each kind of element is drawn on. test/hosts.sh checks the small caller, and damages each byte of a survey to see that no point is dropped without an error. Nothing in C++ is proved.
+The Stet tests check when a survey has too few points or doubles back, what `wander` does, and how each kind of element is drawn on. test/small_caller.sh checks the small caller, and damages each byte of a survey to see that no point is dropped without an error. Nothing in C++ is proved.
 
 ## How it works
 | File | Its job |
