@@ -122,12 +122,21 @@ point 56 at 1792.000 m, where the line moved 4.1 mm to the left
 
 Doubtful elements: 0"
 
+check "left-out points are steered like any others"
+sed '31s/$/,out/; 59,60s/$/,out/' $viaduct | realign $limits 0.02
+expect_fields '/ needs /' '$2, $7, $11' "55 21.4 right,"
+expect_fields '/ moved /' '$2, $10, $14' "27 7.3 right 56 4.7 left"
+
 check "a held point is listed like any other"
 realign $limits 0.02 27 < $viaduct
 expect_fields '/ needs /' '$2' "27 55"
 expect_fields '/ moved /' '$2' 56
 
 ## The arguments
+
+check "too few arguments get the usage"
+usage="usage: realign MIN_RADIUS MIN_TRANSITION MIN_ARC_OR_STRAIGHT WANDER"
+expect_failure 2 "$usage [MAX_SHIFT [HELD_POINT...]] < survey.csv" dist/realign 5500 300 200 < $viaduct
 
 check "the limit on transitions and the wander each reach the library as themselves"
 realign 5500 600 200 0.02 < $viaduct
@@ -158,6 +167,14 @@ done
 check "blank lines and Windows line ends are allowed"
 printf '0,0,1,1\r\n\r\n  \n32,0,1,1\r\n' | realign $limits
 expect_line "1 0 32.000 0.0"
+
+check "a point in a comment is skipped, and the later points' indexes fall by one"
+sed '31s/^/#/' $viaduct | realign $limits
+expect_points 100
+expect_fields '/ needs /' '$2, $4' "54 1760.000 55 1792.000"
+
+check "a # only begins a comment at the very start of a line"
+sed '31s/^/ #/' $viaduct | expect_error "line 31 isn't north,east,left,right" $limits
 
 check "the word 'out' may have spaces around it"
 printf '0,0,1,1\n32,5,1,1 ,\t out \r\n64,0,1,1\n' | realign $limits
