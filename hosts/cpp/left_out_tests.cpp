@@ -91,7 +91,7 @@ void mistyped_points_are_left_out(Dice &dice) {
   for (auto &point : points) point.adjustment_left = point.adjustment_right = INFINITY;
   for (int left = 1 + dice.bits() % 3; left > 0; left--) {
     auto &point = points[2 + dice.bits() % (points.size() - 4)];
-    double size = std::pow(10, dice.between(1, 7)), heading = dice.between(0, 2 * M_PI);
+    double size = dice.magnitude(1, 7), heading = dice.between(0, 2 * M_PI);
     point = {point.north + size * std::cos(heading), point.east + size * std::sin(heading), INFINITY,
              INFINITY, true};
   }
@@ -110,7 +110,7 @@ void a_mistyped_point_beside_a_left_out_end(Dice &dice) {
   size_t first = 1 + dice.bits() % 5, last = points.size() - 2 - dice.bits() % 5;
   for (size_t i = 0; i < points.size(); i++) points[i].left_out = i < first || i > last;
   size_t bad = dice.chance(0.5) ? first : last;
-  double size = 200 * std::pow(10, dice.between(0, 4)), heading = dice.between(0, 2 * M_PI);
+  double size = 200 * dice.magnitude(0, 4), heading = dice.between(0, 2 * M_PI);
   points[bad].north += size * std::cos(heading);
   points[bad].east += size * std::sin(heading);
 
@@ -124,7 +124,7 @@ void points_are_left_out_of_nonsense(Dice &dice) {
   double share = dice.between(0, 0.7);
   for (auto &point : points) point.left_out = dice.chance(share);
   if (auto plain = compared_fit(points, limits)) {
-    checked_steer(points, limits, *plain, std::pow(10, dice.between(-3, 4)));
+    checked_steer(points, limits, *plain, dice.magnitude(-3, 4));
   }
 }
 

@@ -23,7 +23,7 @@ Viaduct drifted_viaduct(const std::vector<Shape> &shapes, const railway::Limits 
     if (piers_left-- <= 0) {
       bool is_run = dice.chance(1.0 / 80);
       piers_left = is_run ? dice.bits() % 8 : 0;
-      drift = is_run ? (dice.chance(0.5) ? 1 : -1) * dice.between(0.010, 0.018) : 0;
+      drift = is_run ? dice.side() * dice.between(0.010, 0.018) : 0;
     }
     double wave = height * std::sin(2 * M_PI * at / length);
     return sample.errors.emplace_back(wave + drift + 0.001 * dice.normal());
@@ -110,10 +110,8 @@ void slight_curves_are_steered(Dice &dice) {
   std::vector<Shape> shapes{{dice.between(1000, 3000), 0, 0}};
   for (int i = 0; i < 2; i++) {
     double transition = dice.between(100, 300), arc = dice.between(100, 400);
-    double side = dice.chance(0.5) ? 1 : -1;
-    double bend = side * std::pow(10, dice.between(-4, -2)) / (transition + arc);
-    shapes.insert(shapes.end(), {{transition, 0, bend}, {arc, bend, bend}, {transition, bend, 0}});
-    shapes.push_back({dice.between(500, 3000), 0, 0});
+    double side = dice.side(), bend = side * dice.magnitude(-4, -2) / (transition + arc);
+    add_curve(shapes, bend, transition, arc, transition, dice.between(500, 3000));
   }
   CHECK(matches_a_known_line(drifted_viaduct(shapes, high_speed, dice), 0, dice));
 }
@@ -202,10 +200,11 @@ void a_straight_is_steered_as_well_as_can_be(Dice &dice) {
 // The limits may hold the line far from its points, or be very loose. The points may be very few, or
 // out of order, or end with a bad one.
 std::pair<std::vector<railway::Point>, railway::Limits> awkward_survey(Dice &dice) {
-  auto magnitude = [&](double low, double high) { return std::pow(10, dice.between(low, high)); };
   railway::Limits limits = high_speed;
   if (dice.chance(0.3)) limits = {dice.between(5000, 20000), dice.between(100, 700), 300, 0.02};
-  if (dice.chance(0.2)) limits = {3000, magnitude(-4, 2), magnitude(-4, 2), magnitude(-2.5, -1)};
+  if (dice.chance(0.2)) {
+    limits = {3000, dice.magnitude(-4, 2), dice.magnitude(-4, 2), dice.magnitude(-2.5, -1)};
+  }
   auto points = sample_of(random_line(dice, 1), dice.between(8, 33), true, dice).points;
   if (dice.chance(0.2)) points.resize(2 + dice.bits() % 8);
   if (dice.chance(0.3)) points.back().east += dice.between(-3, 3);
@@ -215,9 +214,8 @@ std::pair<std::vector<railway::Point>, railway::Limits> awkward_survey(Dice &dic
 
 // The adjustments and bounds are of any size.
 void steering_keeps_the_rules_on_awkward_surveys(Dice &dice) {
-  auto magnitude = [&](double low, double high) { return std::pow(10, dice.between(low, high)); };
   auto [points, limits] = awkward_survey(dice);
-  double usual = magnitude(-3, 0), free_share = dice.chance(0.5) ? 0 : dice.between(0.5, 1);
+  double usual = dice.magnitude(-3, 0), free_share = dice.chance(0.5) ? 0 : dice.between(0.5, 1);
   auto adjustment = [&] { return dice.chance(0.05) ? 0 : usual * dice.between(0.5, 1.5); };
   std::vector<size_t> held;
   for (size_t i = 0; i < points.size(); i++) {
@@ -227,7 +225,7 @@ void steering_keeps_the_rules_on_awkward_surveys(Dice &dice) {
     if (dice.chance(0.003)) held.push_back(i);
   }
 
-  double max_shift = dice.chance(0.2) ? magnitude(-300, 308) : magnitude(-4, 1);
+  double max_shift = dice.chance(0.2) ? dice.magnitude(-300, 308) : dice.magnitude(-4, 1);
   checked_steer(points, limits, checked_fit(points, limits), max_shift, held);
 }
 
@@ -249,7 +247,7 @@ void steering_keeps_the_rules_on_nonsense(Dice &dice) {
   } catch (const railway::Refused &) {
     return;
   }
-  checked_steer(points, limits, plain, std::pow(10, dice.between(-3, 4)));
+  checked_steer(points, limits, plain, dice.magnitude(-3, 4));
 }
 
 void a_bad_hold_names_no_point(Dice &dice) {

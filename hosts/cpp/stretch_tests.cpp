@@ -16,29 +16,28 @@ Line line_near_limits(Dice &dice, int curves, double widest) {
   const railway::Limits codes[] = {high_speed,             {5000, 200, 200, 0.02}, {5500, 300, 200, 0.02},
                                    {5500, 450, 300, 0.02}, {5500, 500, 200, 0.02}, {7000, 200, 200, 0.02},
                                    {7000, 540, 280, 0.02}};
-  Line line{codes[dice.bits() % std::size(codes)], {{dice.between(600, 1500), 0, 0}}, {0}};
+  Line line{codes[dice.bits() % std::size(codes)], {{dice.between(600, 1500), 0, 0}}, {}};
   auto near = [&](double limit, double most) { return dice.chance(0.2) ? limit : limit * dice.between(1, most); };
-  double side = dice.chance(0.5) ? 1 : -1, steady = line.limits.min_arc_or_straight_length;
+  double side = dice.side(), steady = line.limits.min_arc_or_straight_length;
   for (int i = 1; i <= curves; i++) {
     double bend = side / near(line.limits.min_radius, widest);
     double transition = near(line.limits.min_transition_length, 1.6), arc = near(steady, 3);
     double straight = i < curves ? near(steady, 2.5) : dice.between(600, 1500);
-    line.shapes.insert(line.shapes.end(),
-                       {{transition, 0, bend}, {arc, bend, bend}, {transition, bend, 0}, {straight, 0, 0}});
+    add_curve(line.shapes, bend, transition, arc, transition, straight);
     if (dice.chance(0.7)) side = -side;
   }
-  for (const auto &shape : line.shapes) line.starts.push_back(line.starts.back() + shape.length);
+  line.starts = starts_of(line.shapes);
   return line;
 }
 
 // The worst error in an offset inside README.md's margin, for a survey between two chainages. It runs
 // in either direction, and has up to 1 mm of noise beside the track's own faults.
-double worst_error(Dice &dice, const Line &line, double from, double to,
-                   const std::function<double(double)> &fault = [](double) { return 0; }) {
+double worst_error(Dice &dice, const Line &line, double from, double to, Fault fault = {}) {
   double spacing = dice.chance(0.7) ? 32 : dice.between(5, 33), noise = dice.between(0, 0.001);
   std::vector<double> errors;
-  auto whole = survey(line.shapes, spacing,
-                      [&](double at) { return errors.emplace_back(noise * dice.normal() + fault(at)); });
+  auto whole = survey(line.shapes, spacing, [&](double at) {
+    return errors.emplace_back(noise * dice.normal() + fault.offset_at(at));
+  });
   Sample cut;
   for (size_t i = 0; i < whole.size(); i++) {
     if (i * spacing < from || i * spacing > to) continue;
@@ -52,7 +51,7 @@ double worst_error(Dice &dice, const Line &line, double from, double to,
   }
 
   auto alignment = checked_fit(cut.points, line.limits);
-  size_t margin = std::max(4.0, std::ceil(100 / spacing));
+  size_t margin = margin_for(spacing);
   double worst = 0;
   for (size_t i = margin; i + margin < cut.points.size(); i++) {
     worst = std::max(worst, std::abs(alignment.measurements[i].offset - cut.errors[i]));
@@ -91,8 +90,7 @@ double a_tight_arc_and_a_shifted_pier(Dice &dice) {
   auto line = line_near_limits(dice, 2, 1.1);
   double to = line.starts[dice.chance(0.5) ? 2 : 6] + dice.between(0, 150), from = dice.between(0, to - 600);
   double pier = dice.between(from + 200, to - 200), shift = dice.between(-0.06, 0.06);
-  return worst_error(dice, line, from, to,
-                     [&](double at) { return shift * std::max(0.0, 1 - std::abs(at - pier) / 32); });
+  return worst_error(dice, line, from, to, {.middle = pier, .reach = 32, .shift = shift});
 }
 
 // Piers have moved by up to 150 mm over 60 to 400 m, near an end of a stretch. The points often can't
@@ -102,8 +100,7 @@ double a_long_fault_near_an_end(Dice &dice) {
   double from = dice.between(0, line.starts.back() - 1000);
   double to = std::min(from + dice.between(1000, 3000), line.starts.back());
   double middle = to - dice.between(0, 500), reach = dice.between(30, 200), shift = dice.between(0.03, 0.15);
-  return worst_error(dice, line, from, to,
-                     [&](double at) { return shift * std::max(0.0, 1 - std::abs(at - middle) / reach); });
+  return worst_error(dice, line, from, to, {middle, reach, shift});
 }
 
 std::atomic<int> misses;

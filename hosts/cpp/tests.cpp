@@ -91,12 +91,9 @@ void a_slight_curve_between_straights(Dice &dice) {
   double shortest = std::vector{0.001, 10.0, 100.0, 300.0}[dice.bits() % 4];
   double transition = std::max(shortest, 20.0) * dice.between(1, 1.5);
   double arc = std::max(shortest, 20.0) * dice.between(1, 1.5);
-  double bend = (dice.chance(0.5) ? 1 : -1) * std::pow(10, dice.between(-4.3, -2)) / (transition + arc);
-  std::vector<Shape> shapes{{dice.between(500, 8000), 0, 0},
-                            {transition, 0, bend},
-                            {arc, bend, bend},
-                            {transition, bend, 0},
-                            {dice.between(500, 8000), 0, 0}};
+  double side = dice.side(), bend = side * dice.magnitude(-4.3, -2) / (transition + arc);
+  std::vector<Shape> shapes{{dice.between(500, 8000), 0, 0}};
+  add_curve(shapes, bend, transition, arc, transition, dice.between(500, 8000));
   auto sample = sample_of(shapes, dice.chance(0.5) ? 32.7 : 5, false, dice);
   railway::Limits limits{3000, shortest, shortest, 0.02};
   check_offsets(checked_fit(sample.points, limits), sample, 4 * limits.wander);
@@ -105,20 +102,19 @@ void a_slight_curve_between_straights(Dice &dice) {
 // It turns by 4 to 30 minutes of arc, and there's a full-size curve before it, after it or both.
 void a_slight_curve_among_others(Dice &dice) {
   std::vector<Shape> shapes{{dice.between(1000, 3000), 0, 0}};
-  auto add_curve = [&](double transition, double arc, double radius) {
-    double bend = (dice.chance(0.5) ? 1 : -1) / radius;
-    shapes.insert(shapes.end(), {{transition, 0, bend}, {arc, bend, bend}, {transition, bend, 0}});
-    shapes.push_back({dice.between(400, 2500), 0, 0});
+  auto add_either_way = [&](double transition, double arc, double radius) {
+    double bend = dice.side() / radius;
+    add_curve(shapes, bend, transition, arc, transition, dice.between(400, 2500));
   };
   auto add_full_curve = [&] {
     double transition = dice.between(200, 650), arc = dice.between(300, 2000);
-    add_curve(transition, arc, dice.between(3500, 12000));
+    add_either_way(transition, arc, dice.between(3500, 12000));
   };
 
   int order = dice.bits() % 3;
   if (order != 0) add_full_curve();
   double transition = dice.between(20, 30), arc = dice.between(20, 30);
-  add_curve(transition, arc, (transition + arc) / std::pow(10, dice.between(-2.9, -2.1)));
+  add_either_way(transition, arc, (transition + arc) / dice.magnitude(-2.9, -2.1));
   if (order != 1) add_full_curve();
 
   auto sample = sample_of(shapes, dice.chance(0.5) ? 10 : 5, false, dice);
@@ -164,20 +160,18 @@ void points_a_little_out_of_order(Dice &dice) {
 // That mustn't spoil the stretch that's 40 m and four points from each end, as README.md promises.
 void a_survey_that_stops_near_joins(Dice &dice) {
   auto shapes = random_line(dice, 2);
-  double spacing = random_spacing(dice), length = 0;
+  double spacing = random_spacing(dice);
   Sample whole = sample_of(shapes, spacing, false, dice);
-  std::vector<double> joins;
-  for (const auto &shape : shapes) joins.push_back(length += shape.length);
-  joins.pop_back();
+  auto starts = starts_of(shapes);
 
-  double first_join = joins[dice.bits() % 3];
+  double first_join = starts[1 + dice.bits() % 3];
   size_t from = std::max(0.0, first_join - dice.between(0, 250)) / spacing;
-  double last_join = joins[joins.size() - 1 - dice.bits() % 3];
+  double last_join = starts[shapes.size() - 1 - dice.bits() % 3];
   size_t to = (last_join + dice.between(0, 250)) / spacing;
   auto alignment = checked_fit({whole.points.begin() + from, whole.points.begin() + to}, high_speed);
 
   // A missed element may move the line by the wander, beyond the usual 5 mm.
-  size_t margin = std::max(4.0, std::ceil(40 / spacing));
+  size_t margin = margin_for(spacing, 40);
   for (size_t i = from + margin; i < to - margin; i++) {
     CHECK(std::abs(alignment.measurements[i - from].offset - whole.errors[i]) < high_speed.wander + 0.005);
   }
@@ -192,7 +186,7 @@ void check_bad_point_near_an_end(Dice &dice, double least_power, double most_pow
   auto &points = sample.points;
   size_t inside = dice.chance(0.7) ? 0 : dice.bits() % 4;
   size_t bad = dice.chance(0.5) ? inside : points.size() - 1 - inside;
-  double size = inside == 0 ? std::pow(10, dice.between(least_power, most_power)) : dice.between(0.1, 3);
+  double size = inside == 0 ? dice.magnitude(least_power, most_power) : dice.between(0.1, 3);
   double heading = dice.between(0, 2 * M_PI);
   points[bad].north += size * std::cos(heading);
   points[bad].east += size * std::sin(heading);
@@ -214,15 +208,17 @@ void a_bad_point_near_an_end(Dice &dice) { check_bad_point_near_an_end(dice, -1,
 
 void a_mistyped_end_point(Dice &dice) { check_bad_point_near_an_end(dice, 1.5, 6); }
 
+// The points have 1 mm of noise beside the fault.
+std::vector<railway::Point> faulty_survey(const std::vector<Shape> &shapes, double spacing, Fault fault,
+                                          Dice &dice) {
+  return survey(shapes, spacing, [&](double at) { return 0.001 * dice.normal() + fault.offset_at(at); });
+}
+
 // A pier has moved 60 mm sideways, and taken the two spans on it along.
 void a_shifted_pier_is_listed(Dice &dice) {
   auto shapes = random_line(dice, 2);
-  double length = 0;
-  for (const auto &shape : shapes) length += shape.length;
-  size_t pier = size_t(dice.between(300, length - 300));
-  auto points = survey(shapes, 1, [&](double at) {
-    return 0.001 * dice.normal() + 0.06 * std::max(0.0, 1 - std::abs(at - pier) / 32.7);
-  });
+  size_t pier = size_t(dice.between(300, length_of(shapes) - 300));
+  auto points = faulty_survey(shapes, 1, {.middle = double(pier), .reach = 32.7, .shift = 0.06}, dice);
 
   auto alignment = checked_fit(points, high_speed);
   check_kinds(alignment, shapes);
@@ -237,12 +233,11 @@ std::atomic<int> hidden_faults = 0;
 // Some such faults do pass for curves, so this counts them.
 void count_a_hidden_fault(Dice &dice) {
   auto shapes = random_line(dice, 1);
-  double shortest = dice.between(20, 200), length = 0;
-  for (const auto &shape : shapes) length += shape.length;
-  double middle = dice.between(300, length - 300), reach = dice.between(30, 200);
-  double shift = dice.between(0.03, 0.15);
-  auto fault = [&](double at) { return shift * std::max(0.0, 1 - std::abs(at - middle) / reach); };
-  auto points = survey(shapes, 10, [&](double at) { return 0.001 * dice.normal() + fault(at); });
+  double shortest = dice.between(20, 200);
+  Fault fault{.middle = dice.between(300, length_of(shapes) - 300),
+              .reach = dice.between(30, 200),
+              .shift = dice.between(0.03, 0.15)};
+  auto points = faulty_survey(shapes, 10, fault, dice);
   if (checked_fit(points, {3000, shortest, shortest, 0.02}).elements.size() > shapes.size()) hidden_faults++;
 }
 
@@ -252,16 +247,16 @@ void no_more_faults_are_hidden(Dice &) { CHECK(hidden_faults <= 55); }
 // Such a pier can pass for the start of a curve, which mustn't spoil more than README.md's margin.
 void a_shifted_pier_near_an_end(Dice &dice) {
   auto shapes = random_line(dice, 1);
-  double spacing = random_spacing(dice), shift = dice.between(0.03, 0.15), length = 0;
-  for (const auto &shape : shapes) length += shape.length;
-  double pier = dice.chance(0.5) ? dice.between(0, 100) : length - dice.between(0, 100);
-  auto fault = [&](double at) { return shift * std::max(0.0, 1 - std::abs(at - pier) / 32.7); };
-  auto points = survey(shapes, spacing, [&](double at) { return 0.001 * dice.normal() + fault(at); });
+  double spacing = random_spacing(dice), shift = dice.between(0.03, 0.15);
+  double pier = dice.chance(0.5) ? dice.between(0, 100) : length_of(shapes) - dice.between(0, 100);
+  Fault fault{.middle = pier, .reach = 32.7, .shift = shift};
+  auto points = faulty_survey(shapes, spacing, fault, dice);
 
   auto alignment = checked_fit(points, high_speed);
-  size_t margin = std::max(4.0, std::ceil(100 / spacing));
+  size_t margin = margin_for(spacing);
   for (size_t i = margin; i < points.size() - margin; i++) {
-    CHECK(std::abs(alignment.measurements[i].offset - fault(i * spacing)) < high_speed.wander + 0.005);
+    double error = alignment.measurements[i].offset - fault.offset_at(i * spacing);
+    CHECK(std::abs(error) < high_speed.wander + 0.005);
   }
 }
 
@@ -293,9 +288,9 @@ void nonsense(Dice &dice) {
 // Each of these once left the fit stuck on a staircase, or sent it far from the points.
 void lines_that_were_once_hard(Dice &dice) {
   auto curve = [](double before, double in, double arc, double radius, double out, double after) {
-    double bend = 1 / radius;
-    return std::vector<Shape>{
-        {before, 0, 0}, {in, 0, bend}, {arc, bend, bend}, {out, bend, 0}, {after, 0, 0}};
+    std::vector<Shape> shapes{{before, 0, 0}};
+    add_curve(shapes, 1 / radius, in, arc, out, after);
+    return shapes;
   };
   railway::Limits limits = high_speed;
   limits.min_transition_length = limits.min_arc_or_straight_length = 200;

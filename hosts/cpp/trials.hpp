@@ -1,4 +1,6 @@
 // Draws random railways, and runs a test with each of many seeds.
+//
+// Many seeds are pinned to old bugs, so a change here mustn't alter what's drawn, or in what order.
 #pragma once
 
 #include <atomic>
@@ -17,6 +19,9 @@ struct Dice {
   explicit Dice(int seed) : bits(seed) {}
   double between(double low, double high) { return low + (high - low) * (bits() >> 11) * 0x1p-53; }
   bool chance(double probability) { return between(0, 1) < probability; }
+  double side() { return chance(0.5) ? 1 : -1; }
+  // Ten to a power in this range.
+  double magnitude(double low, double high) { return std::pow(10, between(low, high)); }
   double normal() {
     double size = std::sqrt(-2 * std::log(1 - between(0, 1)));
     return size * std::cos(between(0, 2 * M_PI));
@@ -25,6 +30,34 @@ struct Dice {
 
 const railway::Limits high_speed{
     .min_radius = 3000, .min_transition_length = 100, .min_arc_or_straight_length = 100, .wander = 0.02};
+
+// Adds an arc with a transition at each end, and then a straight.
+inline void add_curve(std::vector<Shape> &shapes, double bend, double entry, double arc, double exit,
+                      double straight) {
+  shapes.insert(shapes.end(), {{entry, 0, bend}, {arc, bend, bend}, {exit, bend, 0}, {straight, 0, 0}});
+}
+
+// The chainage of each shape's start, and then of the line's end.
+inline std::vector<double> starts_of(const std::vector<Shape> &shapes) {
+  std::vector<double> starts{0};
+  for (const auto &shape : shapes) starts.push_back(starts.back() + shape.length);
+  return starts;
+}
+
+inline double length_of(const std::vector<Shape> &shapes) { return starts_of(shapes).back(); }
+
+// Piers that have moved to the right. The track is out by `shift` at the chainage `middle`, and that
+// falls away steadily to nothing over `reach` on each side.
+struct Fault {
+  double middle = 0, reach = 1, shift = 0;
+
+  double offset_at(double at) const { return shift * std::max(0.0, 1 - std::abs(at - middle) / reach); }
+};
+
+// How many points to pass over at each end of a survey. README.md's margin is 100 m and four points.
+inline size_t margin_for(double spacing, double meters = 100) {
+  return std::max(4.0, std::ceil(meters / spacing));
+}
 
 // Straights and curves of high-speed proportions, some of them compound.
 inline std::vector<Shape> random_line(Dice &dice, int curves) {
@@ -40,7 +73,7 @@ inline std::vector<Shape> random_line(Dice &dice, int curves) {
 
   for (int i = 0; i < curves; i++) {
     hold(200, dice.chance(0.3) ? 400 : 5000);
-    double side = dice.chance(0.5) ? 1 : -1;
+    double side = dice.side();
     ease_to(side / dice.between(3500, 12000));
     hold(200, dice.chance(0.3) ? 400 : 3000);
     if (dice.chance(0.15)) {
@@ -84,14 +117,12 @@ inline Sample sample_of(const std::vector<Shape> &shapes, double spacing, bool i
 inline std::vector<Shape> line_at_limits(Dice &dice, int curves, const railway::Limits &limits, double probability) {
   auto at_least = [&](double limit) { return dice.chance(probability) ? limit : limit * dice.between(1, 3); };
   double transition = limits.min_transition_length, steady = limits.min_arc_or_straight_length;
-  double side = dice.chance(0.5) ? 1 : -1;
+  double side = dice.side();
   std::vector<Shape> shapes{{steady * dice.between(4, 10), 0, 0}};
   for (int i = 1; i <= curves; i++) {
     double bend = side / at_least(limits.min_radius);
-    shapes.push_back({at_least(transition), 0, bend});
-    shapes.push_back({at_least(steady), bend, bend});
-    shapes.push_back({at_least(transition), bend, 0});
-    shapes.push_back({i < curves ? at_least(steady) : steady * dice.between(4, 10), 0, 0});
+    double entry = at_least(transition), arc = at_least(steady), exit = at_least(transition);
+    add_curve(shapes, bend, entry, arc, exit, i < curves ? at_least(steady) : steady * dice.between(4, 10));
     if (dice.chance(0.8)) side = -side;
   }
   return shapes;
@@ -99,8 +130,8 @@ inline std::vector<Shape> line_at_limits(Dice &dice, int curves, const railway::
 
 // A survey that makes no sense, with limits to match.
 inline std::pair<std::vector<railway::Point>, railway::Limits> drunkards_walk(Dice &dice) {
-  auto magnitude = [&](double low, double high) { return std::pow(10, dice.between(low, high)); };
-  double stride = magnitude(-1, 2), swerve = magnitude(-5, 0), heading = dice.between(0, 7), turn = 0;
+  double stride = dice.magnitude(-1, 2), swerve = dice.magnitude(-5, 0);
+  double heading = dice.between(0, 7), turn = 0;
   std::vector<railway::Point> points(2 + dice.bits() % (dice.chance(0.5) ? 8 : 80), {0, 0, 0.01, 0.01});
   for (size_t i = 1; i < points.size(); i++) {
     if (dice.chance(0.25)) turn = 0.3 * swerve * dice.normal();
@@ -111,7 +142,7 @@ inline std::pair<std::vector<railway::Point>, railway::Limits> drunkards_walk(Di
   }
 
   auto limit = [&](double low, double high) {
-    return dice.chance(0.05) ? magnitude(-300, 0) : magnitude(low, high);
+    return dice.chance(0.05) ? dice.magnitude(-300, 0) : dice.magnitude(low, high);
   };
   return {points, {limit(1, 4), limit(-1, 3), limit(-1, 3), limit(-3, 0)}};
 }
