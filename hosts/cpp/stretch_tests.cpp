@@ -11,23 +11,18 @@ struct Line {
   std::vector<double> starts;  // The chainage of each shape, and then of the line's end.
 };
 
-// Each length, and each radius over the minimum, is exactly at its limit or up to this many times it.
-Line line_near_limits(Dice &dice, int curves, double widest) {
+// Its limits are those of a real railway, and each radius is up to `widest` times the minimum.
+Line line_to_cut(Dice &dice, int curves, double widest) {
   const railway::Limits codes[] = {high_speed,             {5000, 200, 200, 0.02}, {5500, 300, 200, 0.02},
                                    {5500, 450, 300, 0.02}, {5500, 500, 200, 0.02}, {7000, 200, 200, 0.02},
                                    {7000, 540, 280, 0.02}};
-  Line line{codes[dice.bits() % std::size(codes)], {{dice.between(600, 1500), 0, 0}}, {}};
-  auto near = [&](double limit, double most) { return dice.chance(0.2) ? limit : limit * dice.between(1, most); };
-  double side = dice.side(), steady = line.limits.min_arc_or_straight_length;
-  for (int i = 1; i <= curves; i++) {
-    double bend = side / near(line.limits.min_radius, widest);
-    double transition = near(line.limits.min_transition_length, 1.6), arc = near(steady, 3);
-    double straight = i < curves ? near(steady, 2.5) : dice.between(600, 1500);
-    add_curve(line.shapes, bend, transition, arc, transition, straight);
-    if (dice.chance(0.7)) side = -side;
-  }
-  line.starts = starts_of(line.shapes);
-  return line;
+  auto limits = codes[dice.bits() % std::size(codes)];
+  Proportions proportions{.at_limit = 0.2, .radius = widest, .transition = 1.6, .arc = 3, .straight = 2.5,
+                          .is_symmetric = true, .reverses = 0.7};
+  auto end_straight = [&] { return dice.between(600, 1500); };
+  double first_straight = end_straight(), side = dice.side();
+  auto shapes = line_near_limits(dice, curves, limits, proportions, side, first_straight, end_straight);
+  return {limits, shapes, starts_of(shapes)};
 }
 
 // The worst error in an offset inside README.md's margin, for a survey between two chainages. It runs
@@ -61,33 +56,33 @@ double worst_error(Dice &dice, const Line &line, double from, double to, Fault f
 
 // It covers an arc or the straight between two curves, and reaches 100 to 700 m past each end of that.
 double a_short_survey_across_joins(Dice &dice) {
-  auto line = line_near_limits(dice, 2, 2);
+  auto line = line_to_cut(dice, 2, 2);
   size_t middle = dice.chance(0.7) ? 4 : 2;
   double from = line.starts[middle] - dice.between(100, 700);
   return worst_error(dice, line, from, line.starts[middle + 1] + dice.between(100, 700));
 }
 
 double a_survey_that_ends_in_a_tight_arc(Dice &dice) {
-  auto line = line_near_limits(dice, 2, 1.1);
+  auto line = line_to_cut(dice, 2, 1.1);
   double to = line.starts[dice.chance(0.5) ? 2 : 6] + dice.between(0, 150);
   return worst_error(dice, line, dice.between(0, to - 400), to);
 }
 
 double a_long_survey_that_ends_in_a_straight(Dice &dice) {
-  auto line = line_near_limits(dice, 2, 2);
+  auto line = line_to_cut(dice, 2, 2);
   double from = dice.between(0, line.starts[3]);
   return worst_error(dice, line, from, line.starts[8] + dice.between(0, 600));
 }
 
 double a_stretch_from_anywhere(Dice &dice) {
-  auto line = line_near_limits(dice, 3, 2);
+  auto line = line_to_cut(dice, 3, 2);
   double from = dice.between(0, line.starts.back() - 400);
   return worst_error(dice, line, from, from + dice.between(400, 4000));
 }
 
 // The pier has moved by up to 60 mm, and is at least 200 m from each end.
 double a_tight_arc_and_a_shifted_pier(Dice &dice) {
-  auto line = line_near_limits(dice, 2, 1.1);
+  auto line = line_to_cut(dice, 2, 1.1);
   double to = line.starts[dice.chance(0.5) ? 2 : 6] + dice.between(0, 150), from = dice.between(0, to - 600);
   double pier = dice.between(from + 200, to - 200), shift = dice.between(-0.06, 0.06);
   return worst_error(dice, line, from, to, {.middle = pier, .reach = 32, .shift = shift});
@@ -96,7 +91,7 @@ double a_tight_arc_and_a_shifted_pier(Dice &dice) {
 // Piers have moved by up to 150 mm over 60 to 400 m, near an end of a stretch. The points often can't
 // tell that from the design, so many of these are misses.
 double a_long_fault_near_an_end(Dice &dice) {
-  auto line = line_near_limits(dice, 2, 2);
+  auto line = line_to_cut(dice, 2, 2);
   double from = dice.between(0, line.starts.back() - 1000);
   double to = std::min(from + dice.between(1000, 3000), line.starts.back());
   double middle = to - dice.between(0, 500), reach = dice.between(30, 200), shift = dice.between(0.03, 0.15);

@@ -112,20 +112,42 @@ inline Sample sample_of(const std::vector<Shape> &shapes, double spacing, bool i
   return sample;
 }
 
-// Curves in quick succession. Each radius and inner length is exactly at its limit with this
-// probability, and each curve usually turns the other way from the last.
-inline std::vector<Shape> line_at_limits(Dice &dice, int curves, const railway::Limits &limits, double probability) {
-  auto at_least = [&](double limit) { return dice.chance(probability) ? limit : limit * dice.between(1, 3); };
+// How close to its limits a line is drawn.
+struct Proportions {
+  double at_limit;                           // The chance that a radius or a length is exactly at its limit.
+  double radius, transition, arc, straight;  // Otherwise it's up to this many times that.
+  bool is_symmetric;                         // Whether a curve's two transitions are equally long.
+  double reverses;                           // The chance that a curve turns the other way from the last.
+};
+
+// Curves in quick succession, of which the first turns to `side`. The limits don't bear on the straights
+// at the ends, so the caller draws those.
+inline std::vector<Shape> line_near_limits(Dice &dice, int curves, const railway::Limits &limits,
+                                           const Proportions &proportions, double side, double first_straight,
+                                           const std::function<double()> &last_straight) {
+  auto near = [&](double limit, double most) {
+    return dice.chance(proportions.at_limit) ? limit : limit * dice.between(1, most);
+  };
   double transition = limits.min_transition_length, steady = limits.min_arc_or_straight_length;
-  double side = dice.side();
-  std::vector<Shape> shapes{{steady * dice.between(4, 10), 0, 0}};
+  std::vector<Shape> shapes{{first_straight, 0, 0}};
   for (int i = 1; i <= curves; i++) {
-    double bend = side / at_least(limits.min_radius);
-    double entry = at_least(transition), arc = at_least(steady), exit = at_least(transition);
-    add_curve(shapes, bend, entry, arc, exit, i < curves ? at_least(steady) : steady * dice.between(4, 10));
-    if (dice.chance(0.8)) side = -side;
+    double bend = side / near(limits.min_radius, proportions.radius);
+    double entry = near(transition, proportions.transition), arc = near(steady, proportions.arc);
+    double exit = proportions.is_symmetric ? entry : near(transition, proportions.transition);
+    double straight = i < curves ? near(steady, proportions.straight) : last_straight();
+    add_curve(shapes, bend, entry, arc, exit, straight);
+    if (dice.chance(proportions.reverses)) side = -side;
   }
   return shapes;
+}
+
+// Each radius and inner length is exactly at its limit with this probability.
+inline std::vector<Shape> line_at_limits(Dice &dice, int curves, const railway::Limits &limits, double probability) {
+  Proportions proportions{.at_limit = probability, .radius = 3, .transition = 3, .arc = 3, .straight = 3,
+                          .is_symmetric = false, .reverses = 0.8};
+  auto end_straight = [&] { return limits.min_arc_or_straight_length * dice.between(4, 10); };
+  double side = dice.side(), first_straight = end_straight();
+  return line_near_limits(dice, curves, limits, proportions, side, first_straight, end_straight);
 }
 
 // A survey that makes no sense, with limits to match.
