@@ -25,9 +25,9 @@ Line line_to_cut(Dice &dice, int curves, double widest) {
   return {limits, shapes, starts_of(shapes)};
 }
 
-// The worst error in an offset inside README.md's margin, for a survey between two chainages. It runs
-// in either direction, and has up to 1 mm of noise beside the track's own faults.
-double worst_error(Dice &dice, const Line &line, double from, double to, Fault fault = {}) {
+// Whether an offset inside README.md's margin is over 25 mm out, in a survey between two chainages. It
+// runs in either direction, and has up to 1 mm of noise beside the track's own fault.
+bool is_missed(Dice &dice, const Line &line, double from, double to, Fault fault = {}) {
   double spacing = dice.chance(0.7) ? 32 : dice.between(5, 33), noise = dice.between(0, 0.001);
   std::vector<double> errors;
   auto whole = survey(line.shapes, spacing, [&](double at) {
@@ -51,76 +51,64 @@ double worst_error(Dice &dice, const Line &line, double from, double to, Fault f
   for (size_t i = margin; i + margin < cut.points.size(); i++) {
     worst = std::max(worst, std::abs(alignment.measurements[i].offset - cut.errors[i]));
   }
-  return worst;
+  return worst > 0.025;
 }
 
 // It covers an arc or the straight between two curves, and reaches 100 to 700 m past each end of that.
-double a_short_survey_across_joins(Dice &dice) {
+bool a_short_survey_across_joins(Dice &dice) {
   auto line = line_to_cut(dice, 2, 2);
   size_t middle = dice.chance(0.7) ? 4 : 2;
   double from = line.starts[middle] - dice.between(100, 700);
-  return worst_error(dice, line, from, line.starts[middle + 1] + dice.between(100, 700));
+  return is_missed(dice, line, from, line.starts[middle + 1] + dice.between(100, 700));
 }
 
-double a_survey_that_ends_in_a_tight_arc(Dice &dice) {
+bool a_survey_that_ends_in_a_tight_arc(Dice &dice) {
   auto line = line_to_cut(dice, 2, 1.1);
   double to = line.starts[dice.chance(0.5) ? 2 : 6] + dice.between(0, 150);
-  return worst_error(dice, line, dice.between(0, to - 400), to);
+  return is_missed(dice, line, dice.between(0, to - 400), to);
 }
 
-double a_long_survey_that_ends_in_a_straight(Dice &dice) {
+bool a_long_survey_that_ends_in_a_straight(Dice &dice) {
   auto line = line_to_cut(dice, 2, 2);
   double from = dice.between(0, line.starts[3]);
-  return worst_error(dice, line, from, line.starts[8] + dice.between(0, 600));
+  return is_missed(dice, line, from, line.starts[8] + dice.between(0, 600));
 }
 
-double a_stretch_from_anywhere(Dice &dice) {
+bool a_stretch_from_anywhere(Dice &dice) {
   auto line = line_to_cut(dice, 3, 2);
   double from = dice.between(0, line.starts.back() - 400);
-  return worst_error(dice, line, from, from + dice.between(400, 4000));
+  return is_missed(dice, line, from, from + dice.between(400, 4000));
 }
 
 // The pier has moved by up to 60 mm, and is at least 200 m from each end.
-double a_tight_arc_and_a_shifted_pier(Dice &dice) {
+bool a_tight_arc_and_a_shifted_pier(Dice &dice) {
   auto line = line_to_cut(dice, 2, 1.1);
   double to = line.starts[dice.chance(0.5) ? 2 : 6] + dice.between(0, 150), from = dice.between(0, to - 600);
   double pier = dice.between(from + 200, to - 200), shift = dice.between(-0.06, 0.06);
-  return worst_error(dice, line, from, to, {.middle = pier, .reach = 32, .shift = shift});
+  return is_missed(dice, line, from, to, {.middle = pier, .reach = 32, .shift = shift});
 }
 
 // Piers have moved by up to 150 mm over 60 to 400 m, near an end of a stretch. The points often can't
 // tell that from the design, so many of these are misses.
-double a_long_fault_near_an_end(Dice &dice) {
+bool a_long_fault_near_an_end(Dice &dice) {
   auto line = line_to_cut(dice, 2, 2);
   double from = dice.between(0, line.starts.back() - 1000);
   double to = std::min(from + dice.between(1000, 3000), line.starts.back());
   double middle = to - dice.between(0, 500), reach = dice.between(30, 200), shift = dice.between(0.03, 0.15);
-  return worst_error(dice, line, from, to, {middle, reach, shift});
-}
-
-std::atomic<int> misses;
-
-template <double (*draw)(Dice &)>
-void count_misses(const char *name, int seeds, int most_in_1000) {
-  misses = 0;
-  run(name, [](Dice &dice) { misses += draw(dice) > 0.025; }, 0, seeds);
-  std::printf("%s: %d of %d are over 25 mm out\n", name, misses.load(), seeds);
-  failures += misses * 1000LL > most_in_1000 * 1LL * seeds;
+  return is_missed(dice, line, from, to, {middle, reach, shift});
 }
 
 }  // namespace
 
-#define COUNT(draw, seeds, most_in_1000) count_misses<draw>(#draw, seeds, most_in_1000)
-
 int main(int count, char **arguments) {
-  int seeds = count > 1 ? std::stoi(arguments[1]) : 2000;
-  COUNT(a_short_survey_across_joins, seeds, 1);
-  COUNT(a_survey_that_ends_in_a_tight_arc, seeds, 1);
-  COUNT(a_long_survey_that_ends_in_a_straight, seeds, 1);
-  COUNT(a_stretch_from_anywhere, seeds, 1);
-  COUNT(a_tight_arc_and_a_shifted_pier, seeds / 2, 2);
+  int each = count > 1 ? std::stoi(arguments[1]) : 2000;
+  COUNT_MISSES(a_short_survey_across_joins, first_seeds(each), each / 1000);
+  COUNT_MISSES(a_survey_that_ends_in_a_tight_arc, first_seeds(each), each / 1000);
+  COUNT_MISSES(a_long_survey_that_ends_in_a_straight, first_seeds(each), each / 1000);
+  COUNT_MISSES(a_stretch_from_anywhere, first_seeds(each), each / 1000);
+  COUNT_MISSES(a_tight_arc_and_a_shifted_pier, first_seeds(each / 2), each / 1000);
 
   // A search that's keener to find elements near an end mustn't hide more faults there.
-  COUNT(a_long_fault_near_an_end, 1000, 401);
+  COUNT_MISSES(a_long_fault_near_an_end, first_seeds(1000), 401);
   return failures > 0;
 }

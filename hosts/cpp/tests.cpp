@@ -227,24 +227,19 @@ void a_shifted_pier_is_listed(Dice &dice) {
   CHECK(listed.size() >= 45 && listed.front() >= pier - 33 && listed.back() <= pier + 33);
 }
 
-std::atomic<int> hidden_faults = 0;
-
 // Piers have moved by up to 150 mm over 60 to 400 m, and the limits may leave room for curves there.
-// Some such faults do pass for curves, so this counts them.
-void count_a_hidden_fault(Dice &dice) {
+// Some such faults do pass for curves, so this returns whether it did.
+bool a_long_fault(Dice &dice) {
   auto shapes = random_line(dice, 1);
   double shortest = dice.between(20, 200);
   Fault fault{.middle = dice.between(300, length_of(shapes) - 300),
               .reach = dice.between(30, 200),
               .shift = dice.between(0.03, 0.15)};
   auto points = faulty_survey(shapes, 10, fault, dice);
-  if (checked_fit(points, {3000, shortest, shortest, 0.02}).elements.size() > shapes.size()) hidden_faults++;
+  return checked_fit(points, {3000, shortest, shortest, 0.02}).elements.size() > shapes.size();
 }
 
-// A search that's keener to find slight curves mustn't hide more faults.
-void no_more_faults_are_hidden(Dice &) { CHECK(hidden_faults <= 55); }
-
-// Such a pier can pass for the start of a curve, which mustn't spoil more than README.md's margin.
+// A shifted pier can pass for the start of a curve, which mustn't spoil more than README.md's margin.
 void a_shifted_pier_near_an_end(Dice &dice) {
   auto shapes = random_line(dice, 1);
   double spacing = random_spacing(dice), shift = dice.between(0.03, 0.15);
@@ -365,10 +360,9 @@ int main() {
   RUN(a_bad_point_near_an_end, 300);
   RUN(a_mistyped_end_point, 100);
   RUN(a_shifted_pier_is_listed, 20);
-  RUN(count_a_hidden_fault, 300);
-  // Pruning would take these for slight curves, if it went by the look of a lone bend.
-  for (int seed : {802, 1059, 1062, 1689}) RUN_SEED(count_a_hidden_fault, seed);
-  RUN(no_more_faults_are_hidden, 1);
+  // A search that's keener to find slight curves mustn't hide more faults. Pruning would take the
+  // pinned ones for slight curves, if it went by the look of a lone bend.
+  COUNT_MISSES(a_long_fault, first_seeds(300, {802, 1059, 1062, 1689}), 55);
   RUN(a_shifted_pier_near_an_end, 40);
   RUN(limits_that_the_line_breaks, 30);
   // Each of these once ran on for 20 to 700 km past its survey.

@@ -5,6 +5,7 @@
 
 #include <atomic>
 #include <cstdio>
+#include <numeric>
 #include <random>
 #include <thread>
 
@@ -171,16 +172,24 @@ inline std::pair<std::vector<railway::Point>, railway::Limits> drunkards_walk(Di
 
 std::atomic<int> failures = 0;
 
+// This many seeds from zero, and then any that are pinned.
+inline std::vector<int> first_seeds(int count, const std::vector<int> &pinned = {}) {
+  std::vector<int> seeds(count);
+  std::iota(seeds.begin(), seeds.end(), 0);
+  seeds.insert(seeds.end(), pinned.begin(), pinned.end());
+  return seeds;
+}
+
 // The seeds are shared among four threads.
-inline void run(const char *name, void (*test)(Dice &), int first_seed, int seeds) {
-  std::atomic<int> next = first_seed;
+inline void run(const char *name, const std::function<void(Dice &)> &test, const std::vector<int> &seeds) {
+  std::atomic<size_t> next = 0;
   auto work = [&] {
-    for (int seed; (seed = next++) < first_seed + seeds;) {
+    for (size_t at; (at = next++) < seeds.size();) {
       try {
-        Dice dice(seed);
+        Dice dice(seeds[at]);
         test(dice);
       } catch (const std::exception &error) {
-        std::printf("%s failed with seed %d: %s\n", name, seed, error.what());
+        std::printf("%s failed with seed %d: %s\n", name, seeds[at], error.what());
         failures++;
       }
     }
@@ -189,7 +198,17 @@ inline void run(const char *name, void (*test)(Dice &), int first_seed, int seed
   for (auto &thread : threads) thread = std::jthread(work);
 }
 
+// Runs a trial that the library may miss now and then, and fails if it misses more than `most` times.
+inline void count_misses(const char *name, bool (*is_missed)(Dice &), const std::vector<int> &seeds,
+                         int most) {
+  std::atomic<int> misses = 0;
+  run(name, [&](Dice &dice) { misses += is_missed(dice); }, seeds);
+  std::printf("%s: %d of %zu are missed, and %d may be\n", name, misses.load(), seeds.size(), most);
+  failures += misses > most;
+}
+
 }  // namespace
 
-#define RUN(test, seeds) run(#test, test, 0, seeds)
-#define RUN_SEED(test, seed) run(#test, test, seed, 1)
+#define RUN(test, count) run(#test, test, first_seeds(count))
+#define RUN_SEED(test, seed) run(#test, test, {seed})
+#define COUNT_MISSES(trial, seeds, most) count_misses(#trial, trial, seeds, most)
