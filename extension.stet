@@ -41,14 +41,10 @@ pub fn extend(line: [Piece], goal: Goal) -> Fit? {
     // A step that changes nothing lays the pieces end to end.
     longer = try lengthened(line, before, after, goal.limits)
     fitted = try follow(longer, List.filled(longer.size, Triangle {}), goal)
-    if fitted.line.any(is_flat_clothoid) { return none }
+    if fitted.line.any(piece => piece.is_flat_clothoid()) { return none }
   }
 
   none
-}
-
-fn is_flat_clothoid(piece: Piece) -> Bool {
-  piece.kind == :clothoid and piece.start.curvature == piece.end_curvature
 }
 
 fn grown(extra: F64, shortfall: F64) -> F64 {

@@ -61,6 +61,9 @@ const max_turn = 100.0
 // The change of curvature in each meter.
 pub fn Piece.sharpness(self) -> F64 { (@end_curvature - @start.curvature) / @length }
 
+// Whether it was free to change its curvature, and didn't.
+pub fn Piece.is_flat_clothoid(self) -> Bool { @kind == :clothoid and @sharpness() == 0.0 }
+
 pub fn Piece.peak_curvature(self) -> F64 { max(@start.curvature.abs(), @end_curvature.abs()) }
 
 pub fn peak_curvature(line: [Piece]) -> F64 {
@@ -170,3 +173,32 @@ fn Piece.stride(self, from: Trace, span: F64) -> Trace {
     second_moment: from.second_moment + plain * (at * at / 2.0) + first * at + second / 2.0,
   }
 }
+
+// One piece that's as long as these, and lies near them. It may turn too far to be traced, and then
+// no fit will accept it.
+pub fn fused(pieces: [Piece], kind: Kind) -> Piece {
+  require not pieces.is_empty()
+  claim result.kind == kind
+
+  length = length_of(pieces)
+  if kind == :clothoid {
+    return Piece {
+      kind,
+      length,
+      start: pieces[0].start,
+      end_curvature: pieces[pieces.size - 1].end_curvature,
+    }
+  }
+
+  // An arc or a straight is drawn back from the middle of the longest, which is the best known.
+  at = pieces.find_max_by(piece => piece.length) else never
+  (longest, half) = (pieces[at], pieces[at].length / 2.0)
+  if not longest.can_follow(half) { return Piece { ..longest, kind, length } }
+  var middle = longest.pose_at(half)
+  if kind == :straight { middle.curvature = 0.0 }
+  behind = length_of(pieces[..at]) + half
+  piece = Piece { kind, length, start: middle, end_curvature: middle.curvature }
+  if piece.can_follow(-behind) { Piece { ..piece, start: piece.pose_at(-behind) } } else { piece }
+}
+
+pub fn length_of(pieces: [Piece]) -> F64 { pieces.sum(piece => piece.length) }

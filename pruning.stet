@@ -5,7 +5,9 @@
 part mending
 
 import ./fitting { Fit, Goal, fit }
-import ./geometry { Kind, Piece, Pose, Position, alternates, can_follow_within, peak_curvature }
+import ./geometry {
+  Kind, Piece, Pose, Position, alternates, can_follow_within, fused, length_of, peak_curvature,
+}
 import ./limits { Limits }
 import ./projection { Foot, find_feet }
 
@@ -323,51 +325,6 @@ fn Draft.goal_for(self, from: Size, to: Size) -> Goal {
     cuts_last: to == @line.size,
   }
 }
-
-// A clothoid is left flat when both of its ends are held at the limit on radius. It's then part of
-// one arc with its neighbors.
-pub fn without_flat_clothoids(line: [Piece]) -> List<Piece> {
-  claim if alternates(line) { alternates(result) }
-  claim every piece in result { not (piece.kind == :clothoid and piece.sharpness() == 0.0) }
-
-  var rest = copy line
-  while rest.find_where(piece => piece.kind == :clothoid and piece.sharpness() == 0.0) is some(at) {
-    (from, to) = (max(at - 1, 0), min(at + 2, rest.size))
-    kind: Kind = if rest[at].end_curvature == 0.0 { :straight } else { :arc }
-    rest = rest[..from] + [fused(rest[from..to], kind)] + rest[to..]
-  }
-
-  rest
-}
-
-// One piece that's as long as these, and lies near them. It may turn too far to be traced, and then
-// no fit will accept it.
-fn fused(pieces: [Piece], kind: Kind) -> Piece {
-  require not pieces.is_empty()
-  claim result.kind == kind
-
-  length = length_of(pieces)
-  if kind == :clothoid {
-    return Piece {
-      kind,
-      length,
-      start: pieces[0].start,
-      end_curvature: pieces[pieces.size - 1].end_curvature,
-    }
-  }
-
-  // An arc or a straight is drawn back from the middle of the longest, which is the best known.
-  at = pieces.find_max_by(piece => piece.length) else never
-  (longest, half) = (pieces[at], pieces[at].length / 2.0)
-  if not longest.can_follow(half) { return Piece { ..longest, kind, length } }
-  var middle = longest.pose_at(half)
-  if kind == :straight { middle.curvature = 0.0 }
-  behind = length_of(pieces[..at]) + half
-  piece = Piece { kind, length, start: middle, end_curvature: middle.curvature }
-  if piece.can_follow(-behind) { Piece { ..piece, start: piece.pose_at(-behind) } } else { piece }
-}
-
-fn length_of(pieces: [Piece]) -> F64 { pieces.sum(piece => piece.length) }
 
 // The simpler line is worse if it misses some point by an extra `wander`, and enough points agree.
 fn is_as_good(simpler: Fit, original: Fit, wander: F64) -> Bool {

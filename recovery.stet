@@ -1,11 +1,11 @@
 // The steps from a survey to its line: sketch it, prune it, and fit it within the limit on radius.
 
 import ./fitting { Fit, Goal, fit, keeps_lengths }
-import ./geometry { Piece, Position, alternates, direction, is_sound, peak_curvature }
+import ./geometry { Kind, Piece, Position, alternates, direction, fused, is_sound, peak_curvature }
 import ./limits { Limits, shortest_piece }
 import ./problem { Problem }
 import ./projection { are_feet_of }
-import ./pruning { prune, without_flat_clothoids }
+import ./pruning { prune }
 import ./reading { sketch }
 import ./stations { chords_of, usual_spacing }
 import ./strays { find_strays }
@@ -111,6 +111,22 @@ fn fit_to_cover(sketch: [Piece], first_goal: Goal) -> Fit? {
   }
 
   none
+}
+
+// A clothoid is left flat when both of its ends are held at the limit on radius. It's then part of
+// one arc with its neighbors.
+fn without_flat_clothoids(line: [Piece]) -> List<Piece> {
+  claim if alternates(line) { alternates(result) }
+  claim every piece in result { not (piece.kind == :clothoid and piece.sharpness() == 0.0) }
+
+  var rest = copy line
+  while rest.find_where(piece => piece.is_flat_clothoid()) is some(at) {
+    (from, to) = (max(at - 1, 0), min(at + 2, rest.size))
+    kind: Kind = if rest[at].end_curvature == 0.0 { :straight } else { :arc }
+    rest = rest[..from] + [fused(rest[from..to], kind)] + rest[to..]
+  }
+
+  rest
 }
 
 // Opening out a curve lengthens it, which can push its neighbors off an end of the survey. No point
