@@ -26,6 +26,10 @@ const end_pull = 100.0
 // For a straight's curvature, which has to give less than any rounding.
 const rigid = 1e30
 
+// A length or a curvature that's no further than this from a bound is as good as at it.
+const least_length_room = 1e-3
+const least_curvature_room = 1e-10
+
 // Each shift is how far the line has moved to the right already, at that foot.
 pub fn Leeway.new(current: Fit, shifts: [F64], goal: Goal) -> Leeway {
   require shifts.size == current.feet.size
@@ -86,9 +90,9 @@ pub fn Leeway.responses_to(self, move: [F64]) -> List<Triangle> {
 fn holds_near(leg: Leg, x: [F64; 6]) -> List<Equation> {
   leg.bounds.filter_map(bound => {
     room = min(x[bound.unknown] - bound.low, bound.high - x[bound.unknown])
-    (least_room, stiffness) = if bound.unknown == length { (1e-3, 1e4) } else { (1e-10, 1e14) }
+    least_room = if bound.unknown == length { least_length_room } else { least_curvature_room }
     if room > least_room { return none }
-    Equation.fixing(bound.unknown, 0.0) * stiffness
+    bound.hold_at(0.0)
   })
 }
 

@@ -18,6 +18,12 @@ pub data Leg { stage: Stage, bounds: List<Bound>, damping: [Equation; 3] }
 const length_stiffness = 1e4
 const curvature_stiffness = 1e14
 
+// Holds the bound's unknown at this change.
+pub fn Bound.hold_at(self, change: F64) -> Equation {
+  stiffness = if @unknown == length { length_stiffness } else { curvature_stiffness }
+  Equation.fixing(@unknown, change) * stiffness
+}
+
 // The set of bounds that are pressed on nearly always settles in two or three rounds. If it
 // doesn't, the step is only a poorer one.
 const max_rounds = 10
@@ -77,7 +83,6 @@ fn holds_for(leg: Leg, x: [F64; 6]) -> List<Equation> {
   leg.bounds.filter_map(bound => {
     change = x[bound.unknown]
     if bound.low < change < bound.high { return none }
-    stiffness = if bound.unknown == length { length_stiffness } else { curvature_stiffness }
-    Equation.fixing(bound.unknown, change.clamp(bound.low, bound.high)) * stiffness
+    bound.hold_at(change.clamp(bound.low, bound.high))
   })
 }

@@ -13,6 +13,9 @@ pub data Foot {
   overshoot: F64,
 }
 
+// A key that orders feet from the line's start to its end.
+pub fn order_along(foot: Foot) -> (Size, F64) { (foot.piece, foot.trace.distance) }
+
 pub spec fn Foot.is_on(self, line: [Piece]) -> Bool {
   @piece < line.size and 0.0 <= @trace.distance <= line[@piece].length
 }

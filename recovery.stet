@@ -4,7 +4,7 @@ import ./fitting { Fit, Goal, fit, keeps_lengths }
 import ./geometry { Kind, Piece, Position, alternates, direction, fused, is_sound, peak_curvature }
 import ./limits { Limits, shortest_piece }
 import ./problem { Problem }
-import ./projection { are_feet_of }
+import ./projection { are_feet_of, order_along }
 import ./pruning { prune }
 import ./reading { sketch }
 import ./stations { chords_of, usual_spacing }
@@ -136,7 +136,7 @@ fn trimmed(fitted: Fit) -> List<Piece> {
   claim if alternates(fitted.line) { alternates(result) }
 
   first = fitted.feet.map(foot => foot.piece).min() else return fitted.line
-  furthest = fitted.feet.max_by(foot => (foot.piece, foot.trace.distance)) else never
+  furthest = fitted.feet.max_by(order_along) else never
   last = fitted.line[furthest.piece]
   if last.length <= furthest.trace.distance + max_overrun {
     return fitted.line[first..furthest.piece + 1]

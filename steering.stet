@@ -7,7 +7,7 @@ import ./fitting { Fit, Goal, follow, have_same_kinds, measure }
 import ./geometry { Piece, Pose, Position, alternates, direction }
 import ./leeway { Leeway }
 import ./limits { Limits }
-import ./projection { Foot }
+import ./projection { Foot, order_along }
 import ./recovery { is_finished, max_overrun, max_overshoot }
 import ./site { Site, Span }
 import ./sparing { Puzzle, Window, choose, keep }
@@ -73,8 +73,6 @@ pub fn find_line(
   goal.to = level_with(end, try unsteered.feet.max_by(order_along))
   Job { plain, goal, sites, wishes, overruns: try overruns_of(unsteered) }.search(unsteered)
 }
-
-fn order_along(foot: Foot) -> (Size, F64) { (foot.piece, foot.trace.distance) }
 
 // The place that an end of the line has to stay abreast of. It's the outermost point, unless the
 // plain fit runs past that.
