@@ -107,11 +107,9 @@ export fn fit(points: [Point], limits: Limits) -> Alignment fails Problem {
   if find_lone_end(positions, marks) is some(i) { fail :lone_end(i) }
   prove lone_end is none
 
-  alignment = alignment_of(recover_without(marks, positions, limits), points, limits)
-  Alignment {
-    ..alignment,
-    doubtful: find_doubtful(alignment.elements, alignment.measurements, limits),
-  }
+  findings = findings_of(recover_without(marks, positions, limits), points, limits)
+  doubtful = find_doubtful(findings.elements, findings.measurements, limits)
+  findings.with_doubtful(doubtful)
 }
 
 // The other points' offsets are those that they'd have if the left-out ones weren't in the survey.
@@ -130,10 +128,24 @@ pub proof fn left_out_points_never_pull(points: [Point], others: [Point], limits
   prove identical(positions_of(others), pick(positions_of(points), kept))
 }
 
-// All of the answer for a line, but for what's doubtful.
-fn alignment_of(fitted: Fit, points: [Point], limits: Limits) -> Alignment {
+// All of an answer but for what's doubtful, which a steered line takes from the plain fit.
+data Findings {
+  elements: List<Element>,
+  measurements: List<Measurement>,
+  beyond_adjustment: List<Size>,
+}
+
+fn Findings.with_doubtful(take self, take doubtful: List<Size>) -> Alignment {
+  Findings { elements, measurements, beyond_adjustment } = take self
+  Alignment { elements, measurements, beyond_adjustment, doubtful }
+}
+
+fn findings_of(fitted: Fit, points: [Point], limits: Limits) -> Findings {
   proved require limits.are_valid() and is_finished(fitted, positions_of(points), limits)
-  claim keeps_rules(result, points, limits) and measures_from(result, points, fitted.feet)
+
+  // Neither of these rules looks at what's doubtful.
+  claim keeps_rules(result.with_doubtful([]), points, limits)
+  claim measures_from(result.with_doubtful([]), points, fitted.feet)
   claim result.elements.size == fitted.line.size
     and every i in 0..fitted.line.size { result.elements[i].describes(fitted.line[i]) }
 
@@ -143,12 +155,8 @@ fn alignment_of(fitted: Fit, points: [Point], limits: Limits) -> Alignment {
   // Rounding can't carry a foot's chainage out of its element.
   proof feet_stay_within(fitted.feet, fitted.line, elements)
   measurements = measurements_of(fitted.feet, elements)
-  Alignment {
-    elements,
-    measurements,
-    beyond_adjustment: find_beyond_adjustment(points, measurements),
-    doubtful: [],
-  }
+  beyond_adjustment = find_beyond_adjustment(points, measurements)
+  Findings { elements, measurements, beyond_adjustment }
 }
 
 fn positions_of(points: [Point]) -> List<Position> {

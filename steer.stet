@@ -75,7 +75,7 @@ export fn steer(points: [Point], limits: Limits, max_shift: F64, held: [Int]) ->
 
   plain = fit(points, limits)
   if find_steered(points, plain, limits, max_shift, held) is some(found) {
-    alignment = Alignment { ..alignment_of(found, points, limits), doubtful: plain.doubtful }
+    alignment = findings_of(found, points, limits).with_doubtful(plain.doubtful)
     spared = find_spared(points, plain, alignment)
     shift = List.filled_by(
       points.size,
