@@ -231,7 +231,7 @@ The Stet tests check when a survey has too few points or doubles back, what `wan
 | mending.stet | As pruning's last step, puts back elements that are missing near an end |
 | fitting.stet | Fits lengths and curvatures, by way of plan.stet, stage.stet and least_squares.stet |
 | geometry.stet, projection.stet | Trace an element, and find where a point lies beside it |
-| steering.stet | Steps from the plain fit to a steered line, and checks it |
+| steering_search.stet | Steps from the plain fit to a steered line, and checks it |
 | site.stet, windows.stet | State what the points and the limits allow of a step |
 | sparing.stet | Chooses the supports to spare |
 | leeway.stet, nearest.stet | Model how the line can move, and find the least move that does a job |

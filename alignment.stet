@@ -18,7 +18,7 @@ import ./report {
   stays_within,
 }
 import ./site { Site }
-import ./steering { are_like, find_line }
+import ./steering_search { are_like, find_line }
 
 // A surveyed point on the centerline, in meters on a plane grid.
 pub data Point {

@@ -6,7 +6,7 @@ import ./limits { Limits, shortest_piece }
 import ./plan { Bound, Leg, plan }
 import ./projection { Foot, are_feet_of, find_feet }
 import ./stage { Stage, change_of_start, curvature, east, end_curvature, heading, length, north }
-import ./strays { Strays }
+import ./strays { Strays, without_strays }
 
 // What a line is fitted to.
 pub data Goal {
@@ -21,9 +21,9 @@ pub data Goal {
   cuts_last: Bool = true,
   // These points are measured, but have no say in the line's shape.
   strays: Strays = Strays {},
-  // For each point, whether it was left out of the plain fit, or empty if none was. It only bears
-  // on how their feet are found.
-  left_out: [Bool] = [],
+  // For each point, whether it may be far from its place in the order, or empty if none may. That
+  // only changes how its foot is searched for, so it still pulls like any other.
+  may_lie_anywhere: [Bool] = [],
 } where max_curvature >= 0.0
 
 // A line, with a foot for each of its goal's points.
@@ -39,11 +39,12 @@ pub spec fn Fit.has_line(self) -> Bool {
 pub spec fn Fit.meets(self, goal: Goal) -> Bool {
   is_sound(@line, goal.max_curvature)
     and keeps_lengths(@line, goal.limits)
-    and only_clothoids_ease(@line)
+    and arcs_and_straights_are_steady(@line)
     and are_feet_of(@feet, goal.points, @line)
 }
 
-pub spec fn only_clothoids_ease(line: [Piece]) -> Bool {
+// A clothoid may be steady too, until the final fit takes out those that are flat.
+pub spec fn arcs_and_straights_are_steady(line: [Piece]) -> Bool {
   every piece in line { piece.kind == :clothoid or not piece.eases() }
 }
 
@@ -177,10 +178,10 @@ pub fn measure(take line: List<Piece>, goal: Goal) -> Fit {
   require not line.is_empty()
   proved require line.all(piece => piece.is_traceable())
 
-  feet = find_feet(line, goal.points, goal.left_out)
+  feet = find_feet(line, goal.points, goal.may_lie_anywhere)
   first = line[0].start
   last = line[line.size - 1].end()
-  loss = goal.strays.left_out_of(feet).sum(foot => loss_of(foot.offset, goal.outlier_offset()))
+  loss = without_strays(feet, goal.strays).sum(foot => loss_of(foot.offset, goal.outlier_offset()))
     + (end_weight * first.distance_ahead(goal.from)).powi(2)
     + (end_weight * last.distance_ahead(goal.to)).powi(2)
   Fit { line, feet, loss }
@@ -206,7 +207,7 @@ fn linearize(current: Fit, goal: Goal) -> List<Leg> {
 
   line = current.line
   var stages = List.filled(line.size, Stage {})
-  for foot in goal.strays.left_out_of(current.feet) {
+  for foot in without_strays(current.feet, goal.strays) {
     stages[foot.piece].wish_for(
       line[foot.piece],
       foot,
@@ -288,7 +289,7 @@ fn Goal.max_curvature_of(self, line: [Piece], at: Size) -> F64 {
 fn take_step(line: [Piece], responses: [Triangle], goal: Goal) -> List<Piece>? {
   require not line.is_empty() and responses.size == line.size
   claim if result is some(stepped) {
-    is_sound(stepped, goal.max_curvature) and only_clothoids_ease(stepped)
+    is_sound(stepped, goal.max_curvature) and arcs_and_straights_are_steady(stepped)
   }
 
   claim if result is some(stepped) {
@@ -310,7 +311,7 @@ fn take_step(line: [Piece], responses: [Triangle], goal: Goal) -> List<Piece>? {
   var moved = List<Piece>()
   for i in 0..line.size {
     invariant moved.size == i and not (start.curvature.abs() > goal.max_curvature)
-    invariant only_clothoids_ease(moved)
+    invariant arcs_and_straights_are_steady(moved)
     invariant i == 0
       or (is_sound(moved, goal.max_curvature) and identical(start, moved[i - 1].end()))
     invariant every at in 0..i {

@@ -38,7 +38,7 @@ pub fn recover_without(left_out: [Bool], points: [Position], limits: Limits) -> 
     to: shaped.line[shaped.line.size - 1].end().position,
     limits,
     max_curvature: limits.max_curvature(),
-    left_out,
+    may_lie_anywhere: left_out,
   }
 
   whole = extend(shaped.line, goal) else fail :no_fit

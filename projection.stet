@@ -41,12 +41,12 @@ const abreast = 1e-6
 const max_steps = 12
 
 // Enough to close in by halves on the foot of a point that's many kilometers off.
-const max_left_out_steps = 100
+const max_far_steps = 100
 
 // Each point's search begins at the foot of the one before it, so a line that loops back near
-// itself can't capture the points of its other branch. A point that's marked in `left_out` may lie
-// anywhere, so no search begins at its foot.
-pub fn find_feet(line: [Piece], points: [Position], left_out: [Bool] = []) -> List<Foot> {
+// itself can't capture the points of its other branch. No search begins at the foot of a point that
+// may lie anywhere, as one that's left out of the plain fit may.
+pub fn find_feet(line: [Piece], points: [Position], may_lie_anywhere: [Bool] = []) -> List<Foot> {
   require not line.is_empty()
   proved require line.all(piece => piece.is_traceable())
   claim result.size == points.size
@@ -54,9 +54,9 @@ pub fn find_feet(line: [Piece], points: [Position], left_out: [Bool] = []) -> Li
 
   var feet = List<Foot>(), piece: Size = 0, trace = line[0].trace(0.0)
   for i, point in points {
-    is_left_out = left_out.get(i) == true
+    may_be_far = may_lie_anywhere.get(i) == true
     var foot = measure(point, line, piece, trace), reach = F64.infinity()
-    for _ in 0..if is_left_out { max_left_out_steps } else { max_steps } {
+    for _ in 0..if may_be_far { max_far_steps } else { max_steps } {
       if foot.overshoot.abs() <= abreast { break }
       curvature = line[foot.piece].curvature_at(foot.trace.distance)
       var step = along_circle(curvature, foot.overshoot, foot.offset)
@@ -64,11 +64,11 @@ pub fn find_feet(line: [Piece], points: [Position], left_out: [Bool] = []) -> Li
       next = step_from(foot, step, point, line) else break
 
       // Far from the line, Newton's method can jump back and forth over the foot.
-      if is_left_out and next.overshoot * foot.overshoot < 0.0 { reach = step.abs() / 2.0 }
+      if may_be_far and next.overshoot * foot.overshoot < 0.0 { reach = step.abs() / 2.0 }
       foot = next
     }
 
-    if not is_left_out { (piece, trace) = (foot.piece, foot.trace) }
+    if not may_be_far { (piece, trace) = (foot.piece, foot.trace) }
     feet.push(foot)
   }
 

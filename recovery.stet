@@ -8,7 +8,7 @@ import ./projection { are_feet_of, order_along }
 import ./pruning { prune }
 import ./reading { sketch }
 import ./stations { chords_of, usual_spacing }
-import ./strays { find_strays }
+import ./strays { find_strays, without_strays }
 
 // In meters. The fit leaves far less than this between an end of the line and the outermost point.
 pub const max_overshoot = 0.001
@@ -17,7 +17,7 @@ pub const max_overshoot = 0.001
 pub const max_overrun = 1000.0
 
 // The share of its curvature that a tight curve keeps at each stage of being opened out.
-const easing = 0.85
+const share_kept = 0.85
 
 // One is nearly always enough. A fit after which pieces are dropped isn't counted.
 const max_final_fits = 8
@@ -31,7 +31,7 @@ pub fn recover(points: [Position], limits: Limits) -> Fit fails Problem {
 
   all_chords = chords_of(points)
   strays = find_strays(all_chords)
-  chords = strays.left_out_of(all_chords)
+  chords = without_strays(all_chords, strays)
   (first, last) = (chords[0], chords[chords.size - 1])
   stations = chords.map(chord => chord.from) + [last.to]
   goal = Goal {
@@ -45,8 +45,8 @@ pub fn recover(points: [Position], limits: Limits) -> Fit fails Problem {
   rough = sketch(chords, limits.for_sketch())
   if not rough.all(piece => piece.is_traceable()) { fail :no_fit }
   built = prune(rough, stations, limits)
-  eased = ease(built, Goal { ..goal, points: stations }) else fail :no_fit
-  fit_to_cover(eased, Goal { ..goal, strays }) else fail :no_fit
+  opened = open_out(built, Goal { ..goal, points: stations }) else fail :no_fit
+  fit_to_cover(opened, Goal { ..goal, strays }) else fail :no_fit
 }
 
 // Whether a line is fit to be an answer.
@@ -60,23 +60,24 @@ pub spec fn is_finished_line(line: [Piece], limits: Limits) -> Bool {
   is_sound(line, limits.max_curvature())
     and keeps_lengths(line, limits)
     and alternates(line)
-    and just_clothoids_ease(line)
+    and kinds_match_curvatures(line)
 }
 
-spec fn just_clothoids_ease(line: [Piece]) -> Bool {
+// Whether the curvature changes along every clothoid, and along no other piece.
+spec fn kinds_match_curvatures(line: [Piece]) -> Bool {
   every piece in line { (piece.kind == :clothoid) == piece.eases() }
 }
 
 // Opens out curves that were built too tight, a little at a time, since that may move the line too
 // far for one fit to follow. The last of the way is left to the final fit.
-fn ease(built: [Piece], goal: Goal) -> List<Piece>? {
+fn open_out(built: [Piece], goal: Goal) -> List<Piece>? {
   proved require alternates(built)
-  claim if result is some(eased) { alternates(eased) }
+  claim if result is some(opened) { alternates(opened) }
 
-  var line = copy built, allowed = peak_curvature(built) * easing
+  var line = copy built, allowed = peak_curvature(built) * share_kept
   while allowed > goal.max_curvature {
     line = trimmed(try fit(line, Goal { ..goal, max_curvature: allowed }))
-    allowed = min(allowed, peak_curvature(line)) * easing
+    allowed = min(allowed, peak_curvature(line)) * share_kept
   }
 
   line
@@ -86,7 +87,7 @@ fn ease(built: [Piece], goal: Goal) -> List<Piece>? {
 fn fit_to_cover(sketch: [Piece], first_goal: Goal) -> Fit? {
   proved require alternates(sketch)
   claim if result is some(found) {
-    found.meets(first_goal) and alternates(found.line) and just_clothoids_ease(found.line)
+    found.meets(first_goal) and alternates(found.line) and kinds_match_curvatures(found.line)
   }
 
   claim if result is some(found) {

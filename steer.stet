@@ -1,4 +1,4 @@
-// Steers the plain fit's line, so that more of its supports can reach it.
+// The exported `steer`, with its results and its claims. steering_search.stet finds the line.
 
 part of alignment
 

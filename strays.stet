@@ -9,11 +9,11 @@ import ./stations { Chord }
 pub data Strays { first: Bool = false, last: Bool = false }
 
 // The items that don't belong to a stray, given one for each point or each chord.
-pub fn Strays.left_out_of<T>(self, items: [T]) -> [T] {
+pub fn without_strays<T>(items: [T], strays: Strays) -> [T] {
   claim result.is_empty() == items.is_empty()
 
   if items.size < 3 { return items }
-  items[(if @first { 1 } else { 0 })..items.size - (if @last { 1 } else { 0 })]
+  items[(if strays.first { 1 } else { 0 })..items.size - (if strays.last { 1 } else { 0 })]
 }
 
 // In meters. A point that misses by less does no harm, and may only be noise.

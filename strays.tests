@@ -19,8 +19,8 @@ test "a sparse survey that begins and ends in sharp transitions has no strays" {
   expect strays_of(survey_of(line, each(25.0, 50.0, 100.0), 0.003)) == Strays {}
 }
 
-test "just the strays are left out" {
-  expect Strays { first: true }.left_out_of([1, 2, 3]) == [2, 3]
-  expect Strays { last: true }.left_out_of([1, 2, 3]) == [1, 2]
-  expect Strays {}.left_out_of([1, 2, 3]) == [1, 2, 3]
+test "just the strays are dropped" {
+  expect without_strays([1, 2, 3], Strays { first: true }) == [2, 3]
+  expect without_strays([1, 2, 3], Strays { last: true }) == [1, 2]
+  expect without_strays([1, 2, 3], Strays {}) == [1, 2, 3]
 }

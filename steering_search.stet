@@ -65,7 +65,7 @@ pub fn find_line(
     to: end.position,
     limits,
     max_curvature,
-    left_out,
+    may_lie_anywhere: left_out,
   }
 
   unsteered = measure(plain, goal)
