@@ -181,14 +181,11 @@ pub fn measure(take line: List<Piece>, goal: Goal) -> Fit {
   feet = find_feet(line, goal.points, goal.may_lie_anywhere)
   first = line[0].start
   last = line[line.size - 1].end()
-  loss = without_strays(feet, goal.strays).sum(foot => loss_of(foot.offset, goal.outlier_offset()))
+  loss = without_strays(feet, goal.strays).sum(foot => loss_of(foot.offset, goal.limits.scatter()))
     + (end_weight * first.distance_ahead(goal.from)).powi(2)
     + (end_weight * last.distance_ahead(goal.to)).powi(2)
   Fit { line, feet, loss }
 }
-
-// Most points on sound track are well inside the limit on wander.
-fn Goal.outlier_offset(self) -> F64 { @limits.working_wander() / 4.0 }
 
 // Huber's loss. A point that's further off than `outlier` pulls no harder for being further, so
 // one bad support doesn't drag the line away from its neighbors.
@@ -211,7 +208,7 @@ fn linearize(current: Fit, goal: Goal) -> List<Leg> {
     stages[foot.piece].wish_for(
       line[foot.piece],
       foot,
-      weight_of(foot.offset, goal.outlier_offset()),
+      weight_of(foot.offset, goal.limits.scatter()),
     )
   }
 

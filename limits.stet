@@ -32,6 +32,10 @@ pub fn Limits.shortest_arc_or_straight(self) -> F64 {
 // weak to move the line, and far above the size of the earth, its square would overflow.
 pub fn Limits.working_wander(self) -> F64 { @wander.clamp(1e-4, 1e7) }
 
+// Most points on sound track are this near their line, which is well inside the limit on wander. So
+// a smaller miss is taken for noise.
+pub fn Limits.scatter(self) -> F64 { @working_wander() / 4.0 }
+
 // A sketch's joins fall on whole chords, so it has no room for a series of elements that are all as
 // short as they may be. It's drawn to this share of the limits on length instead.
 const sketch_share = 0.85

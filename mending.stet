@@ -25,14 +25,14 @@ const max_stubs = 3
 fn Draft.mend(edit self, end: End) {
   at = if end == :first { 0 } else { @line.size - 1 }
   (from, to) = @part_around(Change { from: at, to: at + 1, kind: @line[at].kind })
-  (goal, wander) = (@goal_for(from, to), @limits.working_wander())
+  goal = @goal_for(from, to)
   original = fit(@line[from..to], goal) else return
-  if not misses_a_curve(original, wander) { return }
+  if not misses_a_curve(original, @limits) { return }
 
   richer = find_richer(original, goal)
-  if is_as_good(original, richer, wander)
-      or has_long_miss(richer, goal.points, wander)
-      or total_miss(richer, wander) > most_misses_left * total_miss(original, wander)
+  if is_as_good(original, richer, @limits)
+      or has_long_miss(richer, goal.points, @limits)
+      or total_miss(richer, @limits) > most_misses_left * total_miss(original, @limits)
       or richer.line.any(piece => is_slight_clothoid(piece, @limits)) {
     return
   }
@@ -46,12 +46,12 @@ fn Draft.mend(edit self, end: End) {
 // Whether two stations in a row are well off a curve, as they are where an element is missing. One
 // by itself is only a bad point, and a long straight would be slow to search for each of its
 // faults.
-fn misses_a_curve(fitted: Fit, wander: F64) -> Bool {
+fn misses_a_curve(fitted: Fit, limits: Limits) -> Bool {
   proved require fitted.has_line()
 
   var was_off = false
   for foot in fitted.feet {
-    is_off = foot.offset.abs() > wander / 2.0
+    is_off = foot.offset.abs() > limits.working_wander() / 2.0
     if was_off and is_off and fitted.line[foot.piece].kind != :straight { return true }
     was_off = is_off
   }
@@ -60,12 +60,12 @@ fn misses_a_curve(fitted: Fit, wander: F64) -> Bool {
 }
 
 // Whether the line leaves its stations for further than one shifted pier would explain.
-fn has_long_miss(fitted: Fit, stations: [Position], wander: F64) -> Bool {
+fn has_long_miss(fitted: Fit, stations: [Position], limits: Limits) -> Bool {
   require fitted.feet.size == stations.size
 
   var length = 0.0
   for i in 1..stations.size {
-    is_off = min(fitted.feet[i - 1].offset.abs(), fitted.feet[i].offset.abs()) > wander / 4.0
+    is_off = min(fitted.feet[i - 1].offset.abs(), fitted.feet[i].offset.abs()) > limits.scatter()
     length = if is_off { length + (stations[i] - stations[i - 1]).length() } else { 0.0 }
     if length > longest_local_miss { return true }
   }
@@ -74,8 +74,8 @@ fn has_long_miss(fitted: Fit, stations: [Position], wander: F64) -> Bool {
 }
 
 // Unlike the loss, this leaves out the survey's noise, however many stations there are.
-fn total_miss(fitted: Fit, wander: F64) -> F64 {
-  fitted.feet.sum(foot => max(foot.offset.abs() - wander / 4.0, 0.0))
+fn total_miss(fitted: Fit, limits: Limits) -> F64 {
+  fitted.feet.sum(foot => max(foot.offset.abs() - limits.scatter(), 0.0))
 }
 
 // Whether it would shift its curve by less than `wander`. If the survey cuts it short, it was built
@@ -123,8 +123,7 @@ fn find_richer(original: Fit, goal: Goal) -> Fit {
 fn is_mended(fitted: Fit, goal: Goal) -> Bool {
   proved require fitted.meets(goal)
 
-  wander = goal.limits.working_wander()
-  not misses_a_curve(fitted, wander) and not has_long_miss(fitted, goal.points, wander)
+  not misses_a_curve(fitted, goal.limits) and not has_long_miss(fitted, goal.points, goal.limits)
 }
 
 // Adds the best stub, for as long as one is needed and takes a tenth off the loss.

@@ -197,7 +197,7 @@ fn Draft.attempt(edit self, change: Change) -> Bool {
   simpler =
     with_all.line[..first] + [fused(with_all.line[first..end], change.kind)] + with_all.line[end..]
   with_fewer = fit(simpler, goal, ceiling: with_all.loss + goal.loss_of_wander()) else return false
-  if not is_as_good(with_fewer, with_all, @limits.working_wander()) { return false }
+  if not is_as_good(with_fewer, with_all, @limits) { return false }
   if length_of(with_fewer.line) > length_of(@line[from..to]) + max_growth { return false }
   if @loses_bend(from, to, with_fewer.line) { return false }
   @splice(from, to, with_fewer)
@@ -219,9 +219,8 @@ fn Draft.loses_bend(self, from: Size, to: Size, simpler: [Piece]) -> Bool {
   goal = @goal_for(wide_from, wide_to)
   before = fit(@line[wide_from..wide_to], goal) else return false
   after = fit(@line[wide_from..from] + simpler + @line[to..wide_to], goal) else return false
-  wander = @limits.working_wander()
-  not is_as_good(after, before, wander)
-    and length_spoiled(after, before, goal.points, wander) > longest_fault
+  not is_as_good(after, before, @limits)
+    and length_spoiled(after, before, goal.points, @limits) > longest_fault
 }
 
 // Whether a piece is a short arc between two long pieces, where the sketch had a bend.
@@ -282,7 +281,7 @@ fn Draft.attempt_stub(edit self, end: End) -> Bool {
   goal = @goal_for(from, to)
   without = fit(@line[from..to], goal) else return false
   with_stub = fit(with_stub_at(end, without.line, first_stub_length), goal) else return false
-  if is_as_good(without, with_stub, @limits.working_wander()) { return false }
+  if is_as_good(without, with_stub, @limits) { return false }
   @splice(from, to, with_stub)
   true
 }
@@ -327,7 +326,7 @@ fn Draft.goal_for(self, from: Size, to: Size) -> Goal {
 }
 
 // The simpler line is worse if it misses some point by an extra `wander`, and enough points agree.
-fn is_as_good(simpler: Fit, original: Fit, wander: F64) -> Bool {
+fn is_as_good(simpler: Fit, original: Fit, limits: Limits) -> Bool {
   require simpler.feet.size == original.feet.size
 
   if simpler.loss <= original.loss { return true }
@@ -336,18 +335,19 @@ fn is_as_good(simpler: Fit, original: Fit, wander: F64) -> Bool {
     simpler.feet.size,
     i => simpler.feet[i].offset.abs() - original.feet[i].offset.abs(),
   )
-  harms.all(harm => harm <= wander) or harms.count(harm => harm > wander / 4.0) < witnesses
+  (wander, scatter) = (limits.working_wander(), limits.scatter())
+  harms.all(harm => harm <= wander) or harms.count(harm => harm > scatter) < witnesses
 }
 
 // How much track the original line follows closely, and the simpler one leaves.
-fn length_spoiled(simpler: Fit, original: Fit, stations: [Position], wander: F64) -> F64 {
+fn length_spoiled(simpler: Fit, original: Fit, stations: [Position], limits: Limits) -> F64 {
   require simpler.feet.size == stations.size and original.feet.size == stations.size
 
-  close = wander / 4.0
+  scatter = limits.scatter()
   var length = 0.0
   for i in 1..stations.size {
     miss = original.feet[i].offset.abs()
-    if miss <= close and simpler.feet[i].offset.abs() > miss + close {
+    if miss <= scatter and simpler.feet[i].offset.abs() > miss + scatter {
       length += (stations[i] - stations[i - 1]).length()
     }
   }
