@@ -24,7 +24,7 @@ const max_stubs = 3
 // Shifted piers can be followed more closely too, but seldom all the way, or by real transitions.
 fn Draft.mend(edit self, end: End) {
   at = if end == :first { 0 } else { @line.size - 1 }
-  (from, to) = @part_around(Change { from: at, to: at + 1, kind: @line[at].kind })
+  (from, to) = @part_around(at, at + 1)
   goal = @goal_for(from, to)
   original = fit(@line[from..to], goal) else return
   if not misses_a_curve(original, @limits) { return }

@@ -189,7 +189,7 @@ fn Draft.attempt(edit self, change: Change) -> Bool {
   proved require @allows(change)
   claim @line.size == (old @line).size - if result { change.to - change.from - 1 } else { 0 }
 
-  (from, to) = @part_around(change)
+  (from, to) = @part_around(change.from, change.to)
   goal = @goal_for(from, to)
   with_all = fit(@line[from..to], goal) else return false
 
@@ -260,17 +260,22 @@ fn find_bends(sketch: [Piece]) -> List<Position> {
 
 fn is_long(piece: Piece) -> Bool { piece.length >= bend_clearance }
 
-// The pieces that are refitted reach to an arc or a straight on each side. If that has too few
-// stations to speak for itself, they reach to the next.
-fn Draft.part_around(self, change: Change) -> (Size, Size) {
-  proved require @has_part(change.from, change.to)
-  claim result.0 <= change.from and change.to <= result.1 <= @line.size
+// The pieces to refit along with those from `first` up to `end`. They reach to an arc or a straight
+// on each side. If that has too few stations to speak for itself, they reach to the next.
+fn Draft.part_around(self, first: Size, end: Size) -> (Size, Size) {
+  proved require @has_part(first, end)
+  claim result.0 <= first and end <= result.1 <= @line.size
 
-  margin = if change.kind == :clothoid { 3 } else { 2 }
-  var from = max(change.from - margin, 0), to = min(change.to + margin, @line.size)
+  var from = max(first - margin_beside(@line[first]), 0)
+  var to = min(end + margin_beside(@line[end - 1]), @line.size)
   if @first_stations[from + 1] - @first_stations[from] < witnesses { from = max(from - 2, 0) }
   if @first_stations[to] - @first_stations[to - 1] < witnesses { to = min(to + 2, @line.size) }
   (from, to)
+}
+
+// How many pieces it takes to get past the next clothoid, and take in the piece beyond that.
+fn margin_beside(piece: Piece) -> Size {
+  if piece.kind == :clothoid { 3 } else { 2 }
 }
 
 // A survey may reach only a little way into an element, too little for the sketch to have shown it.
