@@ -228,7 +228,7 @@ The Stet tests check when a survey has too few points or doubles back, what `wan
 | strays.stet | Sets aside a bad first or last point |
 | reading.stet | Divides the chords into runs of steady curvature |
 | pruning.stet | Merges those into real elements, and finds the straights |
-| mending.stet | As pruning's last step, puts back elements that are missing near an end |
+| ends.stet | Adds the elements that are missing near an end |
 | fitting.stet | Fits lengths and curvatures, by way of plan.stet, stage.stet and least_squares.stet |
 | geometry.stet, projection.stet | Trace an element, and find where a point lies beside it |
 | steering_search.stet | Steps from the plain fit to a steered line, and checks it |

@@ -2,7 +2,7 @@
 //
 // Each simplification is tried by fitting the pieces around it both with and without it.
 
-part mending
+part ends
 
 import ./fitting { Fit, Goal, fit }
 import ./geometry {
@@ -50,11 +50,6 @@ spec fn fits_between(line: [Piece], from: Size, to: Size, first: Kind, last: Kin
     and (to == 0 or to >= line.size or (last == :clothoid) == (line[to - 1].kind == :clothoid))
 }
 
-type End = first | last
-
-// In meters. It's only where the fit starts from.
-const first_stub_length = 100.0
-
 // So that one or two bad points can't keep a piece that only serves to hide them.
 const witnesses = 3
 
@@ -92,10 +87,7 @@ pub fn prune(sketch: [Piece], stations: [Position], limits: Limits) -> List<Piec
   // end of the survey could fit better than the straight that's really there.
   draft.absorb_all(but_first: 1, but_last: 1)
   draft.absorb_all()
-  for end in End.all {
-    // A survey can reach through a short transition, and just into what follows.
-    if draft.attempt_stub(end) { _ = draft.attempt_stub(end) }
-  }
+  for end in End.all { draft.add_early_stubs(end) }
 
   // A change can fail only because the pieces near it were still poorly fitted, so try them all
   // again, with the real limits on length, until none is left to make.
@@ -276,44 +268,6 @@ fn Draft.part_around(self, first: Size, end: Size) -> (Size, Size) {
 // How many pieces it takes to get past the next clothoid, and take in the piece beyond that.
 fn margin_beside(piece: Piece) -> Size {
   if piece.kind == :clothoid { 3 } else { 2 }
-}
-
-// A survey may reach only a little way into an element, too little for the sketch to have shown it.
-// This splits such a stub off one end, if the line follows the survey clearly better with it.
-fn Draft.attempt_stub(edit self, end: End) -> Bool {
-  reach = min(3, @line.size)
-  (from, to) = if end == :first { (0, reach) } else { (@line.size - reach, @line.size) }
-  goal = @goal_for(from, to)
-  without = fit(@line[from..to], goal) else return false
-  with_stub = fit(with_stub_at(end, without.line, first_stub_length), goal) else return false
-  if is_as_good(without, with_stub, @limits) { return false }
-  @splice(from, to, with_stub)
-  true
-}
-
-fn with_stub_at(end: End, line: [Piece], longest: F64) -> List<Piece> {
-  require not line.is_empty()
-  proved require line.all(piece => piece.is_traceable()) and 1.0 <= longest <= 1000.0
-  claim result.size == line.size + 1 and if alternates(line) { alternates(result) }
-  claim if end == :first {
-    result[line.size].kind == line[line.size - 1].kind
-  } else {
-    result[0].kind == line[0].kind
-  }
-
-  piece = if end == :first { line[0] } else { line[line.size - 1] }
-  stub = min(piece.length / 3.0, longest)
-  distance = if end == :first { stub } else { piece.length - stub }
-  proof can_follow_within(piece, 0.0, distance)
-  cut = piece.pose_at(distance)
-  before = Piece { ..piece, length: distance, end_curvature: cut.curvature }
-  after = Piece { ..piece, length: piece.length - distance, start: cut }
-
-  kind: Kind = if piece.kind == :clothoid { :arc } else { :clothoid }
-  match end {
-    :first => [fused([before], kind), after] + line[1..]
-    :last => line[..line.size - 1] + [before, fused([after], kind)]
-  }
 }
 
 fn Draft.goal_for(self, from: Size, to: Size) -> Goal {

@@ -1,10 +1,28 @@
-// Puts back the elements that are missing near an end of the survey.
+// Adds the elements that are missing near an end of the survey.
 //
-// A sketch has no room for an element that the survey cuts short, so one long clothoid can stand in
-// for several. And a clothoid that runs on into an arc follows the survey well only until it's held
-// to the limit on radius. Either can throw out sound track hundreds of meters from the end.
+// A sketch has no room for an element that the survey cuts short. A *stub* makes up for that: it's
+// cut off the first or last piece, and is of the kind that would come next. Stubs are added twice.
+//
+// 1. `add_early_stubs` runs while the line is still being pruned. It fits each stub once, and keeps
+//    it by the rule that would keep any piece from being pruned.
+// 2. `mend` runs last, under the real limits. By then one long clothoid may stand in for several
+//    pieces, or have run on into an arc that's at the limit on radius. Either can throw out sound
+//    track hundreds of meters from the end. So it searches harder, with stubs of several lengths
+//    and an arc inside the end clothoid. Such a search can follow a fault too, so what it finds is
+//    only kept if the track then proves sound.
+//
+// An early stub on such a clothoid may be false, and would keep it from being the end piece. So
+// where `mend` tries an arc, it first takes off any short end piece, and adds its own stubs after.
 
 part of pruning
+
+type End = first | last
+
+// In meters. It's only where the fit starts from.
+const early_stub_length = 100.0
+
+// In meters. An end piece that's under this may be a false stub, however it came to be there.
+const longest_suspect_stub = 100.0
 
 // In meters. One shifted pier takes its two spans along, and the line should miss those.
 const longest_local_miss = 70.0
@@ -17,8 +35,55 @@ const most_misses_left = 0.25
 const stub_lengths = [30.0, 100.0, 300.0]
 const split_places = [0.5, 0.25, 0.75]
 
+// The share of a clothoid that a new arc starts with, on each side of its place. The fit finds its
+// real length. This has to be under a quarter, so that every place leaves a clothoid on both sides.
+const split_reach = 0.15
+
 // Both ends of a short survey may want one, and one of them two.
-const max_stubs = 3
+const max_mending_stubs = 3
+
+// A survey can reach through a short transition, and just into what follows, so it may want two.
+fn Draft.add_early_stubs(edit self, end: End) {
+  if @attempt_early_stub(end) { _ = @attempt_early_stub(end) }
+}
+
+// Adds the stub if the line follows the survey clearly better with it.
+fn Draft.attempt_early_stub(edit self, end: End) -> Bool {
+  reach = min(3, @line.size)
+  (from, to) = if end == :first { (0, reach) } else { (@line.size - reach, @line.size) }
+  goal = @goal_for(from, to)
+  without = fit(@line[from..to], goal) else return false
+  with_stub = fit(with_stub_at(end, without.line, early_stub_length), goal) else return false
+  if is_as_good(without, with_stub, @limits) { return false }
+  @splice(from, to, with_stub)
+  true
+}
+
+// The stub takes a third of the end piece, or `longest` meters if that's less.
+fn with_stub_at(end: End, line: [Piece], longest: F64) -> List<Piece> {
+  require not line.is_empty()
+  proved require line.all(piece => piece.is_traceable()) and 1.0 <= longest <= 1000.0
+  claim result.size == line.size + 1 and if alternates(line) { alternates(result) }
+  claim if end == :first {
+    result[line.size].kind == line[line.size - 1].kind
+  } else {
+    result[0].kind == line[0].kind
+  }
+
+  piece = if end == :first { line[0] } else { line[line.size - 1] }
+  stub = min(piece.length / 3.0, longest)
+  distance = if end == :first { stub } else { piece.length - stub }
+  proof can_follow_within(piece, 0.0, distance)
+  cut = piece.pose_at(distance)
+  before = Piece { ..piece, length: distance, end_curvature: cut.curvature }
+  after = Piece { ..piece, length: piece.length - distance, start: cut }
+
+  kind: Kind = if piece.kind == :clothoid { :arc } else { :clothoid }
+  match end {
+    :first => [fused([before], kind), after] + line[1..]
+    :last => line[..line.size - 1] + [before, fused([after], kind)]
+  }
+}
 
 // The pieces at an end stay as they are unless more of them would show the track to be sound.
 // Shifted piers can be followed more closely too, but seldom all the way, or by real transitions.
@@ -101,8 +166,8 @@ fn find_richer(original: Fit, goal: Goal) -> Fit {
   proved require original.meets(goal) and alternates(original.line)
   claim result.meets(goal) and can_replace(result.line, original.line, goal)
 
-  var best = with_stubs(original, goal)
-  bare = without_stubs(original.line, goal)
+  var best = with_mending_stubs(original, goal)
+  bare = without_suspect_stubs(original.line, goal)
   for at, piece in bare {
     invariant best.meets(goal) and can_replace(best.line, original.line, goal)
 
@@ -111,7 +176,7 @@ fn find_richer(original: Fit, goal: Goal) -> Fit {
     for place in split_places {
       if is_mended(best, goal) { return best }
       sketch = with_split(bare, at, place) else continue
-      other = with_stubs(fit(sketch, goal, ceiling: original.loss) else continue, goal)
+      other = with_mending_stubs(fit(sketch, goal, ceiling: original.loss) else continue, goal)
       if other.loss < best.loss / 2.0 { best = other }
     }
   }
@@ -127,12 +192,12 @@ fn is_mended(fitted: Fit, goal: Goal) -> Bool {
 }
 
 // Adds the best stub, for as long as one is needed and takes a tenth off the loss.
-fn with_stubs(start: Fit, goal: Goal) -> Fit {
+fn with_mending_stubs(start: Fit, goal: Goal) -> Fit {
   proved require start.meets(goal) and alternates(start.line)
   claim result.meets(goal) and can_replace(result.line, start.line, goal)
 
   var best = copy start
-  for _ in 0..max_stubs {
+  for _ in 0..max_mending_stubs {
     if is_mended(best, goal) { break }
     next = with_best_stub(best, goal)
     if next.loss > 0.9 * best.loss { break }
@@ -142,8 +207,8 @@ fn with_stubs(start: Fit, goal: Goal) -> Fit {
   best
 }
 
-// It's the same line if no stub helps. A straight gets none here, since a clothoid that pruning
-// didn't find beside one would be hard to tell from a fault.
+// It's the same line if no stub helps. A straight gets none here, since a clothoid that wasn't
+// found beside one earlier would be hard to tell from a fault.
 fn with_best_stub(start: Fit, goal: Goal) -> Fit {
   proved require start.meets(goal) and alternates(start.line)
   claim result.meets(goal) and can_replace(result.line, start.line, goal)
@@ -168,14 +233,13 @@ fn with_best_stub(start: Fit, goal: Goal) -> Fit {
   best
 }
 
-// A clothoid that stands in for several pieces may have been given a false stub already.
-fn without_stubs(line: [Piece], goal: Goal) -> [Piece] {
+fn without_suspect_stubs(line: [Piece], goal: Goal) -> [Piece] {
   proved require not line.is_empty() and alternates(line)
   claim can_replace(result, line, goal)
 
   var from = 0, to = line.size
-  if goal.cuts_first and to - from > 1 and line[from].length < first_stub_length { from += 1 }
-  if goal.cuts_last and to - from > 1 and line[to - 1].length < first_stub_length { to -= 1 }
+  if goal.cuts_first and to - from > 1 and line[from].length < longest_suspect_stub { from += 1 }
+  if goal.cuts_last and to - from > 1 and line[to - 1].length < longest_suspect_stub { to -= 1 }
   line[from..to]
 }
 
@@ -190,7 +254,7 @@ fn with_split(line: [Piece], at: Size, place: F64) -> List<Piece>? {
   }
 
   clothoid = line[at]
-  (from, to) = (clothoid.length * (place - 0.15), clothoid.length * (place + 0.15))
+  (from, to) = (clothoid.length * (place - split_reach), clothoid.length * (place + split_reach))
   if not (clothoid.can_follow(from) and clothoid.can_follow(to)) { return none }
   curvature = clothoid.curvature_at(clothoid.length * place)
   entry = Pose { ..clothoid.pose_at(from), curvature }
