@@ -227,8 +227,7 @@ The Stet tests check when a survey has too few points or doubles back, what `wan
 | stations.stet | Thins the points to chords of about 10 m |
 | strays.stet | Sets aside a bad first or last point |
 | reading.stet | Divides the chords into runs of steady curvature |
-| pruning.stet | Merges those into real elements, and finds the straights |
-| ends.stet | Adds the elements that are missing near an end |
+| draft.stet | Revises those into real elements, by way of pruning.stet, slight_bends.stet and ends.stet |
 | fitting.stet | Fits lengths and curvatures, by way of plan.stet, stage.stet and least_squares.stet |
 | geometry.stet, projection.stet | Trace an element, and find where a point lies beside it |
 | steering_search.stet | Steps from the plain fit to a steered line, and checks it |

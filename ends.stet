@@ -14,7 +14,7 @@
 // An early stub on such a clothoid may be false, and would keep it from being the end piece. So
 // where `mend` tries an arc, it first takes off any short end piece, and adds its own stubs after.
 
-part of pruning
+part of draft
 
 type End = first | last
 

@@ -1,11 +1,11 @@
-// The steps from a survey to its line: sketch it, prune it, and fit it within the limit on radius.
+// The steps from a survey to its line: sketch it, revise it, and fit it within the limit on radius.
 
+import ./draft { revise }
 import ./fitting { Fit, Goal, fit, keeps_lengths }
 import ./geometry { Kind, Piece, Position, alternates, direction, fused, is_sound, peak_curvature }
 import ./limits { Limits, shortest_piece }
 import ./problem { Problem }
 import ./projection { are_feet_of, order_along }
-import ./pruning { prune }
 import ./reading { sketch }
 import ./stations { chords_of, usual_spacing }
 import ./strays { find_strays, without_strays }
@@ -44,7 +44,7 @@ pub fn recover(points: [Position], limits: Limits) -> Fit fails Problem {
 
   rough = sketch(chords, limits.for_sketch())
   if not rough.all(piece => piece.is_traceable()) { fail :no_fit }
-  built = prune(rough, stations, limits)
+  built = revise(rough, stations, limits)
   opened = open_out(built, Goal { ..goal, points: stations }) else fail :no_fit
   fit_to_cover(opened, Goal { ..goal, strays }) else fail :no_fit
 }

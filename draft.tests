@@ -2,12 +2,12 @@ import ./layouts { beside, high_speed, line_of, simple_curve, survey_of }
 import ./reading { sketch }
 import ./stations { chords_of }
 
-fn pruned(points: [Position]) -> List<Piece> {
-  prune(sketch(chords_of(points), high_speed), points, high_speed)
+fn revised(points: [Position]) -> List<Piece> {
+  revise(sketch(chords_of(points), high_speed), points, high_speed)
 }
 
 fn expect_recovery(built: [Piece]) {
-  line = pruned(survey_of(built, 20.0, 0.001))
+  line = revised(survey_of(built, 20.0, 0.001))
   expect line.map(piece => piece.kind) == built.map(piece => piece.kind)
   for i, piece in line {
     expect piece.length.is_near(built[i].length, 10.0)
@@ -47,14 +47,14 @@ test "a survey that's all in one transition" { expect_recovery(line_of(0.0, [(60
 test "track that wanders within the limit is still one straight" {
   straight = line_of(0.0, [(3000.0, 0.0)])
   points = List.filled_by(151, i => beside(straight, F64(i) * 20.0, 0.015 * (F64(i) / 4.0).sin()))
-  expect pruned(points).map(piece => piece.kind) == [:straight]
+  expect revised(points).map(piece => piece.kind) == [:straight]
 }
 
 test "a short first straight isn't lost to the transition after it" {
   built = line_of(0.0, [(323.7, 0.0), (439.4, bend), (515.9, bend), (642.7, 0.0), (1271.0, 0.0)])
   points = survey_of(built, 32.7, 0.002, each(1..6))
   limits = Limits { ..high_speed, min_transition_length: 200.0, min_arc_or_straight_length: 200.0 }
-  line = prune(sketch(chords_of(points), limits), points, limits)
+  line = revise(sketch(chords_of(points), limits), points, limits)
   expect line.map(piece => piece.kind) == built.map(piece => piece.kind)
 }
 
@@ -79,7 +79,7 @@ test "a survey that ends just past a short transition gets both, though the sket
   // The sketch is the arc alone, drawn on to both ends of the survey.
   start = built[arc].pose_at(-length_of(built[..arc]))
   rough = Piece { ..built[arc], start, length: 1100.0 }
-  line = prune([rough], survey_of(built, 10.0, 0.001), high_speed)
+  line = revise([rough], survey_of(built, 10.0, 0.001), high_speed)
   expect line.map(piece => piece.kind) == built.map(piece => piece.kind)
   for i, piece in line { expect piece.length.is_near(built[i].length, 10.0) }
 }
@@ -91,5 +91,5 @@ test "bad points at the ends don't get elements of their own" {
     points[i] = beside(straight, F64(i) * 20.0, offset)
   }
 
-  expect pruned(points).map(piece => piece.kind) == [:straight]
+  expect revised(points).map(piece => piece.kind) == [:straight]
 }
