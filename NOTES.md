@@ -31,7 +31,7 @@ The first five hold of every line, plain or steered.
 ### Refusals
 - Repeated points, and points that are out of order by less than 10 m, are measured where they lie. In a survey under 30 m long, a smaller step back may be refused. A turn of more than a right angle between chords is refused as `doubles_back`.
 - Bad limits, coordinates and adjustments are refused before `lone_end`, and it comes before `doubles_back` and `no_fit`.
-- A line with one element that would turn more than about 16 full circles is refused as `no_fit`.
+- `no_fit` means that no line within the limits was found abreast of every point. It's also the answer if one element would turn more than about 16 full circles.
 
 ### Steering
 - Steering aims 0.01 mm inside each adjustment and each bound on shift, so that rounding can't break one. So it doesn't try for a support that has under 0.02 mm of room, such as one with no adjustment either way.
