@@ -146,6 +146,8 @@ fn findings_of(fitted: Fit, points: [Point], limits: Limits) -> Findings {
   // Neither of these rules looks at what's doubtful.
   claim keeps_rules(result.with_doubtful([]), points, limits)
   claim measures_from(result.with_doubtful([]), points, fitted.feet)
+
+  claim every measured in result.measurements { measured.element < result.elements.size }
   claim result.elements.size == fitted.line.size
     and every i in 0..fitted.line.size { result.elements[i].describes(fitted.line[i]) }
 
